@@ -1,0 +1,104 @@
+// Wet and dry paint, and the two ways that it passes between a finger and one cell of the canvas.
+
+pub type Primary = red | yellow | blue
+
+// The wet paint in one cell of the canvas, or on one spot of a finger. At least one of the three
+// amounts has to be 0.
+pub data Wet { red: u16 = 0, yellow: u16 = 0, blue: u16 = 0 }
+  where red == 0 or yellow == 0 or blue == 0
+
+// All the paint that has dried in one cell of the canvas.
+pub data Dry { red: u32 = 0, yellow: u32 = 0, blue: u32 = 0 }
+
+// A fraction of some paint, where `whole` is all of it.
+pub type Share = Int where 0 <= it <= whole
+pub const whole = 65_536
+
+pub fn Wet.amount(self, primary: Primary) -> Int {
+  match primary {
+    :red => @red
+    :yellow => @yellow
+    :blue => @blue
+  }
+}
+
+pub fn Dry.amount(self, primary: Primary) -> Int {
+  match primary {
+    :red => @red
+    :yellow => @yellow
+    :blue => @blue
+  }
+}
+
+spec fn would_be_mud(a: Wet, b: Wet) -> Bool {
+  every primary: Primary { a.amount(primary) + b.amount(primary) > 0 }
+}
+
+fn clash(a: Wet, b: Wet) -> Bool {
+  claim result == would_be_mud(a, b)
+
+  (a.red | b.red) != 0 and (a.yellow | b.yellow) != 0 and (a.blue | b.blue) != 0
+}
+
+// Moves a share of a cell's wet paint onto a finger, unless that would make mud there. It rounds
+// down, so a faint stain stays where it is, and isn't carried off to dry paint somewhere else.
+pub fn pick_up(edit load: Wet, edit cell: Wet, share: Share) {
+  claim every primary: Primary {
+    load.amount(primary) + cell.amount(primary) == old (load.amount(primary) + cell.amount(primary))
+  }
+
+  if not clash(load, cell) { pour(edit cell, edit load, share, rounding: 0) }
+}
+
+// Moves a share of a finger's paint into a cell. If that would make mud, the cell's older paint
+// dries first. It rounds up, so that a finger comes clean in the end.
+pub fn lay(edit load: Wet, edit cell: Wet, edit dry: Dry, share: Share) {
+  claim every primary: Primary {
+    load.amount(primary) + cell.amount(primary) + dry.amount(primary)
+      == old (load.amount(primary) + cell.amount(primary) + dry.amount(primary))
+  }
+
+  claim every primary: Primary { dry.amount(primary) >= (old dry).amount(primary) }
+
+  // Paint dries only to prevent mud, and then it's the older paint that does, all of it.
+  claim dry == old dry
+    or (would_be_mud(old load, old cell) and every primary: Primary {
+      dry.amount(primary) == old (dry.amount(primary) + cell.amount(primary))
+    })
+
+  if share == 0 { return }
+  if clash(load, cell) {
+    // If the dry layer is too full to take the older paint, the new paint stays on the finger.
+    dry = dry.topped_with(cell) else return
+    cell = Wet {}
+  }
+
+  pour(edit load, edit cell, share, rounding: whole - 1)
+}
+
+// Returns none if an amount would be too large to store.
+fn Dry.topped_with(self, layer: Wet) -> Dry? {
+  Dry {
+    red: try @red.checked_add(layer.red),
+    yellow: try @yellow.checked_add(layer.yellow),
+    blue: try @blue.checked_add(layer.blue),
+  }
+}
+
+// Moves a share of each primary. What doesn't fit stays behind.
+inline fn pour(edit from: Wet, edit to: Wet, share: Share, rounding: Int) {
+  proved require not would_be_mud(from, to), 0 <= rounding < whole
+
+  red = portion(from.red, to.red, share, rounding)
+  yellow = portion(from.yellow, to.yellow, share, rounding)
+  blue = portion(from.blue, to.blue, share, rounding)
+  from = Wet { red: from.red - red, yellow: from.yellow - yellow, blue: from.blue - blue }
+  to = Wet { red: to.red + red, yellow: to.yellow + yellow, blue: to.blue + blue }
+}
+
+fn portion(from: u16, to: u16, share: Share, rounding: Int) -> u16 {
+  proved require 0 <= rounding < whole
+  claim result <= from and result <= u16.max_value() - to
+
+  u16(min((Int(from) * share + rounding) / whole, Int(u16.max_value() - to)))
+}

@@ -1,0 +1,57 @@
+const half = whole / 2
+
+test "two primaries mix, and stay wet" {
+  var load = Wet { red: 100 }, cell = Wet { yellow: 80 }, dry = Dry {}
+  lay(edit load, edit cell, edit dry, half)
+  expect (load, cell, dry) == (Wet { red: 50 }, Wet { red: 50, yellow: 80 }, Dry {})
+}
+
+test "a third primary dries the mixture underneath" {
+  var load = Wet { blue: 100 }, cell = Wet { red: 30, yellow: 80 }, dry = Dry { blue: 7 }
+  lay(edit load, edit cell, edit dry, half)
+  expect (load, cell) == (Wet { blue: 50 }, Wet { blue: 50 })
+  expect (dry.red, dry.yellow, dry.blue) == (30, 80, 7)
+}
+
+test "green on orange dries the yellow in the orange too" {
+  var load = Wet { yellow: 10, blue: 100 }, cell = Wet { red: 30, yellow: 80 }, dry = Dry {}
+  lay(edit load, edit cell, edit dry, half)
+  expect cell == Wet { yellow: 5, blue: 50 }
+  expect (dry.red, dry.yellow, dry.blue) == (30, 80, 0)
+}
+
+test "nothing dries if no paint lands" {
+  var load = Wet { blue: 100 }, cell = Wet { red: 30, yellow: 80 }, dry = Dry {}
+  lay(edit load, edit cell, edit dry, 0)
+  expect (load, cell, dry) == (Wet { blue: 100 }, Wet { red: 30, yellow: 80 }, Dry {})
+}
+
+test "a finger picks up a second primary, but not a third" {
+  var load = Wet { red: 100 }, yellow = Wet { yellow: 81 }, blue = Wet { blue: 80 }
+  pick_up(edit load, edit yellow, half)
+  pick_up(edit load, edit blue, half)
+  expect load == Wet { red: 100, yellow: 40 }
+  expect (yellow, blue) == (Wet { yellow: 41 }, Wet { blue: 80 })
+}
+
+test "the last drop leaves the finger" {
+  var load = Wet { red: 1 }, cell = Wet {}, dry = Dry {}
+  lay(edit load, edit cell, edit dry, 1)
+  expect (load, cell) == (Wet {}, Wet { red: 1 })
+}
+
+test "what doesn't fit stays behind" {
+  var load = Wet { red: 100 }, cell = Wet { red: 65_530 }, dry = Dry {}
+  lay(edit load, edit cell, edit dry, whole)
+  expect (load, cell) == (Wet { red: 95 }, Wet { red: 65_535 })
+
+  pick_up(edit load, edit cell, whole)
+  expect (load, cell) == (Wet { red: 65_535 }, Wet { red: 95 })
+}
+
+test "a full dry layer leaves the third primary on the finger" {
+  full = Dry { yellow: u32.max_value() - 79 }
+  var load = Wet { blue: 100 }, cell = Wet { red: 30, yellow: 80 }, dry = copy full
+  lay(edit load, edit cell, edit dry, half)
+  expect (load, cell, dry) == (Wet { blue: 100 }, Wet { red: 30, yellow: 80 }, full)
+}
