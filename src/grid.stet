@@ -1,0 +1,101 @@
+// The canvas's shape, and the cells that a stroke passes on its way across.
+
+pub type Position = i32 where it >= 0
+
+// The canvas's size, in cells. Each grid is stored row by row from the top left, with no padding.
+pub data Grid { width: Position, height: Position }
+
+// A point can be anywhere, on the canvas or off it.
+pub data Point { x: i32, y: i32 }
+
+// The cells where left <= x < right and top <= y < bottom.
+pub data Region { left: Position = 0, top: Position = 0, right: Position = 0, bottom: Position = 0 }
+
+pub fn Grid.cell_count(self) -> Int { Int(@width) * Int(@height) }
+
+pub fn Grid.index(self, x: Int, y: Int) -> Int {
+  proved require 0 <= x < @width, 0 <= y < @height
+  claim 0 <= result < @cell_count()
+
+  y * Int(@width) + x
+}
+
+// Returns the part of a rectangle that's on the canvas.
+pub fn Grid.clip(self, left: Int, top: Int, right: Int, bottom: Int) -> Region {
+  Region {
+    left: i32(left.clamp(0, @width)),
+    top: i32(top.clamp(0, @height)),
+    right: i32(right.clamp(0, @width)),
+    bottom: i32(bottom.clamp(0, @height)),
+  }
+}
+
+// Returns the cells that are at most `reach` from a point, both across and down.
+pub fn Grid.around(self, center: Point, reach: u16) -> Region {
+  (x, y) = (Int(center.x), Int(center.y))
+  @clip(x - reach, y - reach, x + reach + 1, y + reach + 1)
+}
+
+pub fn Region.is_empty(self) -> Bool { @left >= @right or @top >= @bottom }
+
+// Returns the smallest region that covers both.
+pub fn Region.joined(self, other: Region) -> Region {
+  if other.is_empty() { return self }
+  if @is_empty() { return other }
+
+  Region {
+    left: min(@left, other.left),
+    top: min(@top, other.top),
+    right: max(@right, other.right),
+    bottom: max(@bottom, other.bottom),
+  }
+}
+
+// A straight line, walked one cell at a time. Step 0 is at `from`, and the last is at `to`.
+pub data Line { from: Point, to: Point }
+
+fn Line.across(self) -> Int { Int(@to.x) - @from.x }
+fn Line.down(self) -> Int { Int(@to.y) - @from.y }
+fn Line.last_step(self) -> Int { max(@across().abs(), @down().abs()) }
+
+pub fn Line.point(self, step: Int) -> Point {
+  proved require 1 <= step <= @last_step()
+
+  Point {
+    x: between(@from.x, @to.x, step, @last_step()),
+    y: between(@from.y, @to.y, step, @last_step()),
+  }
+}
+
+// Returns the whole number nearest to `step / steps` of the way from one number to the other.
+fn between(from: i32, to: i32, step: Int, steps: Int) -> i32 {
+  proved require 1 <= step <= steps < 1 << 32
+
+  // Both factors are under 2^32, so the sum fits in a u64.
+  moved = Int((u64((Int(to) - from).abs()) * u64(step) + u64(steps / 2)) / u64(steps))
+  i32(if to >= from { Int(from) + moved } else { Int(from) - moved })
+}
+
+// Returns the first and last of a run of steps, which has every one that comes within `reach` of
+// the canvas. So the work depends on the canvas's size, however long the line is. Step 0 is left
+// out, because the stroke before this one ended there.
+pub fn Line.steps_near(self, grid: Grid, reach: u16) -> (Int, Int) {
+  claim 1 <= result.0 and result.1 <= @last_step()
+  claim result.1 - result.0 < max(grid.width, grid.height) + 2 * reach
+
+  // Each step moves exactly one cell along the line's longer axis.
+  (start, distance, side) = if @across().abs() >= @down().abs() {
+    (Int(@from.x), @across(), Int(grid.width))
+  } else {
+    (Int(@from.y), @down(), Int(grid.height))
+  }
+
+  (low, high) = (-Int(reach), side - 1 + reach)
+  (first, last) = if distance >= 0 {
+    (low - start, high - start)
+  } else {
+    (start - high, start - low)
+  }
+
+  (max(first, 1), min(last, @last_step()))
+}
