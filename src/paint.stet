@@ -8,7 +8,17 @@ pub data Wet { red: u16 = 0, yellow: u16 = 0, blue: u16 = 0 }
   where red == 0 or yellow == 0 or blue == 0
 
 // All the paint that has dried in one cell of the canvas.
-pub data Dry { red: u32 = 0, yellow: u32 = 0, blue: u32 = 0 }
+pub data Dry {
+  red: u32 = 0,
+  yellow: u32 = 0,
+  blue: u32 = 0,
+  // How the cell looked when it last dried. It's only for shading, and isn't more paint. The
+  // amounts can't say that, since they add up every layer, and would come out brown.
+  surface: Wet = Wet {},
+}
+
+// Paint this thick hides what's under it.
+export const opaque = 1024
 
 // A fraction of some paint, where `whole` is all of it.
 pub type Share = Int where 0 <= it <= whole
@@ -28,6 +38,22 @@ pub fn Dry.amount(self, primary: Primary) -> Int {
     :yellow => @yellow
     :blue => @blue
   }
+}
+
+pub fn Wet.thickness(self) -> Int { Int(@red) + @yellow + @blue }
+
+// Returns the color that's seen when this paint lies on a dry surface. Where the surface shows
+// through, equal parts of the three primaries cancel, so they look pale and not brown.
+pub fn Wet.over(self, surface: Wet) -> Wet {
+  uncovered = opaque - @thickness()
+  if uncovered <= 0 or surface.thickness() == 0 { return self }
+
+  depth = max(surface.thickness(), opaque)
+  red = @red + surface.red * uncovered / depth
+  yellow = @yellow + surface.yellow * uncovered / depth
+  blue = @blue + surface.blue * uncovered / depth
+  mud = min(red, min(yellow, blue))
+  Wet { red: u16(red - mud), yellow: u16(yellow - mud), blue: u16(blue - mud) }
 }
 
 spec fn would_be_mud(a: Wet, b: Wet) -> Bool {
@@ -82,6 +108,7 @@ fn Dry.topped_with(self, layer: Wet) -> Dry? {
     red: try @red.checked_add(layer.red),
     yellow: try @yellow.checked_add(layer.yellow),
     blue: try @blue.checked_add(layer.blue),
+    surface: layer.over(@surface),
   }
 }
 

@@ -1,0 +1,95 @@
+// Turns paint into pixels.
+
+import ./grid { Grid, Region }
+import ./paint { Dry, Wet, opaque }
+
+// Alpha is always 255.
+pub data Pixel { red: u8, green: u8, blue: u8, alpha: u8 = 255 }
+
+const paper = Pixel { red: 255, green: 252, blue: 245 }
+const red = Pixel { red: 238, green: 36, blue: 52 }
+const orange = Pixel { red: 255, green: 140, blue: 20 }
+const yellow = Pixel { red: 255, green: 224, blue: 24 }
+const green = Pixel { red: 44, green: 196, blue: 76 }
+const blue = Pixel { red: 24, green: 108, blue: 240 }
+const purple = Pixel { red: 150, green: 56, blue: 210 }
+
+// How far a slope can take a color toward white, or toward its shadow, in 256ths.
+const brightest = 110
+const darkest = 150
+
+// A pixel depends on its own cell and the four beside it.
+pub const light_reach = 1
+
+pub fn shade(grid: Grid, wet: [Wet], dry: [Dry], region: Region, edit pixels: [Pixel]) {
+  proved require wet.size == grid.cell_count(), dry.size == wet.size, pixels.size == wet.size
+
+  (width, height) = (Int(grid.width), Int(grid.height))
+  for y in Int(region.top)..min(region.bottom, height) {
+    for x in Int(region.left)..min(region.right, width) {
+      // The light comes from the top left. A cell on the edge stands in for its missing neighbor.
+      lit_side = wet[grid.index(max(x - 1, 0), y)].thickness()
+        + wet[grid.index(x, max(y - 1, 0))].thickness()
+      far_side = wet[grid.index(min(x + 1, width - 1), y)].thickness()
+        + wet[grid.index(x, min(y + 1, height - 1))].thickness()
+
+      at = grid.index(x, y)
+      pixels[at] = lit(color_of(wet[at].over(dry[at].surface)), u32(lit_side), u32(far_side))
+    }
+  }
+}
+
+// Equal parts of two primaries make their secondary color, and the rest of the larger one tints it.
+// Paper shows through thin paint.
+fn color_of(seen: Wet) -> Pixel {
+  if seen.thickness() == 0 { return paper }
+
+  (a, b, first, middle, second) = if seen.blue == 0 {
+    (Int(seen.red), Int(seen.yellow), red, orange, yellow)
+  } else if seen.red == 0 {
+    (Int(seen.yellow), Int(seen.blue), yellow, green, blue)
+  } else {
+    (Int(seen.blue), Int(seen.red), blue, purple, red)
+  }
+
+  hue = blend(middle, if a > b { first } else { second }, (a - b).abs() * 256 / (a + b))
+  blend(paper, hue, min(a + b, opaque) * 256 / opaque)
+}
+
+// Wet paint shines where it rises away from the light, and is in shadow where it falls. The slope
+// is measured against the paint's thickness, so that a deep puddle doesn't glare.
+fn lit(color: Pixel, lit_side: u32, far_side: u32) -> Pixel {
+  if lit_side == far_side { return color }
+
+  slope = (Int(far_side) - lit_side) * 512 / (Int(lit_side) + far_side + 4 * opaque)
+  if slope > 0 {
+    blend(color, Pixel { red: 255, green: 255, blue: 255 }, min(2 * slope, brightest))
+  } else {
+    blend(color, shadow_of(color), min(-3 * slope, darkest))
+  }
+}
+
+// A shadow is the color seen through itself. Adding black would turn orange brown, and pale paint
+// gray.
+fn shadow_of(color: Pixel) -> Pixel {
+  Pixel { red: squared(color.red), green: squared(color.green), blue: squared(color.blue) }
+}
+
+fn squared(channel: u8) -> u8 { u8(Int(channel) * channel / 255) }
+
+// Goes from one color to another, by `part` 256ths.
+inline fn blend(from: Pixel, to: Pixel, part: Int) -> Pixel {
+  proved require 0 <= part <= 256
+
+  Pixel {
+    red: blend_channel(from.red, to.red, part),
+    green: blend_channel(from.green, to.green, part),
+    blue: blend_channel(from.blue, to.blue, part),
+  }
+}
+
+fn blend_channel(from: u8, to: u8, part: Int) -> u8 {
+  proved require 0 <= part <= 256
+
+  u8((Int(from) * (256 - part) + Int(to) * part) / 256)
+}

@@ -1,0 +1,71 @@
+// Shades one row of cells.
+fn row(wet: [Wet], dry: Dry = Dry {}) -> List<Pixel> {
+  grid = Grid { width: i32(wet.size), height: 1 }
+  var pixels = List.filled(wet.size, Pixel { red: 0, green: 0, blue: 0, alpha: 0 })
+  shade(grid, wet, List.filled(wet.size, dry), Region { right: 999, bottom: 999 }, edit pixels)
+  pixels
+}
+
+// Browns and grays are the colors that are neither bright nor vivid.
+fn is_muddy(pixel: Pixel) -> Bool {
+  high = max(pixel.red, max(pixel.green, pixel.blue))
+  low = min(pixel.red, min(pixel.green, pixel.blue))
+  is_warm = pixel.blue == low and pixel.red == high
+  if is_warm { high < 200 } else { high < 200 and high - low < 50 }
+}
+
+expect is_muddy(Pixel { red: 139, green: 69, blue: 19 })
+expect is_muddy(Pixel { red: 128, green: 128, blue: 140 })
+
+test "primaries mix as they do in a paint box" {
+  expect row([Wet {}]) == [paper]
+  expect row([Wet { red: 2000 }]) == [red]
+  expect row([Wet { yellow: 2000 }]) == [yellow]
+  expect row([Wet { blue: 2000 }]) == [blue]
+  expect row([Wet { red: 900, yellow: 900 }]) == [orange]
+  expect row([Wet { yellow: 900, blue: 900 }]) == [green]
+  expect row([Wet { red: 900, blue: 900 }]) == [purple]
+}
+
+test "paper shows through thin paint" {
+  expect row([Wet { blue: 512 }]) == [Pixel { red: 139, green: 180, blue: 242 }]
+}
+
+test "dry paint shows its surface, unless wet paint covers it" {
+  dry = Dry { red: 5000, yellow: 5000, blue: 5000, surface: Wet { red: 900, yellow: 900 } }
+  expect row([Wet {}], dry) == [orange]
+  expect row([Wet { blue: opaque }], dry) == [blue]
+}
+
+test "a ridge shines on its left, and is in shadow on its right" {
+  (low, high) = (Wet { blue: 2000 }, Wet { blue: 3000 })
+  [flat, rising, top, falling, _] = row([low, low, high, low, low]) else panic("a pixel is missing")
+  expect flat == blue and top == blue
+  expect rising.green > blue.green > falling.green
+}
+
+test "no paint looks muddy, on any surface or slope" (wet: [Wet; 3], dry: Dry) {
+  expect not row(wet, dry).any(is_muddy)
+}
+
+test "no thin layer looks muddy, on any surface or slope" {
+  amounts: List<u16> = [0, 60, 150, 300, 500, 800, 1100]
+  var mixes = List<Wet>()
+  for a in amounts {
+    for b in amounts {
+      mixes.extend([Wet { red: a, yellow: b }, Wet { yellow: a, blue: b }, Wet { blue: a, red: b }])
+    }
+  }
+
+  cliff = Wet { red: 65_535 }
+  for wet in mixes {
+    for surface in mixes {
+      expect not row([wet, wet, cliff, wet], Dry { surface }).any(is_muddy)
+    }
+  }
+}
+
+test "a shadow doesn't turn pale paint gray" {
+  wet = [Wet {}, Wet { yellow: 283, blue: 27 }, Wet {}]
+  expect not row(wet, Dry { surface: Wet { red: 144, blue: 104 } }).any(is_muddy)
+}
