@@ -3,11 +3,42 @@
 // A panic would end the game, so a release has to prove every index and sum.
 must not panic
 
-import ./src/grid { Grid, Region }
+import ./src/finger { Finger }
+import ./src/grid { Grid, Line, Point, Region }
 import ./src/paint { Dry, Wet }
-import ./src/shading { Pixel }
+import ./src/shading { Pixel, light_reach }
 
-pub type Problem = wrong_grid_size
+// A finger's move, from where it was to where it is. `finger` is an index into the fingers. If the
+// two points are the same, it's a tap.
+pub data Stroke { finger: u32, from: Point, to: Point }
+
+pub type Problem = wrong_grid_size | unknown_finger
+
+// Makes the strokes in order, and shades the pixels that they change. Returns a region that has all
+// of those, for the game to copy to the screen.
+export fn smear(
+  grid: Grid,
+  edit wet: [Wet],
+  edit dry: [Dry],
+  edit fingers: [Finger],
+  strokes: [Stroke],
+  edit pixels: [Pixel],
+) -> Region fails Problem {
+  check_sizes(grid, wet.size, dry.size, pixels.size)
+  if strokes.any(stroke => stroke.finger >= fingers.size) { fail :unknown_finger }
+
+  // Each stroke is shaded by itself, so the canvas between two hands costs nothing.
+  var shaded = Region {}
+  for stroke in strokes {
+    line = Line { from: stroke.from, to: stroke.to }
+    changed = fingers[Int(stroke.finger)].drag(line, grid, edit wet, edit dry)
+    stale = grid.widened(changed, light_reach)
+    shading.shade(grid, wet, dry, stale, edit pixels)
+    shaded = shaded.joined(stale)
+  }
+
+  shaded
+}
 
 // Works out the pixels in a region, or in the part of it that's on the canvas. Call it for the
 // first frame, and after you change the grids yourself, with a margin of one cell.

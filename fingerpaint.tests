@@ -19,3 +19,176 @@ test "grids of the wrong size aren't shaded" {
     edit pixels,
   ) fails :wrong_grid_size
 }
+
+// Everything that a game keeps between frames.
+type Easel {
+  grid: Grid,
+  wet: List<Wet>,
+  dry: List<Dry>,
+  fingers: List<Finger>,
+  pixels: List<Pixel>,
+}
+
+fn Easel.new(width: u16, height: u16, radius: u8, ground: Wet = Wet {}) -> Easel {
+  grid = Grid { width: i32(width), height: i32(height) }
+  Easel {
+    grid,
+    wet: List.filled(grid.cell_count(), ground),
+    dry: List.filled(grid.cell_count(), Dry {}),
+    fingers: [Finger.new(radius)],
+    pixels: List.filled(grid.cell_count(), unshaded),
+  }
+}
+
+fn Easel.smear(edit self, strokes: [Stroke]) -> Region {
+  smear(@grid, edit @wet, edit @dry, edit @fingers, strokes, edit @pixels)
+}
+
+fn Easel.wet_at(self, x: Int, y: Int) -> Wet { @wet[y * @grid.width + x] }
+
+// Counts the red, yellow and blue, without the library's help.
+fn Easel.totals(self) -> [Int; 3] {
+  var red = 0, yellow = 0, blue = 0
+  for cell in @wet + @fingers.flat_map(each_finger => each_finger.load) {
+    (red, yellow, blue) = (red + cell.red, yellow + cell.yellow, blue + cell.blue)
+  }
+
+  for cell in @dry {
+    (red, yellow, blue) = (red + cell.red, yellow + cell.yellow, blue + cell.blue)
+  }
+
+  [red, yellow, blue]
+}
+
+fn Easel.shaded_afresh(self) -> List<Pixel> {
+  var pixels = List.filled(@wet.size, unshaded)
+  shade(@grid, @wet, @dry, Region { right: @grid.width, bottom: @grid.height }, edit pixels)
+  pixels
+}
+
+fn move(x0: i32, y0: i32, x1: i32, y1: i32, finger: u32 = 0) -> Stroke {
+  Stroke { finger, from: Point { x: x0, y: y0 }, to: Point { x: x1, y: y1 } }
+}
+
+test "a tap leaves a round dot" {
+  var easel = Easel(9, 9, 2)
+  easel.fingers[0].dip(Wet { blue: 20_000 })
+  _ = easel.smear([move(4, 4, 4, 4)])
+  expect easel.wet_at(4, 4).blue >= paint.opaque
+  expect [(2, 4), (6, 4), (4, 2), (4, 6)].all(((x, y)) => easel.wet_at(x, y).blue > 0)
+  expect easel.wet_at(0, 0) == Wet {}
+}
+
+test "a dipped finger leaves a trail that fades as its paint runs out" {
+  var easel = Easel(900, 21, 3)
+  easel.fingers[0].dip(Wet { red: 20_000 })
+  _ = easel.smear([move(5, 10, 895, 10)])
+  expect easel.wet_at(15, 10).red > easel.wet_at(40, 10).red > easel.wet_at(70, 10).red > 0
+  expect easel.fingers[0] == Finger.new(3)
+}
+
+test "a clean finger picks up paint, and drags it the way that it's going" {
+  var easel = Easel(80, 21, 4)
+  for y in 0..21 {
+    easel.wet[y * 80 + 35..y * 80 + 45].fill(Wet { yellow: 8000 })
+  }
+
+  _ = easel.smear([move(10, 10, 70, 10)])
+  expect easel.wet_at(20, 10) == Wet {}
+  expect easel.wet_at(40, 10).yellow < 8000
+  expect easel.wet_at(60, 10).yellow > 0
+}
+
+test "red through yellow makes wet orange, and blue through that dries it" {
+  var easel = Easel(40, 40, 3, Wet { yellow: 2000 })
+  easel.fingers[0].dip(Wet { red: 20_000 })
+  _ = easel.smear([move(5, 20, 35, 20)])
+  orange = easel.wet_at(20, 20)
+  expect orange.red > 0 and orange.yellow > 0
+  expect easel.dry.all(cell => cell == Dry {})
+
+  easel.fingers[0].dip(Wet { blue: 20_000 })
+  _ = easel.smear([move(20, 20, 20, 20)])
+  under = easel.dry[20 * 40 + 20]
+  expect (under.red, under.yellow, under.blue) == (u32(orange.red), u32(orange.yellow), 0)
+  expect easel.wet_at(20, 20).blue == easel.wet_at(20, 20).thickness() > 0
+}
+
+test "a finger that runs off the edge brings its paint back with it" {
+  var easel = Easel(20, 20, 3)
+  easel.fingers[0].dip(Wet { red: 20_000 })
+  before = easel.totals()
+  far = each(100, i32.max_value())
+  _ = easel.smear([move(15, 3, far, 3)])
+  load = copy easel.fingers[0].load
+  expect easel.smear([move(far, 3, far, -far), move(far, -far, far, 15)]).is_empty()
+  expect easel.fingers[0].load == load
+
+  _ = easel.smear([move(far, 15, -far, 15)])
+  expect easel.wet_at(15, 15).red > 0
+  expect easel.totals() == before
+}
+
+test "it makes no difference how a drag is cut into strokes" {
+  var whole = Easel(30, 30, 3, Wet { yellow: 2000 })
+  whole.fingers[0].dip(Wet { red: 20_000 })
+  var cut = copy whole
+  _ = whole.smear([move(2, 2, 25, 25)])
+  _ = cut.smear([move(2, 2, 3, 3), move(3, 3, 17, 17)])
+  _ = cut.smear([move(17, 17, 25, 25)])
+  expect cut.wet == whole.wet and cut.fingers == whole.fingers
+}
+
+test "a frame that's refused changes nothing" {
+  var easel = Easel(9, 9, 2, Wet { yellow: 2000 })
+  before = copy easel
+  expect easel.smear([move(1, 1, 7, 7), move(1, 1, 7, 7, finger: 1)]) fails :unknown_finger
+  expect easel == before
+
+  easel.grid.height = 8
+  expect easel.smear([move(1, 1, 7, 7)]) fails :wrong_grid_size
+  expect easel.wet == before.wet
+}
+
+// Play on a small canvas, so that fingers keep crossing each other's trails and the edges.
+type Near = i32 where -6 <= it <= 18
+type Hand = u32 where it < 3
+data Move { finger: Hand, x0: Near, y0: Near, x1: Near, y1: Near }
+type Play = dip(Hand, Wet) | frame(List<Move>)
+
+test "the rules hold through any play" (ground: Wet, crust: Dry, plays: List<Play>) {
+  var easel = Easel(13, 10, 0, ground)
+  easel.dry.fill(crust)
+  easel.fingers.extend([Finger.new(2), Finger.new(5)])
+  easel.fingers[0].dip(Wet { red: 20_000 })
+  easel.fingers[1].dip(Wet { yellow: 20_000 })
+  easel.fingers[2].dip(Wet { blue: 20_000 })
+  easel.pixels = easel.shaded_afresh()
+
+  for play in plays {
+    match play {
+      :dip(hand, coat) => easel.fingers[Int(hand)].dip(coat)
+      :frame(moves) => {
+        before = copy easel
+        shaded = easel.smear(moves.map(m => move(m.x0, m.y0, m.x1, m.y1, m.finger)))
+        expect_rules_kept(before, easel, shaded)
+      }
+    }
+  }
+}
+
+fn expect_rules_kept(before: Easel, after: Easel, shaded: Region) {
+  expect after.totals() == before.totals()
+  expect after.pixels == after.shaded_afresh()
+
+  for at, cell in after.wet {
+    expect cell.red == 0 or cell.yellow == 0 or cell.blue == 0
+
+    (was, now) = (before.dry[at], after.dry[at])
+    expect now.red >= was.red and now.yellow >= was.yellow and now.blue >= was.blue
+
+    (x, y) = (at % after.grid.width, at / after.grid.width)
+    is_inside = shaded.left <= x < shaded.right and shaded.top <= y < shaded.bottom
+    expect is_inside or after.pixels[at] == before.pixels[at]
+  }
+}

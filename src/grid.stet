@@ -36,6 +36,14 @@ pub fn Grid.around(self, center: Point, reach: u16) -> Region {
   @clip(x - reach, y - reach, x + reach + 1, y + reach + 1)
 }
 
+// Adds a margin on every side of a region, unless it's empty.
+pub fn Grid.widened(self, region: Region, margin: u16) -> Region {
+  if region.is_empty() { return Region {} }
+
+  Region { left, top, right, bottom } = region
+  @clip(Int(left) - margin, Int(top) - margin, Int(right) + margin, Int(bottom) + margin)
+}
+
 pub fn Region.is_empty(self) -> Bool { @left >= @right or @top >= @bottom }
 
 // Returns the smallest region that covers both.

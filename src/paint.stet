@@ -14,8 +14,11 @@ pub data Dry {
   blue: u32 = 0,
   // How the cell looked when it last dried. It's only for shading, and isn't more paint. The
   // amounts can't say that, since they add up every layer, and would come out brown.
-  surface: Wet = Wet {},
+  surface: Tint = Tint {},
 }
+
+// This isn't a Wet, because then each call from C would have to check the whole dry grid too.
+pub data Tint { red: u16 = 0, yellow: u16 = 0, blue: u16 = 0 }
 
 // Paint this thick hides what's under it.
 export const opaque = 1024
@@ -44,11 +47,12 @@ pub fn Wet.thickness(self) -> Int { Int(@red) + @yellow + @blue }
 
 // Returns the color that's seen when this paint lies on a dry surface. Where the surface shows
 // through, equal parts of the three primaries cancel, so they look pale and not brown.
-pub fn Wet.over(self, surface: Wet) -> Wet {
+pub fn Wet.over(self, surface: Tint) -> Wet {
   uncovered = opaque - @thickness()
-  if uncovered <= 0 or surface.thickness() == 0 { return self }
+  underneath = Int(surface.red) + surface.yellow + surface.blue
+  if uncovered <= 0 or underneath == 0 { return self }
 
-  depth = max(surface.thickness(), opaque)
+  depth = max(underneath, opaque)
   red = @red + surface.red * uncovered / depth
   yellow = @yellow + surface.yellow * uncovered / depth
   blue = @blue + surface.blue * uncovered / depth
@@ -104,11 +108,12 @@ pub fn lay(edit load: Wet, edit cell: Wet, edit dry: Dry, share: Share) {
 
 // Returns none if an amount would be too large to store.
 fn Dry.topped_with(self, layer: Wet) -> Dry? {
+  Wet { red, yellow, blue } = layer.over(@surface)
   Dry {
     red: try @red.checked_add(layer.red),
     yellow: try @yellow.checked_add(layer.yellow),
     blue: try @blue.checked_add(layer.blue),
-    surface: layer.over(@surface),
+    surface: Tint { red, yellow, blue },
   }
 }
 

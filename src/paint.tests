@@ -59,14 +59,14 @@ test "a full dry layer leaves the third primary on the finger" {
 test "the surface is the latest layer to dry" {
   var load = Wet { blue: 4000 }, cell = Wet { red: 900, yellow: 900 }, dry = Dry {}
   lay(edit load, edit cell, edit dry, half)
-  expect dry.surface == Wet { red: 900, yellow: 900 }
+  expect dry.surface == Tint { red: 900, yellow: 900 }
 
   load = Wet { red: 10, yellow: 10 }
   lay(edit load, edit cell, edit dry, half)
-  expect dry == Dry { red: 900, yellow: 900, blue: 2000, surface: Wet { blue: 2000 } }
+  expect dry == Dry { red: 900, yellow: 900, blue: 2000, surface: Tint { blue: 2000 } }
 }
 
 test "thin paint tints the surface, or pales it where they'd make mud" {
-  expect Wet { blue: 256 }.over(Wet { red: 2000 }) == Wet { red: 768, blue: 256 }
-  expect Wet { blue: 256 }.over(Wet { red: 900, yellow: 900 }) == Wet { red: 128, yellow: 128 }
+  expect Wet { blue: 256 }.over(Tint { red: 2000 }) == Wet { red: 768, blue: 256 }
+  expect Wet { blue: 256 }.over(Tint { red: 900, yellow: 900 }) == Wet { red: 128, yellow: 128 }
 }

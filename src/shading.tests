@@ -1,3 +1,5 @@
+import ./paint { Tint }
+
 // Shades one row of cells.
 fn row(wet: [Wet], dry: Dry = Dry {}) -> List<Pixel> {
   grid = Grid { width: i32(wet.size), height: 1 }
@@ -32,7 +34,7 @@ test "paper shows through thin paint" {
 }
 
 test "dry paint shows its surface, unless wet paint covers it" {
-  dry = Dry { red: 5000, yellow: 5000, blue: 5000, surface: Wet { red: 900, yellow: 900 } }
+  dry = Dry { red: 5000, yellow: 5000, blue: 5000, surface: Tint { red: 900, yellow: 900 } }
   expect row([Wet {}], dry) == [orange]
   expect row([Wet { blue: opaque }], dry) == [blue]
 }
@@ -59,7 +61,8 @@ test "no thin layer looks muddy, on any surface or slope" {
 
   cliff = Wet { red: 65_535 }
   for wet in mixes {
-    for surface in mixes {
+    for under in mixes {
+      surface = Tint { red: under.red, yellow: under.yellow, blue: under.blue }
       expect not row([wet, wet, cliff, wet], Dry { surface }).any(is_muddy)
     }
   }
@@ -67,5 +70,5 @@ test "no thin layer looks muddy, on any surface or slope" {
 
 test "a shadow doesn't turn pale paint gray" {
   wet = [Wet {}, Wet { yellow: 283, blue: 27 }, Wet {}]
-  expect not row(wet, Dry { surface: Wet { red: 144, blue: 104 } }).any(is_muddy)
+  expect not row(wet, Dry { surface: Tint { red: 144, blue: 104 } }).any(is_muddy)
 }
