@@ -99,6 +99,29 @@ test "a clean finger picks up paint, and drags it the way that it's going" {
   expect easel.wet_at(60, 10).yellow > 0
 }
 
+test "a finger plows a furrow through wet paint, with a ridge on each side" {
+  (dx, dy) = each((1, 0), (-1, 0), (0, 1), (0, -1), (1, 1), (-1, 1), (2, -1))
+  var easel = Easel(101, 101, 6, Wet { blue: 3000 })
+  _ = easel.smear([
+    move(i32(50 - 40 * dx), i32(50 - 40 * dy), i32(50 + 40 * dx), i32(50 + 40 * dy)),
+  ])
+
+  expect easel.wet_at(50, 50).blue < 2500
+  for side in [-1, 1] {
+    heights = List.filled_by(12, i => easel.wet_at(50 - side * i * dy, 50 + side * i * dx).blue)
+    expect heights.any(height => height > 3600)
+    expect heights.last() == 3000
+  }
+}
+
+test "a ridge dries a mixture too, and doesn't muddy it" {
+  var easel = Easel(60, 31, 6, Wet { red: 900, yellow: 900 })
+  easel.fingers[0].dip(Wet { blue: 40_000 })
+  _ = easel.smear([move(10, 15, 50, 15)])
+  expect easel.wet_at(30, 22).blue == easel.wet_at(30, 22).thickness() > 0
+  expect (easel.dry[22 * 60 + 30].red, easel.dry[22 * 60 + 30].yellow) == (900, 900)
+}
+
 test "red through yellow makes wet orange, and blue through that dries it" {
   var easel = Easel(40, 40, 3, Wet { yellow: 2000 })
   easel.fingers[0].dip(Wet { red: 20_000 })

@@ -1,6 +1,6 @@
 // A fingertip, and what it does to the paint under it.
 
-import ./grid { Grid, Line, Point, Region }
+import ./grid { Grid, Heading, Line, Point, Region }
 import ./paint { Dry, Share, Wet, whole }
 
 // A finger's load is a square of spots, one for each cell under it, stored row by row. Each spot
@@ -13,12 +13,15 @@ fn span(radius: u8) -> Int { 2 * Int(radius) + 1 }
 // A spot and a cell are in balance when the spot holds this many times as much paint.
 const stickiness = 8
 
+// A spot gives this many times less to the ridge than it would take from a cell.
+const ridge_divisor = 14
+
 // Returns a clean finger, which covers 2 * radius + 1 cells across.
 export fn Finger.new(radius: u8) -> Finger {
   Finger { radius, load: List.filled(span(radius) * span(radius), Wet {}) }
 }
 
-// Wipes the finger, and coats each spot that touches the canvas with this paint. About 20,000 in
+// Wipes the finger, and coats each spot that touches the canvas with this paint. About 40,000 in
 // all makes a thick trail, and no paint leaves the finger clean.
 export fn Finger.dip(edit self, coat: Wet) {
   radius = Int(@radius)
@@ -45,17 +48,30 @@ fn spot_at(radius: u8, across: Int, down: Int) -> Int {
 pub fn Finger.drag(edit self, line: Line, grid: Grid, edit wet: [Wet], edit dry: [Dry]) -> Region {
   proved require wet.size == grid.cell_count(), dry.size == wet.size
 
-  if line.from == line.to { return @press(line.to, whole / 2, grid, edit wet, edit dry) }
+  if line.from == line.to {
+    @press(line.to, whole / 2, grid, edit wet, edit dry)
+    return grid.around(line.to, @radius)
+  }
 
-  // A wider finger passes over each cell more times, so it takes less each time.
-  grip = whole / span(@radius)
-  (first, last) = line.steps_near(grid, @radius)
+  heading = line.heading()
+  grip = grip_for(@radius, heading)
+  (first, last) = line.steps_near(grid, reach(@radius))
   var changed = Region {}
   for step in first..=last {
-    changed = changed.joined(@press(line.point(step), grip, grid, edit wet, edit dry))
+    center = line.point(step)
+    @press(center, grip, grid, edit wet, edit dry)
+    @squeeze(center, heading, grip, grid, edit wet, edit dry)
+    changed = changed.joined(grid.around(center, reach(@radius)))
   }
 
   changed
+}
+
+// Returns the share of a cell's paint that a moving finger takes at each step. A cell is passed
+// over more times by a wider finger, and fewer on a diagonal, where the steps are longer.
+fn grip_for(radius: u8, heading: Heading) -> Share {
+  passes_in_256ths = span(radius) * max(heading.x.abs(), heading.y.abs())
+  if passes_in_256ths <= 256 { whole } else { whole * 256 / passes_in_256ths }
 }
 
 // Each spot trades paint with the cell under it. A spot that's off the canvas keeps what it has.
@@ -66,21 +82,76 @@ fn Finger.press(
   grid: Grid,
   edit wet: [Wet],
   edit dry: [Dry],
-) -> Region {
+) {
   proved require wet.size == grid.cell_count(), dry.size == wet.size
 
+  edge = rim(@radius)
   region = grid.around(center, @radius)
   for y in Int(region.top)..region.bottom {
     for x in Int(region.left)..region.right {
       (across, down) = (x - center.x, y - center.y)
+      inside = edge - across * across - down * down
+      if inside <= 0 { continue }
+
+      // The fingertip is round, so it presses more lightly near its rim.
+      share = if 4 * inside >= edge { grip } else { grip * 4 * inside / edge }
+      at = grid.index(x, y)
+      edit spot = @load[spot_at(@radius, across, down)]
+      paint.pick_up(edit spot, edit wet[at], share)
+      paint.lay(edit spot, edit wet[at], edit dry[at], share / stickiness)
+    }
+  }
+}
+
+// Each spot squeezes a little paint out to its own side of the trail. Half a finger's width of
+// paint lands in a narrow strip, and so piles up as a ridge.
+fn Finger.squeeze(
+  edit self,
+  center: Point,
+  heading: Heading,
+  grip: Share,
+  grid: Grid,
+  edit wet: [Wet],
+  edit dry: [Dry],
+) {
+  proved require wet.size == grid.cell_count(), dry.size == wet.size
+
+  radius = Int(@radius)
+  region = grid.around(center, reach(@radius))
+  for down in -radius..=radius {
+    for across in -radius..=radius {
       if across * across + down * down >= rim(@radius) { continue }
+
+      // A spot in the very middle has no side to go to.
+      aside = down * heading.x - across * heading.y
+      if aside == 0 { continue }
+
+      ahead = across * heading.x + down * heading.y
+      (to_across, to_down) = landing(@radius, heading, i32(ahead), i32(aside))
+      (x, y) = (center.x + to_across, center.y + to_down)
+      if not region.has(x, y) { continue }
 
       at = grid.index(x, y)
       edit spot = @load[spot_at(@radius, across, down)]
-      paint.pick_up(edit spot, edit wet[at], grip)
-      paint.lay(edit spot, edit wet[at], edit dry[at], grip / stickiness)
+      paint.lay(edit spot, edit wet[at], edit dry[at], grip / ridge_divisor)
     }
   }
-
-  region
 }
+
+// Returns where a spot's paint is squeezed to, from the finger's center. `ahead` and `aside` say
+// where the spot is, in 256ths of a cell. The ridge starts a little inside the rim, where the
+// finger presses lightly, so that no gap shows between it and the trail.
+fn landing(radius: u8, heading: Heading, ahead: i32, aside: i32) -> (Int, Int) {
+  ridge_start = Int(radius) * 208 + 256
+  (along, out) = (Int(ahead) / 2, aside / 3 + if aside < 0 { -ridge_start } else { ridge_start })
+  (
+    nearest_cell(along * heading.x - out * heading.y),
+    nearest_cell(along * heading.y + out * heading.x),
+  )
+}
+
+// Rounds 65,536ths of a cell to whole cells.
+fn nearest_cell(length: Int) -> Int { ((length >> 15) + 1) >> 1 }
+
+// How far from a finger's center its ridges can be.
+fn reach(radius: u8) -> u16 { u16(radius) + radius / 4 + 2 }

@@ -46,6 +46,8 @@ pub fn Grid.widened(self, region: Region, margin: u16) -> Region {
 
 pub fn Region.is_empty(self) -> Bool { @left >= @right or @top >= @bottom }
 
+pub fn Region.has(self, x: Int, y: Int) -> Bool { @left <= x < @right and @top <= y < @bottom }
+
 // Returns the smallest region that covers both.
 pub fn Region.joined(self, other: Region) -> Region {
   if other.is_empty() { return self }
@@ -65,6 +67,21 @@ pub data Line { from: Point, to: Point }
 fn Line.across(self) -> Int { Int(@to.x) - @from.x }
 fn Line.down(self) -> Int { Int(@to.y) - @from.y }
 fn Line.last_step(self) -> Int { max(@across().abs(), @down().abs()) }
+
+// A direction, as an arrow that's 256 long.
+pub data Heading { x: Component, y: Component }
+pub type Component = Int where -256 <= it <= 256
+
+pub fn Line.heading(self) -> Heading {
+  proved require @from != @to
+
+  (x, y) = (F64(@across()), F64(@down()))
+  scale = 256.0 / (x * x + y * y).sqrt()
+  Heading {
+    x: (x * scale).round().to_int_clamped(-256, 256),
+    y: (y * scale).round().to_int_clamped(-256, 256),
+  }
+}
 
 pub fn Line.point(self, step: Int) -> Point {
   proved require 1 <= step <= @last_step()

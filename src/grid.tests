@@ -50,3 +50,9 @@ test "an empty region adds nothing to another" {
   expect a.joined(Region {}) == a and Region {}.joined(a) == a
   expect a.joined(b) == Region { left: 4, top: 1, right: 8, bottom: 6 }
 }
+
+test "a heading is as long whichever way it points" {
+  expect line(5, 5, 2, 5).heading() == Heading { x: -256, y: 0 }
+  expect line(0, 0, 30, -40).heading() == Heading { x: 154, y: -205 }
+  expect line(i32.min_value(), 0, i32.max_value(), 1).heading() == Heading { x: 256, y: 0 }
+}
