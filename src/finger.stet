@@ -21,16 +21,28 @@ export fn Finger.new(radius: u8) -> Finger {
   Finger { radius, load: List.filled(span(radius) * span(radius), Wet {}) }
 }
 
-// Wipes the finger, and coats each spot that touches the canvas with this paint. About 40,000 in
-// all makes a thick trail, and no paint leaves the finger clean.
+// Wipes the finger, and coats it with this paint. Each spot gets the whole coat, or half of it in a
+// groove of the fingerprint. About 50,000 in all makes a thick trail, and none leaves it clean.
 export fn Finger.dip(edit self, coat: Wet) {
+  thin_coat = Wet { red: coat.red / 2, yellow: coat.yellow / 2, blue: coat.blue / 2 }
   radius = Int(@radius)
   for down in -radius..=radius {
     for across in -radius..=radius {
-      is_touching = across * across + down * down < rim(@radius)
-      @load[spot_at(@radius, across, down)] = if is_touching { coat } else { Wet {} }
+      edit spot = @load[spot_at(@radius, across, down)]
+      spot = if across * across + down * down >= rim(@radius) {
+        Wet {}
+      } else if is_in_groove(i16(across), i16(down)) {
+        thin_coat
+      } else {
+        coat
+      }
     }
   }
+}
+
+// The grooves are ovals, one inside another. They show in a tap, and draw out into streaks.
+fn is_in_groove(across: i16, down: i16) -> Bool {
+  (3 * Int(across) * across + 2 * Int(down) * down).isqrt() % 10 >= 6
 }
 
 // A spot touches the canvas if the square of its distance from the center is less than this.
