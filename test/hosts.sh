@@ -12,3 +12,6 @@ compile() {
 compile demo
 dist/demo > dist/demo.ppm
 test "$(wc -c < dist/demo.ppm)" -eq $((15 + 800 * 500 * 3))
+
+compile test
+dist/test

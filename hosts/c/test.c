@@ -1,0 +1,147 @@
+// Tests the built library as the game calls it, on a full-size screen, and prints how long it takes.
+#include <stdio.h>
+#include <stdlib.h>
+#include <string.h>
+#include <time.h>
+#include "fingerpaint.h"
+
+enum { WIDTH = 1920, HEIGHT = 1080, CELLS = WIDTH * HEIGHT, FINGERS = 10, COAT = 50000 };
+
+#define EXPECT(condition) \
+  do { \
+    if (!(condition)) { \
+      fprintf(stderr, "%s:%d: failed: %s\n", __FILE__, __LINE__, #condition); \
+      exit(1); \
+    } \
+  } while (0)
+
+typedef struct { uint64_t red, yellow, blue; } Totals;
+
+static const fingerpaint_Grid grid = {.width = WIDTH, .height = HEIGHT};
+static const fingerpaint_Wet pots[] = {{.red = COAT}, {.yellow = COAT}, {.blue = COAT}};
+
+static fingerpaint_Wet wet[CELLS];
+static fingerpaint_Dry dry[CELLS], dry_before[CELLS];
+static fingerpaint_Pixel pixels[CELLS], fresh_pixels[CELLS];
+static fingerpaint_Finger fingers[FINGERS];
+
+static fingerpaint_RegionOrProblem smear(const fingerpaint_Stroke *strokes, size_t count) {
+  return fingerpaint_smear(
+    &grid, (fingerpaint_MutableWetSlice){wet, CELLS}, (fingerpaint_MutableDrySlice){dry, CELLS},
+    (fingerpaint_MutableFingerSlice){fingers, FINGERS}, (fingerpaint_StrokeSlice){strokes, count},
+    (fingerpaint_MutablePixelSlice){pixels, CELLS});
+}
+
+static fingerpaint_NothingOrProblem shade(fingerpaint_Pixel *screen, size_t size) {
+  fingerpaint_Region everything = {.right = WIDTH, .bottom = HEIGHT};
+  return fingerpaint_shade(&grid, (fingerpaint_WetSlice){wet, CELLS}, (fingerpaint_DrySlice){dry, CELLS},
+    &everything, (fingerpaint_MutablePixelSlice){screen, size});
+}
+
+static void count_wet(Totals *totals, const fingerpaint_Wet *cells, size_t count) {
+  for (size_t i = 0; i < count; i++) {
+    EXPECT(!(cells[i].red && cells[i].yellow && cells[i].blue));
+    totals->red += cells[i].red, totals->yellow += cells[i].yellow, totals->blue += cells[i].blue;
+  }
+}
+
+static Totals count_paint(void) {
+  Totals totals = {0};
+  count_wet(&totals, wet, CELLS);
+  for (int i = 0; i < FINGERS; i++) count_wet(&totals, fingers[i].load.data, fingers[i].load.size);
+  for (int i = 0; i < CELLS; i++) totals.red += dry[i].red, totals.yellow += dry[i].yellow, totals.blue += dry[i].blue;
+  return totals;
+}
+
+static Totals remember_paint(void) {
+  memcpy(dry_before, dry, sizeof dry);
+  return count_paint();
+}
+
+static void expect_rules_kept(Totals before) {
+  Totals after = count_paint();
+  EXPECT(after.red == before.red && after.yellow == before.yellow && after.blue == before.blue);
+  for (int i = 0; i < CELLS; i++) {
+    EXPECT(dry[i].red >= dry_before[i].red && dry[i].yellow >= dry_before[i].yellow && dry[i].blue >= dry_before[i].blue);
+  }
+
+  EXPECT(shade(fresh_pixels, CELLS).kind == fingerpaint_NothingOrProblem_ok);
+  EXPECT(memcmp(pixels, fresh_pixels, sizeof pixels) == 0);
+}
+
+static double milliseconds_since(clock_t start) { return (clock() - start) * 1000.0 / CLOCKS_PER_SEC; }
+
+static int random_between(int low, int high) {
+  static uint64_t state = 1;
+  state = state * 6364136223846793005u + 1442695040888963407u;
+  return low + (int)((state >> 33) % (uint64_t)(high - low + 1));
+}
+
+// Each finger moves up to 30 cells across and down in a frame, and is dipped again every 20 frames.
+static void test_scribbling(int count) {
+  enum { ROUNDS = 12, FRAMES = 20 };
+  double elapsed = 0;
+  for (int round = 0; round < ROUNDS; round++) {
+    fingerpaint_Stroke strokes[FINGERS];
+    for (int i = 0; i < count; i++) {
+      fingerpaint_Finger_dip(&fingers[i], &pots[(round + i) % 3]);
+      strokes[i] = (fingerpaint_Stroke){.finger = i, .to = {random_between(0, WIDTH), random_between(0, HEIGHT)}};
+    }
+
+    Totals before = remember_paint();
+    clock_t start = clock();
+    for (int frame = 0; frame < FRAMES; frame++) {
+      for (int i = 0; i < count; i++) {
+        strokes[i].from = strokes[i].to;
+        strokes[i].to.x += random_between(-30, 30), strokes[i].to.y += random_between(-30, 30);
+      }
+      EXPECT(smear(strokes, count).kind == fingerpaint_RegionOrProblem_ok);
+    }
+    elapsed += milliseconds_since(start);
+    expect_rules_kept(before);
+  }
+  printf("scribbling with %d of the fingers: %.1f ms a frame\n", count, elapsed / (ROUNDS * FRAMES));
+}
+
+static void test_widest_finger_on_longest_stroke(void) {
+  fingerpaint_drop_Finger(&fingers[0]);
+  fingers[0] = fingerpaint_Finger_new(UINT8_MAX);
+  fingerpaint_Finger_dip(&fingers[0], &(fingerpaint_Wet){.red = UINT16_MAX, .blue = UINT16_MAX});
+
+  Totals before = remember_paint();
+  clock_t start = clock();
+  fingerpaint_Stroke stroke = {.from = {INT32_MIN, INT32_MIN}, .to = {INT32_MAX, INT32_MAX}};
+  fingerpaint_RegionOrProblem shaded = smear(&stroke, 1);
+  printf("the widest finger on the longest stroke: %.0f ms\n", milliseconds_since(start));
+  EXPECT(shaded.kind == fingerpaint_RegionOrProblem_ok && shaded.ok.top == 0 && shaded.ok.bottom == HEIGHT);
+  EXPECT(wet[500 * WIDTH + 500].blue > 0);
+  expect_rules_kept(before);
+}
+
+static void test_mistakes(void) {
+  fingerpaint_RegionOrProblem shaded = smear(&(fingerpaint_Stroke){.finger = FINGERS}, 1);
+  EXPECT(shaded.kind == fingerpaint_RegionOrProblem_failed && shaded.failed == fingerpaint_Problem_unknown_finger);
+
+  fingerpaint_NothingOrProblem refused = shade(pixels, CELLS - 1);
+  EXPECT(refused.kind == fingerpaint_NothingOrProblem_failed && refused.failed == fingerpaint_Problem_wrong_grid_size);
+
+  // Mud that the game makes itself is stopped on its way in.
+  fingerpaint_Wet mud = {.red = 1, .yellow = 1, .blue = 1};
+  wet[CELLS - 1] = mud;
+  EXPECT(fingerpaint_TRY(NULL, smear(NULL, 0)) != fingerpaint_RETURNED);
+  wet[CELLS - 1] = (fingerpaint_Wet){0};
+  EXPECT(fingerpaint_TRY(NULL, smear(NULL, 0)) == fingerpaint_RETURNED);
+  fingers[1].load.data[0] = mud;
+  EXPECT(fingerpaint_TRY(NULL, smear(NULL, 0)) != fingerpaint_RETURNED);
+}
+
+int main(void) {
+  for (int i = 0; i < FINGERS; i++) fingers[i] = fingerpaint_Finger_new(20);
+  EXPECT(shade(pixels, CELLS).kind == fingerpaint_NothingOrProblem_ok);
+
+  test_scribbling(1);
+  test_scribbling(FINGERS);
+  test_widest_finger_on_longest_stroke();
+  test_mistakes();
+  for (int i = 0; i < FINGERS; i++) fingerpaint_drop_Finger(&fingers[i]);
+}
