@@ -5,7 +5,7 @@ must not panic
 
 import ./src/finger { Finger }
 import ./src/grid { Grid, Line, Point, Region }
-import ./src/paint { Dry, Wet }
+import ./src/paint { Dry, Primary, Wet, dry_total, stays_put, wet_total }
 import ./src/shading { Pixel, light_reach }
 
 // A finger's move, from where it was to where it is. `finger` is an index into the fingers. If the
@@ -13,6 +13,12 @@ import ./src/shading { Pixel, light_reach }
 pub data Stroke { finger: u32, from: Point, to: Point }
 
 pub type Problem = wrong_grid_size | unknown_finger
+
+spec fn total(wet: [Wet], dry: [Dry], fingers: [Finger], primary: Primary) -> Int {
+  wet_total(wet, primary)
+    + dry_total(dry, primary)
+    + fingers.sum(tip => wet_total(tip.load, primary))
+}
 
 // Makes the strokes in order, and shades the pixels that they change. Returns a region that has all
 // of those, for the game to copy to the screen.
@@ -24,6 +30,35 @@ export fn smear(
   strokes: [Stroke],
   edit pixels: [Pixel],
 ) -> Region fails Problem {
+  // No paint is made or lost, wherever the strokes go.
+  claim every primary: Primary {
+    total(wet, dry, fingers, primary) == old total(wet, dry, fingers, primary)
+  }
+
+  // No wet paint is mud.
+  claim every cell in wet {
+    any primary: Primary { cell.amount(primary) == 0 }
+  }
+
+  claim every tip in fingers {
+    every spot in tip.load {
+      any primary: Primary { spot.amount(primary) == 0 }
+    }
+  }
+
+  // Dry paint never moves.
+  claim stays_put(old dry, dry)
+
+  // Only the game's own mistakes are refused, and then nothing changes.
+  claim succeeds
+    == (wet.size == Int(grid.width) * grid.height
+      and dry.size == wet.size
+      and pixels.size == wet.size
+      and every stroke in strokes { stroke.finger < fingers.size })
+  claim if fails {
+    wet == old wet and dry == old dry and fingers == old fingers and pixels == old pixels
+  }
+
   check_sizes(grid, wet.size, dry.size, pixels.size)
   if strokes.any(stroke => stroke.finger >= fingers.size) { fail :unknown_finger }
 

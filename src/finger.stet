@@ -1,7 +1,7 @@
 // A fingertip, and what it does to the paint under it.
 
 import ./grid { Grid, Heading, Line, Point, Region }
-import ./paint { Dry, Share, Wet, whole }
+import ./paint { Dry, Primary, Share, Wet, dry_total, stays_put, wet_total, whole }
 
 // A finger's load is a square of spots, one for each cell under it, stored row by row. Each spot
 // has paint of its own, which is why a smear has streaks. Only the circle inside the square touches
@@ -9,6 +9,10 @@ import ./paint { Dry, Share, Wet, whole }
 pub data Finger { radius: u8, load: List<Wet> } where load.size == span(radius) * span(radius)
 
 fn span(radius: u8) -> Int { 2 * Int(radius) + 1 }
+
+spec fn total(load: [Wet], wet: [Wet], dry: [Dry], primary: Primary) -> Int {
+  wet_total(load, primary) + wet_total(wet, primary) + dry_total(dry, primary)
+}
 
 // A spot and a cell are in balance when the spot holds this many times as much paint.
 const stickiness = 8
@@ -59,6 +63,11 @@ fn spot_at(radius: u8, across: Int, down: Int) -> Int {
 // every cell that it changed.
 pub fn Finger.drag(edit self, line: Line, grid: Grid, edit wet: [Wet], edit dry: [Dry]) -> Region {
   proved require wet.size == grid.cell_count(), dry.size == wet.size
+  claim every primary: Primary {
+    total(@load, wet, dry, primary) == old total(@load, wet, dry, primary)
+  }
+
+  claim stays_put(old dry, dry)
 
   if line.from == line.to {
     @press(line.to, whole / 2, grid, edit wet, edit dry)
@@ -96,6 +105,11 @@ fn Finger.press(
   edit dry: [Dry],
 ) {
   proved require wet.size == grid.cell_count(), dry.size == wet.size
+  claim every primary: Primary {
+    total(@load, wet, dry, primary) == old total(@load, wet, dry, primary)
+  }
+
+  claim stays_put(old dry, dry)
 
   edge = rim(@radius)
   region = grid.around(center, @radius)
@@ -127,6 +141,11 @@ fn Finger.squeeze(
   edit dry: [Dry],
 ) {
   proved require wet.size == grid.cell_count(), dry.size == wet.size
+  claim every primary: Primary {
+    total(@load, wet, dry, primary) == old total(@load, wet, dry, primary)
+  }
+
+  claim stays_put(old dry, dry)
 
   radius = Int(@radius)
   region = grid.around(center, reach(@radius))

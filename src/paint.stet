@@ -43,6 +43,21 @@ pub fn Dry.amount(self, primary: Primary) -> Int {
   }
 }
 
+pub spec fn wet_total(cells: [Wet], primary: Primary) -> Int {
+  cells.sum(cell => cell.amount(primary))
+}
+
+pub spec fn dry_total(cells: [Dry], primary: Primary) -> Int {
+  cells.sum(cell => cell.amount(primary))
+}
+
+// No cell has lost any of its dry paint.
+pub spec fn stays_put(before: [Dry], after: [Dry]) -> Bool {
+  after.size == before.size and every at in 0..before.size {
+    every primary: Primary { after[at].amount(primary) >= before[at].amount(primary) }
+  }
+}
+
 pub fn Wet.thickness(self) -> Int { Int(@red) + @yellow + @blue }
 
 // Returns the color that's seen when this paint lies on a dry surface. Where the surface shows
