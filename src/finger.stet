@@ -80,9 +80,12 @@ pub fn Finger.drag(edit self, line: Line, grid: Grid, edit wet: [Wet], edit dry:
   var changed = Region {}
   for step in first..=last {
     center = line.point(step)
+    within_reach = grid.around(center, reach(@radius))
+    if within_reach.is_empty() { continue }
+
     @press(center, grip, grid, edit wet, edit dry)
     @squeeze(center, heading, grip, grid, edit wet, edit dry)
-    changed = changed.joined(grid.around(center, reach(@radius)))
+    changed = changed.joined(within_reach)
   }
 
   changed
