@@ -200,6 +200,29 @@ test "the rules hold through any play" (ground: Wet, crust: Dry, plays: List<Pla
   }
 }
 
+test "two primaries never dry, however they're stirred" (moves: List<Move>) {
+  (first, second) = each(
+    (Wet { red: 9000 }, Wet { yellow: 9000 }),
+    (Wet { yellow: 9000 }, Wet { blue: 9000 }),
+    (Wet { blue: 9000 }, Wet { red: 9000 }),
+  )
+  var easel = Easel(13, 10, 0, first)
+  easel.fingers.extend([Finger.new(2), Finger.new(5)])
+  easel.fingers[0].dip(second)
+  easel.fingers[1].dip(second)
+  _ = easel.smear(moves.map(m => move(m.x0, m.y0, m.x1, m.y1, m.finger)))
+  expect easel.dry.all(cell => cell == Dry {})
+}
+
+test "any stroke keeps the rules, even on a canvas with no room" (from: Point, to: Point) {
+  var easel = Easel(each(u16(0), 1, 7), each(u16(0), 1, 5), 2, Wet { red: 500, yellow: 500 })
+  easel.fingers[0].dip(Wet { blue: 65_535 })
+  easel.pixels = easel.shaded_afresh()
+  before = copy easel
+  shaded = easel.smear([Stroke { finger: 0, from, to }])
+  expect_rules_kept(before, easel, shaded)
+}
+
 fn expect_rules_kept(before: Easel, after: Easel, shaded: Region) {
   expect after.totals() == before.totals()
   expect after.pixels == after.shaded_afresh()
