@@ -1,3 +1,70 @@
 # fingerpaint
+Finger paint that smears and never turns brown, as a library for a game written in C.
 
-A library that smears finger paint for a game written in C. SPEC.md says what it's to do, and NOTES.md has its rules.
+A finger picks up wet paint, drags it along and leaves a ridge on each side of its trail. Two primaries mix. Where a third would join them, the older paint dries underneath, and the new paint lies on top. The game keeps the touch input, the screen and all of the state.
+
+## Build it, and see a picture
+```sh
+stet release fingerpaint.stet --lib c -o dist/c
+cc -O2 -iquote dist/c hosts/c/demo.c dist/c/fingerpaint_rt.c dist/c/libfingerpaint.a -pthread -lm -o dist/demo
+dist/demo > dist/demo.ppm
+```
+[hosts/c/demo.c](hosts/c/demo.c) stands in for the game, and paints swirls and waves. [test/hosts.sh](test/hosts.sh) runs it, and the tests in C.
+
+## Call it
+```c
+#include <stdio.h>
+#include "fingerpaint.h"
+
+enum { WIDTH = 320, HEIGHT = 200, CELLS = WIDTH * HEIGHT };
+static fingerpaint_Wet wet[CELLS];  // Zeros are blank paper.
+static fingerpaint_Dry dry[CELLS];
+static fingerpaint_Pixel pixels[CELLS];  // Red, green, blue and alpha, a byte each.
+
+int main(void) {
+  fingerpaint_Grid grid = {.width = WIDTH, .height = HEIGHT};
+  fingerpaint_MutablePixelSlice screen = {pixels, CELLS};
+
+  // At the start, shade the whole canvas.
+  fingerpaint_NothingOrProblem blank = fingerpaint_shade(
+    &grid, (fingerpaint_WetSlice){wet, CELLS}, (fingerpaint_DrySlice){dry, CELLS},
+    &(fingerpaint_Region){.right = WIDTH, .bottom = HEIGHT}, screen);
+  if (blank.kind != fingerpaint_NothingOrProblem_ok) return 1;
+
+  fingerpaint_Finger finger = fingerpaint_Finger_new(20);
+  fingerpaint_Finger_dip(&finger, &(fingerpaint_Wet){.red = 50000});
+
+  // In each frame, pass the latest strokes. This one runs off the edge.
+  fingerpaint_Stroke stroke = {.finger = 0, .from = {100, 100}, .to = {400, 100}};
+  fingerpaint_RegionOrProblem shaded = fingerpaint_smear(
+    &grid, (fingerpaint_MutableWetSlice){wet, CELLS}, (fingerpaint_MutableDrySlice){dry, CELLS},
+    (fingerpaint_MutableFingerSlice){&finger, 1}, (fingerpaint_StrokeSlice){&stroke, 1}, screen);
+  if (shaded.kind != fingerpaint_RegionOrProblem_ok) return 1;
+
+  printf("Redraw columns %d to %d.\n", shaded.ok.left, shaded.ok.right - 1);  // 73 to 319
+  fingerpaint_drop_Finger(&finger);
+}
+```
+- **Grids** are stored row by row, with one pixel for each cell. A wet cell holds up to 65,535 of each primary, and 1,024 in all hides what's under it.
+- **A finger** has a radius of 0 to 255 cells, and a `load` with one spot of paint for each cell under it. `dip` replaces the load, so it's how paint comes into the game. The load is allocated, so make each finger by `Finger_new`, and not by copying another, and drop it once.
+- **Strokes** are made in order. Send a tap, whose `from` and `to` are the same, when a finger touches down, and then start each stroke where the last one ended.
+- **You can write to the grids yourself,** to pour paint or clear the page. Then `shade` that region, with a margin of one cell. Dry paint is drawn from its `surface`, and not from its amounts.
+- **Mistakes.** A grid of the wrong size, or a stroke by a finger that you didn't pass, is returned as a `Problem`. Data that breaks a rule in the header, such as a wet cell with all three primaries, is checked on every call, and aborts the process unless the call is inside `fingerpaint_TRY`.
+
+On one core and a 1920 × 1080 canvas, a frame took 1.4 ms with one scribbling finger of radius 20, and 11 ms with ten. About 0.9 ms of that is the check of the wet grid, so skip frames that have no strokes. The work for each cell that a finger moves grows with the square of its radius, and at 255 a stroke across the whole canvas took 7 s.
+
+## What's proved
+For any canvas and fingers that pass the check on the way in, and any strokes, even off the edge:
+- A smear leaves the same amount of each primary in the wet grid, the dry grid and the fingers together.
+- After it, no wet cell and no spot of a finger holds all three primaries.
+- No cell ever has less dry paint of any primary than it had before the smear.
+- A smear is refused only for the two `Problem`s above, and then it changes nothing.
+- No call overflows a number or reads outside a grid.
+
+Each time a spot lays paint in a cell, it's proved that paint dries only if the two hold all three primaries between them, and that it's then all of the cell's older paint that dries.
+
+## What's only tested
+- That paint does move: it's picked up, dragged, mixed and piled into ridges.
+- That a smear shades every pixel that it affects, and returns a region that covers them.
+- The colors, and that no pixel looks brown or gray.
+- The calls from C.

@@ -3,7 +3,7 @@
 import ./grid { Grid, Heading, Line, Point, Region }
 import ./paint { Dry, Primary, Share, Wet, dry_total, stays_put, wet_total, whole }
 
-// A finger's load is a square of spots, one for each cell under it, stored row by row. Each spot
+// A finger's load is a square of spots, 2 * radius + 1 on a side, stored row by row. Each spot
 // has paint of its own, which is why a smear has streaks. Only the circle inside the square touches
 // the canvas.
 pub data Finger { radius: u8, load: List<Wet> } where load.size == span(radius) * span(radius)
@@ -26,7 +26,8 @@ export fn Finger.new(radius: u8) -> Finger {
 }
 
 // Wipes the finger, and coats it with this paint. Each spot gets the whole coat, or half of it in a
-// groove of the fingerprint. About 50,000 in all makes a thick trail, and none leaves it clean.
+// groove of the fingerprint. About 50,000 in all makes a thick trail, and a coat of 0 just wipes
+// it.
 export fn Finger.dip(edit self, coat: Wet) {
   thin_coat = Wet { red: coat.red / 2, yellow: coat.yellow / 2, blue: coat.blue / 2 }
   radius = Int(@radius)
