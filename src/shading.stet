@@ -10,8 +10,8 @@ const paper = Pixel { red: 255, green: 252, blue: 245 }
 const red = Pixel { red: 238, green: 36, blue: 52 }
 const orange = Pixel { red: 255, green: 140, blue: 20 }
 const yellow = Pixel { red: 255, green: 224, blue: 24 }
-const green = Pixel { red: 44, green: 196, blue: 76 }
-const blue = Pixel { red: 24, green: 108, blue: 240 }
+const green = Pixel { red: 24, green: 200, blue: 76 }
+const blue = Pixel { red: 8, green: 108, blue: 240 }
 const purple = Pixel { red: 150, green: 56, blue: 210 }
 
 // How far a slope can take a color toward white, or toward its shadow, in 256ths.

@@ -30,7 +30,7 @@ test "primaries mix as they do in a paint box" {
 }
 
 test "paper shows through thin paint" {
-  expect row([Wet { blue: 512 }]) == [Pixel { red: 139, green: 180, blue: 242 }]
+  expect row([Wet { blue: 512 }]) == [Pixel { red: 131, green: 180, blue: 242 }]
 }
 
 test "dry paint shows its surface, unless wet paint covers it" {
@@ -71,4 +71,9 @@ test "no thin layer looks muddy, on any surface or slope" {
 test "a shadow doesn't turn pale paint gray" {
   wet = [Wet {}, Wet { yellow: 283, blue: 27 }, Wet {}]
   expect not row(wet, Dry { surface: Tint { red: 144, blue: 104 } }).any(is_muddy)
+}
+
+test "the deepest shadow doesn't turn thin teal gray, or lime olive" {
+  paint = each(Wet { yellow: 76, blue: 252 }, Wet { yellow: 911, blue: 88 })
+  expect not row([Wet { red: 65_535 }, paint, paint]).any(is_muddy)
 }
