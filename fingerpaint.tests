@@ -152,6 +152,26 @@ test "a finger that runs off the edge brings its paint back with it" {
   expect easel.totals() == before
 }
 
+test "a finger that passes just outside the edge keeps its paint" {
+  var easel = Easel(40, 20, 6)
+  easel.fingers[0].dip(Wet { red: 40_000 })
+  before = copy easel
+  stroke = each(move(0, -7, 39, -7), move(0, 26, 39, 26), move(-7, 0, -7, 19), move(46, 0, 46, 19))
+  expect easel.smear([stroke]).is_empty()
+  expect easel == before
+}
+
+test "the half of a finger that's off the canvas keeps its paint" {
+  var easel = Easel(40, 20, 6)
+  easel.fingers[0].dip(Wet { red: 40_000 })
+  load = copy easel.fingers[0].load
+  _ = easel.smear([move(-20, 10, 0, 10)])
+  for at, spot in easel.fingers[0].load {
+    is_off_canvas = at % 13 < 6
+    expect (spot == load[at]) == (is_off_canvas or load[at] == Wet {})
+  }
+}
+
 test "it makes no difference how a drag is cut into strokes" {
   var whole = Easel(30, 30, 3, Wet { yellow: 2000 })
   whole.fingers[0].dip(Wet { red: 20_000 })

@@ -77,16 +77,15 @@ pub fn Finger.drag(edit self, line: Line, grid: Grid, edit wet: [Wet], edit dry:
 
   heading = line.heading()
   grip = grip_for(@radius, heading)
-  (first, last) = line.steps_near(grid, reach(@radius))
+  (first, last) = line.steps_near(grid, @radius)
   var changed = Region {}
   for step in first..=last {
     center = line.point(step)
-    within_reach = grid.around(center, reach(@radius))
-    if within_reach.is_empty() { continue }
+    if grid.around(center, @radius).is_empty() { continue }
 
     @press(center, grip, grid, edit wet, edit dry)
     @squeeze(center, heading, grip, grid, edit wet, edit dry)
-    changed = changed.joined(within_reach)
+    changed = changed.joined(grid.around(center, reach(@radius)))
   }
 
   changed
@@ -134,7 +133,8 @@ fn Finger.press(
 }
 
 // Each spot squeezes a little paint out to its own side of the trail. Half a finger's width of
-// paint lands in a narrow strip, and so piles up as a ridge.
+// paint lands in a narrow strip, and so piles up as a ridge. A spot that's off the canvas isn't
+// pressed against anything, so it keeps what it has.
 fn Finger.squeeze(
   edit self,
   center: Point,
@@ -151,10 +151,10 @@ fn Finger.squeeze(
 
   claim stays_put(old dry, dry)
 
-  radius = Int(@radius)
+  under = grid.around(center, @radius)
   region = grid.around(center, reach(@radius))
-  for down in -radius..=radius {
-    for across in -radius..=radius {
+  for down in Int(under.top) - center.y..Int(under.bottom) - center.y {
+    for across in Int(under.left) - center.x..Int(under.right) - center.x {
       if across * across + down * down >= rim(@radius) { continue }
 
       // A spot in the very middle has no side to go to.
