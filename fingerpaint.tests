@@ -87,6 +87,14 @@ test "a dipped finger leaves a trail that fades as its paint runs out" {
   expect easel.fingers[0] == Finger.new(3)
 }
 
+test "even the rim of a wide finger comes clean" {
+  // On a diagonal, this radius has two spots that barely touch, and have no side to squeeze to.
+  var easel = Easel(200, 200, 49)
+  easel.fingers[0].dip(Wet { red: 2 })
+  _ = easel.smear([move(50, 50, 149, 149)])
+  expect easel.fingers[0].load.count(spot => spot != Wet {}) == 0
+}
+
 test "a clean finger picks up paint, and drags it the way that it's going" {
   var easel = Easel(80, 21, 4)
   for y in 0..21 {

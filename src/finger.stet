@@ -127,7 +127,9 @@ fn Finger.press(
       at = grid.index(x, y)
       edit spot = @load[spot_at(@radius, across, down)]
       paint.pick_up(edit spot, edit wet[at], share)
-      paint.lay(edit spot, edit wet[at], edit dry[at], share / stickiness)
+
+      // However lightly a spot touches, it lays something, or it would never come clean.
+      paint.lay(edit spot, edit wet[at], edit dry[at], max(share / stickiness, 1))
     }
   }
 }
