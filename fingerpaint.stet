@@ -20,6 +20,10 @@ spec fn total(wet: [Wet], dry: [Dry], fingers: [Finger], primary: Primary) -> In
     + fingers.sum(tip => wet_total(tip.load, primary))
 }
 
+spec fn is_named(finger: Int, strokes: [Stroke]) -> Bool {
+  any stroke in strokes { stroke.finger == finger }
+}
+
 // Makes the strokes in order, and shades the pixels that they change. Returns a region that has all
 // of those, for the game to copy to the screen.
 export fn smear(
@@ -48,6 +52,11 @@ export fn smear(
 
   // Dry paint never moves.
   claim stays_put(old dry, dry)
+
+  // A finger that has no stroke keeps its load, and no finger changes its size.
+  claim every i, tip in fingers {
+    tip.radius == (old fingers)[i].radius and (tip == (old fingers)[i] or is_named(i, strokes))
+  }
 
   // Only the game's own mistakes are refused, and then nothing changes.
   claim succeeds

@@ -190,6 +190,23 @@ test "it makes no difference how a drag is cut into strokes" {
   expect cut.wet == whole.wet and cut.fingers == whole.fingers
 }
 
+test "each stroke is made by the finger that it names" {
+  var easel = Easel(40, 9, 0)
+  easel.fingers = [0, 1, 2, 3].map(radius => Finger.new(u8(radius)))
+  coats = [Wet { red: 9000 }, Wet { yellow: 9000 }, Wet { blue: 9000 }, Wet { red: 900, blue: 900 }]
+  for i, coat in coats { easel.fingers[i].dip(coat) }
+
+  // The same stroke is made by that finger alone, on another canvas.
+  named = each(0..4)
+  var alone = Easel { ..easel, fingers: [easel.fingers[named]] }
+  _ = alone.smear([move(4, 4, 30, 4)])
+
+  var fingers_after = copy easel.fingers
+  fingers_after[named] = alone.fingers[0]
+  _ = easel.smear([move(4, 4, 30, 4, finger: u32(named))])
+  expect easel == Easel { ..alone, fingers: fingers_after }
+}
+
 test "a frame that's refused changes nothing" {
   var easel = Easel(9, 9, 2, Wet { yellow: 2000 })
   before = copy easel
@@ -207,7 +224,9 @@ type Hand = u32 where it < 3
 data Move { finger: Hand, x0: Near, y0: Near, x1: Near, y1: Near }
 type Play = dip(Hand, Wet) | frame(List<Move>)
 
-test "the rules hold through any play" (ground: Wet, crust: Dry, plays: List<Play>) {
+fn Move.stroke(self) -> Stroke { move(@x0, @y0, @x1, @y1, @finger) }
+
+fn Easel.with_three_fingers(ground: Wet, crust: Dry = Dry {}) -> Easel {
   var easel = Easel(13, 10, 0, ground)
   easel.dry.fill(crust)
   easel.fingers.extend([Finger.new(2), Finger.new(5)])
@@ -215,17 +234,34 @@ test "the rules hold through any play" (ground: Wet, crust: Dry, plays: List<Pla
   easel.fingers[1].dip(Wet { yellow: 20_000 })
   easel.fingers[2].dip(Wet { blue: 20_000 })
   easel.pixels = easel.shaded_afresh()
+  easel
+}
 
+test "the rules hold through any play" (ground: Wet, crust: Dry, plays: List<Play>) {
+  var easel = Easel.with_three_fingers(ground, crust)
   for play in plays {
     match play {
       :dip(hand, coat) => easel.fingers[Int(hand)].dip(coat)
       :frame(moves) => {
         before = copy easel
-        shaded = easel.smear(moves.map(m => move(m.x0, m.y0, m.x1, m.y1, m.finger)))
+        shaded = easel.smear(moves.map(m => m.stroke()))
         expect_rules_kept(before, easel, shaded)
       }
     }
   }
+}
+
+test "a frame is its strokes in order, each made by its own finger alone" (moves: List<Move>) {
+  var easel = Easel.with_three_fingers(Wet { yellow: 2000 })
+  var model = copy easel, fingers = copy easel.fingers
+  for m in moves {
+    model.fingers = [fingers[Int(m.finger)]]
+    _ = model.smear([move(m.x0, m.y0, m.x1, m.y1)])
+    fingers[Int(m.finger)] = model.fingers[0]
+  }
+
+  _ = easel.smear(moves.map(m => m.stroke()))
+  expect easel == Easel { ..model, fingers }
 }
 
 test "two primaries never dry, however they're stirred" (moves: List<Move>) {
@@ -238,7 +274,7 @@ test "two primaries never dry, however they're stirred" (moves: List<Move>) {
   easel.fingers.extend([Finger.new(2), Finger.new(5)])
   easel.fingers[0].dip(second)
   easel.fingers[1].dip(second)
-  _ = easel.smear(moves.map(m => move(m.x0, m.y0, m.x1, m.y1, m.finger)))
+  _ = easel.smear(moves.map(m => m.stroke()))
   expect easel.dry.all(cell => cell == Dry {})
 }
 
