@@ -3,7 +3,7 @@
 // A panic would end the game, so a release has to prove every index and sum.
 must not panic
 
-import ./src/finger { Finger }
+import ./src/finger { Finger, can_reach }
 import ./src/grid { Grid, Line, Point, Region }
 import ./src/paint { Dry, Primary, Wet, dry_total, stays_put, wet_total }
 import ./src/shading { Pixel, light_reach }
@@ -22,6 +22,18 @@ spec fn total(wet: [Wet], dry: [Dry], fingers: [Finger], primary: Primary) -> In
 
 spec fn is_named(finger: Int, strokes: [Stroke]) -> Bool {
   any stroke in strokes { stroke.finger == finger }
+}
+
+spec fn is_reached(at: Int, grid: Grid, fingers: [Finger], strokes: [Stroke]) -> Bool {
+  any stroke in strokes {
+    stroke.finger < fingers.size
+      and can_reach(
+        fingers[stroke.finger].radius,
+        Line { from: stroke.from, to: stroke.to },
+        grid,
+        at,
+      )
+  }
 }
 
 // Makes the strokes in order, and shades the pixels that they change. Returns a region that has all
@@ -56,6 +68,14 @@ export fn smear(
   // A finger that has no stroke keeps its load, and no finger changes its size.
   claim every i, tip in fingers {
     tip.radius == (old fingers)[i].radius and (tip == (old fingers)[i] or is_named(i, strokes))
+  }
+
+  // Paint that's far from every stroke stays as it is.
+  claim if succeeds {
+    every at in 0..wet.size {
+      (wet[at] == (old wet)[at] and dry[at] == (old dry)[at])
+        or is_reached(at, grid, old fingers, strokes)
+    }
   }
 
   // Only the game's own mistakes are refused, and then nothing changes.

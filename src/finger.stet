@@ -1,6 +1,6 @@
 // A fingertip, and what it does to the paint under it.
 
-import ./grid { Grid, Heading, Line, Point, Region }
+import ./grid { Grid, Heading, Line, Point, Region, passes_near_point }
 import ./paint { Dry, Primary, Share, Wet, dry_total, stays_put, wet_total, whole }
 
 // A finger's load is a square of spots, 2 * radius + 1 on a side, stored row by row. Each spot
@@ -12,6 +12,11 @@ fn span(radius: u8) -> Int { 2 * Int(radius) + 1 }
 
 spec fn total(load: [Wet], wet: [Wet], dry: [Dry], primary: Primary) -> Int {
   wet_total(load, primary) + wet_total(wet, primary) + dry_total(dry, primary)
+}
+
+// A finger on this line comes near enough to the cell to touch it, or to leave a ridge there.
+pub spec fn can_reach(radius: Int, line: Line, grid: Grid, at: Int) -> Bool {
+  line.passes(grid.x_of(at), grid.y_of(at), radius + radius / 4 + 2)
 }
 
 // A spot and a cell are in balance when the spot holds this many times as much paint.
@@ -69,6 +74,10 @@ pub fn Finger.drag(edit self, line: Line, grid: Grid, edit wet: [Wet], edit dry:
   }
 
   claim stays_put(old dry, dry)
+  claim every at in 0..wet.size {
+    (wet[at] == (old wet)[at] and dry[at] == (old dry)[at])
+      or (grid.is_in(result, at) and can_reach(@radius, line, grid, at))
+  }
 
   if line.from == line.to {
     @press(line.to, whole / 2, grid, edit wet, edit dry)
@@ -80,8 +89,19 @@ pub fn Finger.drag(edit self, line: Line, grid: Grid, edit wet: [Wet], edit dry:
   (first, last) = line.steps_near(grid, @radius)
   var changed = Region {}
   for step in first..=last {
+    invariant every at in 0..wet.size {
+      (wet[at] == (old wet)[at] and dry[at] == (old dry)[at])
+        or (grid.is_in(changed, at) and can_reach(@radius, line, grid, at))
+    }
+
     center = line.point(step)
     if grid.around(center, @radius).is_empty() { continue }
+
+    prove every at in 0..wet.size {
+      if grid.is_near(center, reach(@radius), at) { can_reach(@radius, line, grid, at) }
+    } by {
+      passes_near_point(line, center, grid.x_of(at), grid.y_of(at), reach(@radius))
+    }
 
     @press(center, grip, grid, edit wet, edit dry)
     @squeeze(center, heading, grip, grid, edit wet, edit dry)
@@ -113,6 +133,9 @@ fn Finger.press(
   }
 
   claim stays_put(old dry, dry)
+  claim every at in 0..wet.size {
+    (wet[at] == (old wet)[at] and dry[at] == (old dry)[at]) or grid.is_near(center, @radius, at)
+  }
 
   edge = rim(@radius)
   region = grid.around(center, @radius)
@@ -152,6 +175,10 @@ fn Finger.squeeze(
   }
 
   claim stays_put(old dry, dry)
+  claim every at in 0..wet.size {
+    (wet[at] == (old wet)[at] and dry[at] == (old dry)[at])
+      or grid.is_near(center, reach(@radius), at)
+  }
 
   under = grid.around(center, @radius)
   region = grid.around(center, reach(@radius))

@@ -16,8 +16,33 @@ pub fn Grid.cell_count(self) -> Int { Int(@width) * Int(@height) }
 pub fn Grid.index(self, x: Int, y: Int) -> Int {
   proved require 0 <= x < @width, 0 <= y < @height
   claim 0 <= result < @cell_count()
+  claim @x_of(result) == x and @y_of(result) == y
 
+  proof index_splits(y, x, @width)
   y * Int(@width) + x
+}
+
+// Where the cell with this index is.
+pub spec fn Grid.x_of(self, at: Int) -> Int {
+  if @width == 0 { 0 } else { at % @width }
+}
+
+pub spec fn Grid.y_of(self, at: Int) -> Int {
+  if @width == 0 { 0 } else { at / @width }
+}
+
+pub spec fn Grid.is_in(self, region: Region, at: Int) -> Bool {
+  region.left <= @x_of(at) < region.right and region.top <= @y_of(at) < region.bottom
+}
+
+// The cell is at most `reach` from a point, both across and down.
+pub spec fn Grid.is_near(self, center: Point, reach: Int, at: Int) -> Bool {
+  magnitude(@x_of(at) - center.x) <= reach and magnitude(@y_of(at) - center.y) <= reach
+}
+
+// This is `abs`, for a proof's numbers, which have no limit.
+spec fn magnitude(n: Int) -> Int {
+  if n < 0 { -n } else { n }
 }
 
 // Returns the part of a rectangle that's on the canvas.
@@ -68,6 +93,28 @@ fn Line.across(self) -> Int { Int(@to.x) - @from.x }
 fn Line.down(self) -> Int { Int(@to.y) - @from.y }
 fn Line.last_step(self) -> Int { max(@across().abs(), @down().abs()) }
 
+// The line passes within `reach` of a cell, both across and down, give or take half a cell. This
+// is plain geometry, and doesn't depend on how the line is walked.
+pub spec fn Line.passes(self, x: Int, y: Int, reach: Int) -> Bool {
+  opaque
+  (across, down) = (@to.x - @from.x, @to.y - @from.y)
+  aside = (y - @from.y) * across - (x - @from.x) * down
+  min(@from.x, @to.x) - reach <= x <= max(@from.x, @to.x) + reach
+    and min(@from.y, @to.y) - reach <= y <= max(@from.y, @to.y) + reach
+    and 2 * magnitude(aside) <= (2 * reach + 1) * (magnitude(across) + magnitude(down))
+}
+
+// Whatever is near a point on the line is near the line.
+pub proof fn passes_near_point(line: Line, center: Point, x: Int, y: Int, reach: Int) {
+  require line.passes(center.x, center.y, 0)
+  require magnitude(x - center.x) <= reach, magnitude(y - center.y) <= reach
+  claim line.passes(x, y, reach)
+
+  (across, down) = (line.to.x - line.from.x, line.to.y - line.from.y)
+  prove magnitude((y - center.y) * across) <= reach * magnitude(across)
+  prove magnitude((x - center.x) * down) <= reach * magnitude(down)
+}
+
 // A direction, as an arrow that's 256 long.
 pub data Heading { x: Component, y: Component }
 pub type Component = Int where -256 <= it <= 256
@@ -85,16 +132,28 @@ pub fn Line.heading(self) -> Heading {
 
 pub fn Line.point(self, step: Int) -> Point {
   proved require 1 <= step <= @last_step()
+  claim @passes(result.x, result.y, 0)
 
-  Point {
-    x: between(@from.x, @to.x, step, @last_step()),
-    y: between(@from.y, @to.y, step, @last_step()),
+  steps = @last_step()
+  (x, y) = (between(@from.x, @to.x, step, steps), between(@from.y, @to.y, step, steps))
+
+  // Along the longer axis the point is exact, and along the other it's off by half a cell at most.
+  prove 2 * magnitude((y - @from.y) * @across() - (x - @from.x) * @down()) <= steps by {
+    cases steps == @across()
+    cases steps == -@across()
+    cases steps == @down()
   }
+
+  Point { x, y }
 }
 
 // Returns the whole number nearest to `step / steps` of the way from one number to the other.
 fn between(from: i32, to: i32, step: Int, steps: Int) -> i32 {
   proved require 1 <= step <= steps < 1 << 32
+  claim min(from, to) <= result <= max(from, to)
+  claim if steps == to - from { result == from + step }
+  claim if steps == from - to { result == from - step }
+  claim 2 * magnitude((result - from) * steps - (to - from) * step) <= steps
 
   // Both factors are under 2^32, so the sum fits in a u64.
   moved = Int((u64((Int(to) - from).abs()) * u64(step) + u64(steps / 2)) / u64(steps))
