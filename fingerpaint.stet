@@ -62,7 +62,7 @@ export fn smear(
     }
   }
 
-  // Dry paint never moves.
+  // Dry paint never moves, and its surface changes only where more dries on top.
   claim stays_put(old dry, dry)
 
   // A finger that has no stroke keeps its load, and no finger changes its size.

@@ -296,6 +296,7 @@ fn expect_rules_kept(before: Easel, after: Easel, shaded: Region) {
 
     (was, now) = (before.dry[at], after.dry[at])
     expect now.red >= was.red and now.yellow >= was.yellow and now.blue >= was.blue
+    expect now == was or (now.red, now.yellow, now.blue) != (was.red, was.yellow, was.blue)
 
     (x, y) = (at % after.grid.width, at / after.grid.width)
     is_inside = shaded.left <= x < shaded.right and shaded.top <= y < shaded.bottom

@@ -43,6 +43,14 @@ pub fn Dry.amount(self, primary: Primary) -> Int {
   }
 }
 
+spec fn Tint.amount(self, primary: Primary) -> Int {
+  match primary {
+    :red => @red
+    :yellow => @yellow
+    :blue => @blue
+  }
+}
+
 pub spec fn wet_total(cells: [Wet], primary: Primary) -> Int {
   cells.sum(cell => cell.amount(primary))
 }
@@ -51,11 +59,21 @@ pub spec fn dry_total(cells: [Dry], primary: Primary) -> Int {
   cells.sum(cell => cell.amount(primary))
 }
 
-// No cell has lost any of its dry paint.
+// Each cell's dry paint is as it was, or has more on top.
 pub spec fn stays_put(before: [Dry], after: [Dry]) -> Bool {
   after.size == before.size and every at in 0..before.size {
-    every primary: Primary { after[at].amount(primary) >= before[at].amount(primary) }
+    after[at] == before[at] or is_built_on(before[at], after[at])
   }
+}
+
+// Paint has dried in this cell, and none has left it. No more of a primary shows on its surface
+// than showed before or has dried here since, so no color has come from another cell's dry paint.
+spec fn is_built_on(before: Dry, after: Dry) -> Bool {
+  after.red + after.yellow + after.blue > before.red + before.yellow + before.blue
+    and every primary: Primary {
+      gain = after.amount(primary) - before.amount(primary)
+      gain >= 0 and after.surface.amount(primary) <= before.surface.amount(primary) + gain
+    }
 }
 
 pub fn Wet.thickness(self) -> Int { Int(@red) + @yellow + @blue }
@@ -63,6 +81,12 @@ pub fn Wet.thickness(self) -> Int { Int(@red) + @yellow + @blue }
 // Returns the color that's seen when this paint lies on a dry surface. Where the surface shows
 // through, equal parts of the three primaries cancel, so they look pale and not brown.
 pub fn Wet.over(self, surface: Tint) -> Wet {
+  // Thick paint hides the surface, and thin paint on it is never more than opaque.
+  claim if @thickness() >= opaque { result == self } else { result.thickness() <= opaque }
+  claim every primary: Primary {
+    result.amount(primary) <= @amount(primary) + surface.amount(primary)
+  }
+
   uncovered = opaque - @thickness()
   underneath = Int(surface.red) + surface.yellow + surface.blue
   if uncovered <= 0 or underneath == 0 { return self }
@@ -73,6 +97,13 @@ pub fn Wet.over(self, surface: Tint) -> Wet {
   blue = @blue + surface.blue * uncovered / depth
   mud = min(red, min(yellow, blue))
   Wet { red: u16(red - mud), yellow: u16(yellow - mud), blue: u16(blue - mud) }
+}
+
+// So a layer that's no thicker than opaque looks just the same once it has dried.
+pub proof fn thin_paint_keeps_its_look(layer: Wet, under: Tint, surface: Tint) {
+  require layer.thickness() <= opaque
+  require every primary: Primary { surface.amount(primary) == layer.over(under).amount(primary) }
+  claim Wet {}.over(surface) == layer.over(under)
 }
 
 spec fn would_be_mud(a: Wet, b: Wet) -> Bool {
@@ -103,7 +134,12 @@ pub fn lay(edit load: Wet, edit cell: Wet, edit dry: Dry, share: Share) {
       == old (load.amount(primary) + cell.amount(primary) + dry.amount(primary))
   }
 
-  claim every primary: Primary { dry.amount(primary) >= (old dry).amount(primary) }
+  claim dry == old dry or is_built_on(old dry, dry)
+
+  // What dries becomes the surface, with the look that it had over the old one.
+  claim dry == old dry or every primary: Primary {
+    dry.surface.amount(primary) == (old cell).over((old dry).surface).amount(primary)
+  }
 
   // Paint dries only to prevent mud, and then it's the older paint that does, all of it.
   claim dry == old dry

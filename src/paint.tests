@@ -66,6 +66,23 @@ test "the surface is the latest layer to dry" {
   expect dry == Dry { red: 900, yellow: 900, blue: 2000, surface: Tint { blue: 2000 } }
 }
 
+test "a thin layer that dries keeps the look that it had over the old surface" {
+  var load = Wet { red: 10, yellow: 10 }, cell = Wet { blue: 256 }
+  var dry = Dry { red: 2000, surface: Tint { red: 2000 } }
+  lay(edit load, edit cell, edit dry, half)
+  expect dry == Dry { red: 2000, blue: 256, surface: Tint { red: 768, blue: 256 } }
+}
+
+test "a thick layer that dries keeps its proportions, and still hides the paper" (layer: Wet) {
+  if layer.thickness() < opaque { return }
+
+  dried = Dry { surface: Tint { red: 700, blue: 900 } }.topped_with(layer) else panic("it's full")
+  seen = Wet {}.over(dried.surface)
+  for primary in Primary.all {
+    expect seen.amount(primary) == layer.amount(primary) * opaque / layer.thickness()
+  }
+}
+
 test "thin paint tints the surface, or pales it where they'd make mud" {
   expect Wet { blue: 256 }.over(Tint { red: 2000 }) == Wet { red: 768, blue: 256 }
   expect Wet { blue: 256 }.over(Tint { red: 900, yellow: 900 }) == Wet { red: 128, yellow: 128 }
