@@ -3,7 +3,7 @@
 // A panic would end the game, so a release has to prove every index and sum.
 must not panic
 
-import ./src/finger { Finger, can_reach }
+import ./src/finger { Finger, can_reach, is_dried_by_press }
 import ./src/grid { Grid, Line, Point, Region }
 import ./src/paint { Dry, Primary, Wet, dry_total, stays_put, wet_total }
 import ./src/shading { Pixel, light_reach }
@@ -64,6 +64,11 @@ export fn smear(
 
   // Dry paint never moves, and its surface changes only where more dries on top.
   claim stays_put(old dry, dry)
+
+  // A tap dries exactly the cells that it brings a third primary to.
+  claim if succeeds and strokes is [tap] and tap.from == tap.to {
+    is_dried_by_press((old fingers)[tap.finger], tap.to, grid, old wet, old dry, dry)
+  }
 
   // A finger that has no stroke keeps its load, and no finger changes its size.
   claim every i, tip in fingers {

@@ -278,6 +278,43 @@ test "two primaries never dry, however they're stirred" (moves: List<Move>) {
   expect easel.dry.all(cell => cell == Dry {})
 }
 
+// Each paint of one or two primaries.
+fn paints(amount: u16) -> [Wet; 6] {
+  [
+    Wet { red: amount },
+    Wet { yellow: amount },
+    Wet { blue: amount },
+    Wet { red: amount, yellow: amount },
+    Wet { yellow: amount, blue: amount },
+    Wet { blue: amount, red: amount },
+  ]
+}
+
+test "a drag dries the cells where a third primary lands, and no others" {
+  (ground, coat) = (paints(700)[each(0..6)], paints(30_000)[each(0..6)])
+  (dx, dy) = each((1, 0), (0, -1), (-1, 1))
+  var easel = Easel(25, 25, 3, ground)
+  easel.fingers[0].dip(coat)
+  _ = easel.smear([move(i32(12 - 5 * dx), i32(12 - 5 * dy), i32(12 + 5 * dx), i32(12 + 5 * dy))])
+
+  if Primary.all.any(primary => ground.amount(primary) + coat.amount(primary) == 0) {
+    expect easel.dry.all(cell => cell == Dry {})
+    return
+  }
+
+  for step in -5..=5 {
+    expect easel.wet_at(12 + step * dx, 12 + step * dy) != ground
+  }
+
+  for at, cell in easel.wet {
+    has_landed = cell != ground
+    for primary in Primary.all {
+      expect easel.dry[at].amount(primary) == if has_landed { ground.amount(primary) } else { 0 }
+      expect not has_landed or (cell.amount(primary) > 0) == (coat.amount(primary) > 0)
+    }
+  }
+}
+
 test "any stroke keeps the rules, even on a canvas with no room" (from: Point, to: Point) {
   var easel = Easel(each(u16(0), 1, 7), each(u16(0), 1, 5), 2, Wet { red: 500, yellow: 500 })
   easel.fingers[0].dip(Wet { blue: 65_535 })

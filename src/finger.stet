@@ -1,7 +1,7 @@
 // A fingertip, and what it does to the paint under it.
 
 import ./grid { Grid, Heading, Line, Point, Region, passes_near_point }
-import ./paint { Dry, Primary, Share, Wet, dry_total, stays_put, wet_total, whole }
+import ./paint { Dry, Primary, Share, Wet, dries_as_needed, dry_total, stays_put, wet_total, whole }
 
 // A finger's load is a square of spots, 2 * radius + 1 on a side, stored row by row. Each spot
 // has paint of its own, which is why a smear has streaks. Only the circle inside the square touches
@@ -17,6 +17,31 @@ spec fn total(load: [Wet], wet: [Wet], dry: [Dry], primary: Primary) -> Int {
 // A finger on this line comes near enough to the cell to touch it, or to leave a ridge there.
 pub spec fn can_reach(radius: Int, line: Line, grid: Grid, at: Int) -> Bool {
   line.passes(grid.x_of(at), grid.y_of(at), radius + radius / 4 + 2)
+}
+
+// The paint that a finger at this point holds against a cell. It's blank if they don't touch.
+spec fn spot_over(tip: Finger, center: Point, grid: Grid, at: Int) -> Wet {
+  claim result == Wet {} or grid.is_near(center, tip.radius, at)
+
+  (across, down, radius) = (grid.x_of(at) - center.x, grid.y_of(at) - center.y, Int(tip.radius))
+  if across * across + down * down > radius * radius + radius { return Wet {} }
+
+  tip.load.get((down + radius) * (2 * radius + 1) + across + radius) else Wet {}
+}
+
+// A finger that's pressed here has dried the cells that it brought a third primary to, and no
+// others.
+pub spec fn is_dried_by_press(
+  tip: Finger,
+  center: Point,
+  grid: Grid,
+  wet: [Wet],
+  before: [Dry],
+  after: [Dry],
+) -> Bool {
+  before.size == wet.size and after.size == wet.size and every at in 0..wet.size {
+    dries_as_needed(spot_over(tip, center, grid, at), wet[at], before[at], after[at])
+  }
 }
 
 // A spot and a cell are in balance when the spot holds this many times as much paint.
@@ -61,7 +86,9 @@ fn rim(radius: u8) -> Int { Int(radius) * radius + radius + 1 }
 fn spot_at(radius: u8, across: Int, down: Int) -> Int {
   proved require -Int(radius) <= across <= radius, -Int(radius) <= down <= radius
   claim 0 <= result < span(radius) * span(radius)
+  claim result % span(radius) == across + radius and result / span(radius) == down + radius
 
+  proof index_splits(down + radius, across + radius, span(radius))
   (down + radius) * span(radius) + across + radius
 }
 
@@ -77,6 +104,10 @@ pub fn Finger.drag(edit self, line: Line, grid: Grid, edit wet: [Wet], edit dry:
   claim every at in 0..wet.size {
     (wet[at] == (old wet)[at] and dry[at] == (old dry)[at])
       or (grid.is_in(result, at) and can_reach(@radius, line, grid, at))
+  }
+
+  claim if line.from == line.to {
+    is_dried_by_press(old self, line.to, grid, old wet, old dry, dry)
   }
 
   if line.from == line.to {
@@ -137,10 +168,17 @@ fn Finger.press(
     (wet[at] == (old wet)[at] and dry[at] == (old dry)[at]) or grid.is_near(center, @radius, at)
   }
 
+  claim is_dried_by_press(old self, center, grid, old wet, old dry, dry)
+
+  spec start = Scene { tip: self, wet, dry }
   edge = rim(@radius)
   region = grid.around(center, @radius)
   for y in Int(region.top)..region.bottom {
+    invariant is_pressed_to(region.left, y, center, grid, start, Scene { tip: self, wet, dry })
+
     for x in Int(region.left)..region.right {
+      invariant is_pressed_to(x, y, center, grid, start, Scene { tip: self, wet, dry })
+
       (across, down) = (x - center.x, y - center.y)
       inside = edge - across * across - down * down
       if inside <= 0 { continue }
@@ -155,6 +193,32 @@ fn Finger.press(
       paint.lay(edit spot, edit wet[at], edit dry[at], max(share / stickiness, 1))
     }
   }
+}
+
+spec data Scene { tip: Finger, wet: [Wet], dry: [Dry] }
+
+// A press goes row by row, and this says that it has got as far as (x, y).
+spec fn is_pressed_to(x: Int, y: Int, center: Point, grid: Grid, was: Scene, now: Scene) -> Bool {
+  (radius, size) = (was.tip.radius, was.wet.size)
+  now.tip.radius == radius
+    and now.wet.size == size
+    and was.dry.size == size
+    and now.dry.size == size
+    and every i, spot in now.tip.load {
+      (across, down) = (i % span(radius) - radius, i / span(radius) - radius)
+      comes_before(center.x + across, center.y + down, x, y) or spot == was.tip.load[i]
+    }
+    and every at, cell in was.wet {
+      if comes_before(grid.x_of(at), grid.y_of(at), x, y) and grid.is_near(center, radius, at) {
+        dries_as_needed(spot_over(was.tip, center, grid, at), cell, was.dry[at], now.dry[at])
+      } else {
+        now.wet[at] == cell and now.dry[at] == was.dry[at]
+      }
+    }
+}
+
+spec fn comes_before(x: Int, y: Int, next_x: Int, next_y: Int) -> Bool {
+  y < next_y or (y == next_y and x < next_x)
 }
 
 // Each spot squeezes a little paint out to its own side of the trail. Half a finger's width of

@@ -31,6 +31,16 @@ pub spec fn Grid.y_of(self, at: Int) -> Int {
   if @width == 0 { 0 } else { at / @width }
 }
 
+// Each index is one cell of the canvas.
+pub proof fn Grid.locate(self, at: Int) {
+  about @x_of(at)
+
+  require 0 <= at < @cell_count()
+
+  claim 0 <= @x_of(at) < @width and 0 <= @y_of(at) < @height
+  claim at == @y_of(at) * @width + @x_of(at)
+}
+
 pub spec fn Grid.is_in(self, region: Region, at: Int) -> Bool {
   region.left <= @x_of(at) < region.right and region.top <= @y_of(at) < region.bottom
 }

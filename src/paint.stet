@@ -110,6 +110,24 @@ spec fn would_be_mud(a: Wet, b: Wet) -> Bool {
   every primary: Primary { a.amount(primary) + b.amount(primary) > 0 }
 }
 
+// What happens to a cell's dry paint when a load lands there. If the load brings the third primary,
+// all of the older paint dries, unless the dry layer is too full. Otherwise none does.
+pub spec fn dries_as_needed(load: Wet, cell: Wet, before: Dry, after: Dry) -> Bool {
+  if would_be_mud(load, cell) and has_room(before, cell) {
+    every primary: Primary {
+      after.amount(primary) == before.amount(primary) + cell.amount(primary)
+    }
+  } else {
+    after == before
+  }
+}
+
+spec fn has_room(dry: Dry, layer: Wet) -> Bool {
+  every primary: Primary {
+    dry.amount(primary) + layer.amount(primary) <= u32.max_value()
+  }
+}
+
 fn clash(a: Wet, b: Wet) -> Bool {
   claim result == would_be_mud(a, b)
 
@@ -141,11 +159,13 @@ pub fn lay(edit load: Wet, edit cell: Wet, edit dry: Dry, share: Share) {
     dry.surface.amount(primary) == (old cell).over((old dry).surface).amount(primary)
   }
 
-  // Paint dries only to prevent mud, and then it's the older paint that does, all of it.
-  claim dry == old dry
-    or (would_be_mud(old load, old cell) and every primary: Primary {
-      dry.amount(primary) == old (dry.amount(primary) + cell.amount(primary))
-    })
+  // Paint dries exactly when that's needed to prevent mud.
+  claim if share > 0 { dries_as_needed(old load, old cell, old dry, dry) } else { dry == old dry }
+
+  // Each of the load's primaries does land, and stays wet, unless a full dry layer stops it.
+  claim if share > 0 and (has_room(old dry, old cell) or not would_be_mud(old load, old cell)) {
+    every primary: Primary { (old load).amount(primary) == 0 or cell.amount(primary) > 0 }
+  }
 
   if share == 0 { return }
   if clash(load, cell) {
