@@ -5,7 +5,7 @@ must not panic
 
 import ./src/finger { Finger, can_reach, is_dried_by_press }
 import ./src/grid { Grid, Line, Point, Region }
-import ./src/paint { Dry, Primary, Wet, dry_total, stays_put, wet_total }
+import ./src/paint { Dry, Primary, Wet, dry_total, lacks, stays_put, wet_total }
 import ./src/shading { Pixel, light_reach }
 
 // A finger's move, from where it was to where it is. `finger` is an index into the fingers. If the
@@ -36,6 +36,20 @@ spec fn is_reached(at: Int, grid: Grid, fingers: [Finger], strokes: [Stroke]) ->
   }
 }
 
+// None of this primary is on a finger that has a stroke, or wet in a cell that a stroke reaches.
+spec fn is_absent(
+  primary: Primary,
+  grid: Grid,
+  wet: [Wet],
+  fingers: [Finger],
+  strokes: [Stroke],
+) -> Bool {
+  every i, tip in fingers { lacks(tip.load, primary) or not is_named(i, strokes) }
+    and every at, cell in wet {
+      cell.amount(primary) == 0 or not is_reached(at, grid, fingers, strokes)
+    }
+}
+
 // Makes the strokes in order, and shades the pixels that they change. Returns a region that has all
 // of those, for the game to copy to the screen.
 export fn smear(
@@ -64,6 +78,11 @@ export fn smear(
 
   // Dry paint never moves, and its surface changes only where more dries on top.
   claim stays_put(old dry, dry)
+
+  // Paint dries only where a third primary lands, so none does unless the strokes meet all three.
+  claim every primary: Primary {
+    if old is_absent(primary, grid, wet, fingers, strokes) { dry == old dry }
+  }
 
   // A tap dries exactly the cells that it brings a third primary to.
   claim if succeeds and strokes is [tap] and tap.from == tap.to {
@@ -99,6 +118,17 @@ export fn smear(
   // Each stroke is shaded by itself, so the canvas between two hands costs nothing.
   var shaded = Region {}
   for stroke in strokes {
+    invariant every i, tip in fingers { tip.radius == (old fingers)[i].radius }
+    invariant every primary: Primary {
+      if old is_absent(primary, grid, wet, fingers, strokes) {
+        dry == old dry
+          and every i, tip in fingers { lacks(tip.load, primary) or not is_named(i, strokes) }
+          and every at, cell in wet {
+            cell.amount(primary) == 0 or not is_reached(at, grid, old fingers, strokes)
+          }
+      }
+    }
+
     line = Line { from: stroke.from, to: stroke.to }
     changed = fingers[Int(stroke.finger)].drag(line, grid, edit wet, edit dry)
     stale = grid.widened(changed, light_reach)

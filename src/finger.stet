@@ -1,7 +1,9 @@
 // A fingertip, and what it does to the paint under it.
 
 import ./grid { Grid, Heading, Line, Point, Region, passes_near_point }
-import ./paint { Dry, Primary, Share, Wet, dries_as_needed, dry_total, stays_put, wet_total, whole }
+import ./paint {
+  Dry, Primary, Share, Wet, dries_as_needed, dry_total, lacks, stays_put, wet_total, whole,
+}
 
 // A finger's load is a square of spots, 2 * radius + 1 on a side, stored row by row. Each spot
 // has paint of its own, which is why a smear has streaks. Only the circle inside the square touches
@@ -17,6 +19,20 @@ spec fn total(load: [Wet], wet: [Wet], dry: [Dry], primary: Primary) -> Int {
 // A finger on this line comes near enough to the cell to touch it, or to leave a ridge there.
 pub spec fn can_reach(radius: Int, line: Line, grid: Grid, at: Int) -> Bool {
   line.passes(grid.x_of(at), grid.y_of(at), radius + radius / 4 + 2)
+}
+
+// None of this primary is on the finger, or wet in a cell that it can reach from the line.
+spec fn is_absent_along(primary: Primary, tip: Finger, wet: [Wet], grid: Grid, line: Line) -> Bool {
+  lacks(tip.load, primary) and every at, cell in wet {
+    cell.amount(primary) == 0 or not can_reach(tip.radius, line, grid, at)
+  }
+}
+
+// The same, for a finger at one point.
+spec fn is_absent_at(primary: Primary, tip: Finger, wet: [Wet], grid: Grid, center: Point) -> Bool {
+  lacks(tip.load, primary) and every at, cell in wet {
+    cell.amount(primary) == 0 or not grid.is_near(center, reach(tip.radius), at)
+  }
 }
 
 // The paint that a finger at this point holds against a cell. It's blank if they don't touch.
@@ -110,6 +126,12 @@ pub fn Finger.drag(edit self, line: Line, grid: Grid, edit wet: [Wet], edit dry:
     is_dried_by_press(old self, line.to, grid, old wet, old dry, dry)
   }
 
+  claim every primary: Primary {
+    if old is_absent_along(primary, self, wet, grid, line) {
+      dry == old dry and is_absent_along(primary, self, wet, grid, line)
+    }
+  }
+
   if line.from == line.to {
     @press(line.to, whole / 2, grid, edit wet, edit dry)
     return grid.around(line.to, @radius)
@@ -169,6 +191,12 @@ fn Finger.press(
   }
 
   claim is_dried_by_press(old self, center, grid, old wet, old dry, dry)
+
+  claim every primary: Primary {
+    if old is_absent_at(primary, self, wet, grid, center) {
+      dry == old dry and is_absent_at(primary, self, wet, grid, center)
+    }
+  }
 
   spec start = Scene { tip: self, wet, dry }
   edge = rim(@radius)
@@ -242,6 +270,12 @@ fn Finger.squeeze(
   claim every at in 0..wet.size {
     (wet[at] == (old wet)[at] and dry[at] == (old dry)[at])
       or grid.is_near(center, reach(@radius), at)
+  }
+
+  claim every primary: Primary {
+    if old is_absent_at(primary, self, wet, grid, center) {
+      dry == old dry and is_absent_at(primary, self, wet, grid, center)
+    }
   }
 
   under = grid.around(center, @radius)

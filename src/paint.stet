@@ -55,6 +55,10 @@ pub spec fn wet_total(cells: [Wet], primary: Primary) -> Int {
   cells.sum(cell => cell.amount(primary))
 }
 
+pub spec fn lacks(cells: [Wet], primary: Primary) -> Bool {
+  every cell in cells { cell.amount(primary) == 0 }
+}
+
 pub spec fn dry_total(cells: [Dry], primary: Primary) -> Int {
   cells.sum(cell => cell.amount(primary))
 }
