@@ -6,7 +6,7 @@ must not panic
 import ./src/finger { Finger, can_reach, is_dried_by_press }
 import ./src/grid { Grid, Line, Point, Region }
 import ./src/paint { Dry, Primary, Wet, dry_total, lacks, stays_put, wet_total }
-import ./src/shading { Pixel, light_reach }
+import ./src/shading { Pixel, is_shaded, light_reach }
 
 // A finger's move, from where it was to where it is. `finger` is an index into the fingers. If the
 // two points are the same, it's a tap.
@@ -143,6 +143,16 @@ export fn smear(
 // first frame, and after you change the grids yourself, with a margin of one cell.
 export fn shade(grid: Grid, wet: [Wet], dry: [Dry], region: Region, edit pixels: [Pixel])
     fails Problem {
+  claim succeeds
+    == (wet.size == Int(grid.width) * grid.height
+      and dry.size == wet.size
+      and pixels.size == wet.size)
+  claim if succeeds {
+    is_shaded(region, grid, wet, dry, old pixels, pixels)
+  } else {
+    pixels == old pixels
+  }
+
   check_sizes(grid, wet.size, dry.size, pixels.size)
   shading.shade(grid, wet, dry, region, edit pixels)
 }

@@ -1,6 +1,6 @@
 // A fingertip, and what it does to the paint under it.
 
-import ./grid { Grid, Heading, Line, Point, Region, passes_near_point }
+import ./grid { Grid, Heading, Line, Point, Region, comes_before, passes_near_point }
 import ./paint {
   Dry, Primary, Share, Wet, dries_as_needed, dry_total, lacks, stays_put, wet_total, whole,
 }
@@ -243,10 +243,6 @@ spec fn is_pressed_to(x: Int, y: Int, center: Point, grid: Grid, was: Scene, now
         now.wet[at] == cell and now.dry[at] == was.dry[at]
       }
     }
-}
-
-spec fn comes_before(x: Int, y: Int, next_x: Int, next_y: Int) -> Bool {
-  y < next_y or (y == next_y and x < next_x)
 }
 
 // Each spot squeezes a little paint out to its own side of the trail. Half a finger's width of

@@ -50,6 +50,11 @@ pub spec fn Grid.is_near(self, center: Point, reach: Int, at: Int) -> Bool {
   magnitude(@x_of(at) - center.x) <= reach and magnitude(@y_of(at) - center.y) <= reach
 }
 
+// The order in which cells are visited, row by row.
+pub spec fn comes_before(x: Int, y: Int, next_x: Int, next_y: Int) -> Bool {
+  y < next_y or (y == next_y and x < next_x)
+}
+
 // This is `abs`, for a proof's numbers, which have no limit.
 spec fn magnitude(n: Int) -> Int {
   if n < 0 { -n } else { n }

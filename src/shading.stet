@@ -1,6 +1,6 @@
 // Turns paint into pixels.
 
-import ./grid { Grid, Region }
+import ./grid { Grid, Region, comes_before }
 import ./paint { Dry, Wet, opaque }
 
 // Alpha is always 255.
@@ -21,12 +21,55 @@ const darkest = 150
 // A pixel depends on its own cell and the four beside it.
 pub const light_reach = 1
 
+// The pixel that shows a cell's paint. The light falls on it from the left and from above.
+pub spec fn look(grid: Grid, wet: [Wet], dry: [Dry], at: Int) -> Pixel {
+  opaque
+  if not (0 <= at < wet.size and dry.size == wet.size) { return paper }
+
+  (x, y) = (grid.x_of(at), grid.y_of(at))
+  lit_side = depth_at(x - 1, y, grid, wet) + depth_at(x, y - 1, grid, wet)
+  far_side = depth_at(x + 1, y, grid, wet) + depth_at(x, y + 1, grid, wet)
+  lit(color_of(wet[at].over(dry[at].surface)), u32(lit_side), u32(far_side))
+}
+
+// How thick the wet paint is in the cell that's nearest to (x, y).
+spec fn depth_at(x: Int, y: Int, grid: Grid, wet: [Wet]) -> Int {
+  if wet.size != grid.cell_count() or grid.width == 0 or grid.height == 0 { return 0 }
+
+  wet[grid.index(max(min(x, grid.width - 1), 0), max(min(y, grid.height - 1), 0))].thickness()
+}
+
+// Each pixel in the region shows its cell's paint, and the others are as they were.
+pub spec fn is_shaded(
+  region: Region,
+  grid: Grid,
+  wet: [Wet],
+  dry: [Dry],
+  before: [Pixel],
+  after: [Pixel],
+) -> Bool {
+  before.size == after.size and every at, pixel in after {
+    pixel == if grid.is_in(region, at) { look(grid, wet, dry, at) } else { before[at] }
+  }
+}
+
 pub fn shade(grid: Grid, wet: [Wet], dry: [Dry], region: Region, edit pixels: [Pixel]) {
   proved require wet.size == grid.cell_count(), dry.size == wet.size, pixels.size == wet.size
+  claim is_shaded(region, grid, wet, dry, old pixels, pixels)
 
   (width, height) = (Int(grid.width), Int(grid.height))
   for y in Int(region.top)..min(region.bottom, height) {
+    invariant every at, pixel in pixels {
+      is_done = grid.is_in(region, at) and grid.y_of(at) < y
+      pixel == if is_done { look(grid, wet, dry, at) } else { (old pixels)[at] }
+    }
+
     for x in Int(region.left)..min(region.right, width) {
+      invariant every at, pixel in pixels {
+        is_done = grid.is_in(region, at) and comes_before(grid.x_of(at), grid.y_of(at), x, y)
+        pixel == if is_done { look(grid, wet, dry, at) } else { (old pixels)[at] }
+      }
+
       // The light comes from the top left. A cell on the edge stands in for its missing neighbor.
       lit_side = wet[grid.index(max(x - 1, 0), y)].thickness()
         + wet[grid.index(x, max(y - 1, 0))].thickness()
@@ -35,6 +78,7 @@ pub fn shade(grid: Grid, wet: [Wet], dry: [Dry], region: Region, edit pixels: [P
 
       at = grid.index(x, y)
       pixels[at] = lit(color_of(wet[at].over(dry[at].surface)), u32(lit_side), u32(far_side))
+      prove pixels[at] == look(grid, wet, dry, at)
     }
   }
 }

@@ -46,6 +46,36 @@ test "a ridge shines on its left, and is in shadow on its right" {
   expect rising.green > blue.green > falling.green
 }
 
+test "the light comes from the top left" {
+  grid = Grid { width: 5, height: 5 }
+  var wet = [Wet { blue: 2000 }; 25], pixels = [paper; 25]
+  wet[12] = Wet { blue: 3000 }
+  shade(grid, wet, [Dry {}; 25], Region { right: 5, bottom: 5 }, edit pixels)
+
+  // The bump shines on its left and top, and is in shadow on its right and bottom.
+  (shine, shadow) =
+    (Pixel { red: 83, green: 152, blue: 244 }, Pixel { red: 4, green: 79, blue: 233 })
+  for at, pixel in pixels {
+    expect pixel == match at {
+      7 | 11 => shine
+      13 | 17 => shadow
+      else => blue
+    }
+  }
+}
+
+test "an even coat looks flat, right up to the canvas's edges" (coat: Wet) {
+  var pixels = [paper; 12]
+  shade(
+    Grid { width: 4, height: 3 },
+    [coat; 12],
+    [Dry {}; 12],
+    Region { right: 4, bottom: 3 },
+    edit pixels,
+  )
+  expect pixels == [color_of(coat); 12]
+}
+
 test "no paint looks muddy, on any surface or slope" (wet: [Wet; 3], dry: Dry) {
   expect not row(wet, dry).any(is_muddy)
 }
