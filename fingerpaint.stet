@@ -6,7 +6,7 @@ must not panic
 import ./src/finger { Finger, can_reach, is_dried_by_press }
 import ./src/grid { Grid, Line, Point, Region }
 import ./src/paint { Dry, Primary, Wet, dry_total, lacks, stays_put, wet_total }
-import ./src/shading { Pixel, is_shaded, light_reach }
+import ./src/shading { Pixel, is_shaded, light_reach, look, looks_change_nearby }
 
 // A finger's move, from where it was to where it is. `finger` is an index into the fingers. If the
 // two points are the same, it's a tap.
@@ -102,6 +102,22 @@ export fn smear(
     }
   }
 
+  // The screen keeps up. A pixel shows the paint that's there now, unless it was already out of
+  // date and that look hasn't changed.
+  claim if succeeds {
+    every at, pixel in pixels {
+      pixel == look(grid, wet, dry, at)
+        or (pixel == (old pixels)[at] and look(grid, wet, dry, at) == old look(grid, wet, dry, at))
+    }
+  }
+
+  // The game can copy the region that's returned. It's on the canvas, and has every changed pixel.
+  claim if succeeds {
+    result.left <= result.right <= grid.width
+      and result.top <= result.bottom <= grid.height
+      and every at, pixel in pixels { pixel == (old pixels)[at] or grid.is_in(result, at) }
+  }
+
   // Only the game's own mistakes are refused, and then nothing changes.
   claim succeeds
     == (wet.size == Int(grid.width) * grid.height
@@ -129,9 +145,21 @@ export fn smear(
       }
     }
 
+    invariant every at, pixel in pixels {
+      pixel == look(grid, wet, dry, at)
+        or (pixel == (old pixels)[at] and look(grid, wet, dry, at) == old look(grid, wet, dry, at))
+    }
+
+    invariant every at, pixel in pixels { pixel == (old pixels)[at] or grid.is_in(shaded, at) }
+    invariant shaded.left <= shaded.right <= grid.width
+      and shaded.top <= shaded.bottom <= grid.height
+
+    spec wet_before = wet
+    spec dry_before = dry
     line = Line { from: stroke.from, to: stroke.to }
     changed = fingers[Int(stroke.finger)].drag(line, grid, edit wet, edit dry)
     stale = grid.widened(changed, light_reach)
+    proof looks_change_nearby(changed, stale, grid, wet_before, dry_before, wet, dry)
     shading.shade(grid, wet, dry, stale, edit pixels)
     shaded = shaded.joined(stale)
   }

@@ -207,6 +207,13 @@ test "each stroke is made by the finger that it names" {
   expect easel == Easel { ..alone, fingers: fingers_after }
 }
 
+test "the region that's returned goes no further than the ridges and their shadows" {
+  var easel = Easel(60, 40, 4)
+  expect easel.smear([]).is_empty()
+  expect easel.smear([move(20, 20, 20, 20)]) == Region { left: 15, top: 15, right: 26, bottom: 26 }
+  expect easel.smear([move(20, 20, 90, 20)]) == Region { left: 13, top: 12, right: 60, bottom: 29 }
+}
+
 test "a frame that's refused changes nothing" {
   var easel = Easel(9, 9, 2, Wet { yellow: 2000 })
   before = copy easel

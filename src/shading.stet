@@ -53,6 +53,28 @@ pub spec fn is_shaded(
   }
 }
 
+// A change to the paint alters the look of no cell that's further from it than `light_reach`.
+pub proof fn looks_change_nearby(
+  changed: Region,
+  stale: Region,
+  grid: Grid,
+  old_wet: [Wet],
+  old_dry: [Dry],
+  wet: [Wet],
+  dry: [Dry],
+) {
+  require wet.size == grid.cell_count(), dry.size == wet.size
+  require old_wet.size == wet.size, old_dry.size == wet.size
+  require stale == grid.widened(changed, light_reach)
+  require every at in 0..wet.size {
+    grid.is_in(changed, at) or (wet[at] == old_wet[at] and dry[at] == old_dry[at])
+  }
+
+  claim every at in 0..wet.size {
+    grid.is_in(stale, at) or look(grid, wet, dry, at) == look(grid, old_wet, old_dry, at)
+  }
+}
+
 pub fn shade(grid: Grid, wet: [Wet], dry: [Dry], region: Region, edit pixels: [Pixel]) {
   proved require wet.size == grid.cell_count(), dry.size == wet.size, pixels.size == wet.size
   claim is_shaded(region, grid, wet, dry, old pixels, pixels)
