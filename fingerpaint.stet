@@ -6,7 +6,7 @@ must not panic
 import ./src/finger { Finger, can_reach, is_dried_by_press }
 import ./src/grid { Grid, Line, Point, Region }
 import ./src/paint { Dry, Primary, Wet, dry_total, lacks, stays_put, wet_total }
-import ./src/shading { Pixel, is_shaded, light_reach, look, looks_change_nearby }
+import ./src/shading { Pixel, is_shaded, light_reach, look, looks_change_nearby, looks_muddy }
 
 // A finger's move, from where it was to where it is. `finger` is an index into the fingers. If the
 // two points are the same, it's a tap.
@@ -118,6 +118,9 @@ export fn smear(
       and every at, pixel in pixels { pixel == (old pixels)[at] or grid.is_in(result, at) }
   }
 
+  // The picture never turns brown or gray.
+  claim every at, pixel in pixels { pixel == (old pixels)[at] or not looks_muddy(pixel) }
+
   // Only the game's own mistakes are refused, and then nothing changes.
   claim succeeds
     == (wet.size == Int(grid.width) * grid.height
@@ -180,6 +183,8 @@ export fn shade(grid: Grid, wet: [Wet], dry: [Dry], region: Region, edit pixels:
   } else {
     pixels == old pixels
   }
+
+  claim every at, pixel in pixels { pixel == (old pixels)[at] or not looks_muddy(pixel) }
 
   check_sizes(grid, wet.size, dry.size, pixels.size)
   shading.shade(grid, wet, dry, region, edit pixels)

@@ -1,5 +1,7 @@
 // Turns paint into pixels.
 
+part proofs/shading
+
 import ./grid { Grid, Region, comes_before }
 import ./paint { Dry, Wet, opaque }
 
@@ -21,9 +23,26 @@ const darkest = 150
 // A pixel depends on its own cell and the four beside it.
 pub const light_reach = 1
 
+// Brown is a red, an orange or a yellow that's dark. The tests have a measure of their own.
+pub spec fn looks_muddy(pixel: Pixel) -> Bool {
+  is_brown = pixel.blue <= pixel.green <= pixel.red < 200
+  is_brown or is_gray(pixel.high(), pixel.low())
+}
+
+// Gray is a color whose highest and lowest channels are close, unless it's nearly white.
+spec fn is_gray(high: Int, low: Int) -> Bool {
+  (high < 200 and high - low < 50) or (high < 230 and high - low < 10)
+}
+
+spec fn Pixel.high(self) -> u8 { max(@red, max(@green, @blue)) }
+spec fn Pixel.low(self) -> u8 { min(@red, min(@green, @blue)) }
+
 // The pixel that shows a cell's paint. The light falls on it from the left and from above.
 pub spec fn look(grid: Grid, wet: [Wet], dry: [Dry], at: Int) -> Pixel {
   opaque
+
+  claim not looks_muddy(result) and result.alpha == 255
+
   if not (0 <= at < wet.size and dry.size == wet.size) { return paper }
 
   (x, y) = (grid.x_of(at), grid.y_of(at))
@@ -108,6 +127,8 @@ pub fn shade(grid: Grid, wet: [Wet], dry: [Dry], region: Region, edit pixels: [P
 // Equal parts of two primaries make their secondary color, and the rest of the larger one tints it.
 // Paper shows through thin paint.
 fn color_of(seen: Wet) -> Pixel {
+  claim is_vivid(result)
+
   if seen.thickness() == 0 { return paper }
 
   (a, b, first, middle, second) = if seen.blue == 0 {
@@ -118,19 +139,31 @@ fn color_of(seen: Wet) -> Pixel {
     (Int(seen.blue), Int(seen.red), blue, purple, red)
   }
 
-  hue = blend(middle, if a > b { first } else { second }, (a - b).abs() * 256 / (a + b))
-  blend(paper, hue, min(a + b, opaque) * 256 / opaque)
+  lean = (a - b).abs() * 256 / (a + b)
+  (primary, cover) = (if a > b { first } else { second }, min(a + b, opaque) * 256 / opaque)
+  proof mixture_is_vivid(middle, primary, lean, cover)
+  on_paper(middle, primary, lean, cover)
+}
+
+// The hue leans from a secondary color toward a primary, and covers the paper. Both are in 256ths.
+inline fn on_paper(secondary: Pixel, primary: Pixel, lean: Int, cover: Int) -> Pixel {
+  proved require 0 <= lean <= 256, 0 <= cover <= 256
+
+  blend(paper, blend(secondary, primary, lean), cover)
 }
 
 // Wet paint shines where it rises away from the light, and is in shadow where it falls. The slope
 // is measured against the paint's thickness, so that a deep puddle doesn't glare.
 fn lit(color: Pixel, lit_side: u32, far_side: u32) -> Pixel {
+  claim if is_vivid(color) { not looks_muddy(result) }
+
   if lit_side == far_side { return color }
 
   slope = (Int(far_side) - lit_side) * 512 / (Int(lit_side) + far_side + 4 * opaque)
   if slope > 0 {
     blend(color, Pixel { red: 255, green: 255, blue: 255 }, min(2 * slope, brightest))
   } else {
+    proof shadow_is_clean(color, min(-3 * slope, darkest))
     blend(color, shadow_of(color), min(-3 * slope, darkest))
   }
 }

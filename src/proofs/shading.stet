@@ -1,0 +1,53 @@
+// Why no pixel looks muddy. Every flat color is vivid, and no light can dull a vivid color that
+// far.
+
+part of shading
+
+// The darker a color is, the further it is from gray. And unless it's bright, it's well away from
+// the warm colors, which are the ones that darken to brown.
+spec fn is_vivid(color: Pixel) -> Bool {
+  is_cool = color.green - color.red >= 8 or color.blue - color.green >= 8
+  color.low() <= highest_low(color.high()) and (color.high() >= 219 or is_cool)
+}
+
+// How high a vivid color's lowest channel can be.
+spec fn highest_low(high: Int) -> Int {
+  if high >= 239 { high } else { high - min((3 * (244 - high) + 1) / 2, 100) }
+}
+
+proof fn mixture_is_vivid(secondary: Pixel, primary: Pixel, lean: Int, cover: Int) {
+  require (secondary == orange and (primary == red or primary == yellow))
+    or (secondary == green and (primary == yellow or primary == blue))
+    or (secondary == purple and (primary == blue or primary == red))
+  require 0 <= lean <= 256, 0 <= cover <= 256
+  claim is_vivid(on_paper(secondary, primary, lean, cover)) by { cases cover }
+}
+
+proof fn shadow_is_clean(color: Pixel, part: Int) {
+  require 0 <= part <= darkest
+  claim if is_vivid(color) { not looks_muddy(blend(color, shadow_of(color), part)) }
+
+  shadow_keeps_order(color.red, color.green, part)
+  shadow_keeps_order(color.green, color.blue, part)
+  if is_vivid(color) {
+    (high, limit) = (color.high(), u8(highest_low(color.high())))
+    shadow_keeps_order(color.low(), limit, part)
+    shadow_keeps_channels_apart(high, limit, part)
+  }
+}
+
+spec fn shadowed(channel: u8, part: Int) -> Int {
+  if 0 <= part <= 256 { blend_channel(channel, squared(channel), part) } else { 0 }
+}
+
+proof fn shadow_keeps_order(a: u8, b: u8, part: Int) {
+  require 0 <= part <= darkest
+  claim if a <= b { shadowed(a, part) <= shadowed(b, part) }
+  claim if a + 8 <= b { shadowed(a, part) < shadowed(b, part) }
+}
+
+proof fn shadow_keeps_channels_apart(high: u8, low: u8, part: Int) {
+  require 0 <= part <= darkest, low == highest_low(high)
+  claim not is_gray(shadowed(high, part), shadowed(low, part)) by { cases high }
+  claim if high >= 219 { shadowed(high, part) >= 200 } by { cases high }
+}
