@@ -121,6 +121,8 @@ export fn smear(
   // The picture never turns brown or gray.
   claim every at, pixel in pixels { pixel == (old pixels)[at] or not looks_muddy(pixel) }
 
+  claim terminates
+
   // Only the game's own mistakes are refused, and then nothing changes.
   claim succeeds
     == (wet.size == Int(grid.width) * grid.height
