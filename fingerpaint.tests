@@ -79,6 +79,27 @@ test "a tap leaves a round dot" {
   expect easel.wet_at(0, 0) == Wet {}
 }
 
+test "a tap marks just the cells under the finger, and is lighter at the rim" {
+  var easel = Easel(15, 15, 4)
+  easel.fingers[0].load.fill(Wet { blue: 20_000 })
+  _ = easel.smear([move(7, 7, 7, 7)])
+  for at, cell in easel.wet {
+    (across, down) = (at % 15 - 7, at / 15 - 7)
+    expect (cell.blue > 0) == (across * across + down * down <= 20)
+  }
+
+  expect easel.wet_at(7, 7).blue > easel.wet_at(11, 7).blue > easel.wet_at(11, 9).blue
+}
+
+test "a finger of radius 0 leaves no ridges" {
+  var easel = Easel(12, 9, 0)
+  easel.fingers[0].dip(Wet { blue: 20_000 })
+  _ = easel.smear([move(1, 4, 9, 4)])
+  for at, cell in easel.wet {
+    expect (cell.blue > 0) == (at / 12 == 4 and 2 <= at % 12 <= 9)
+  }
+}
+
 test "a dipped finger leaves a trail that fades as its paint runs out" {
   var easel = Easel(900, 21, 3)
   easel.fingers[0].dip(Wet { red: 20_000 })
@@ -120,6 +141,26 @@ test "a finger plows a furrow through wet paint, with a ridge on each side" {
     expect heights.any(height => height > 3600)
     expect heights.last() == 3000
   }
+}
+
+test "a spot's paint goes to the ridge on its own side, and at its own end of the finger" {
+  (dx, dy) = each((1, 0), (-1, 0), (0, 1), (0, -1))
+  (across, down) = each((4, 4), (4, -4), (-4, 4), (-4, -4))
+  var easel = Easel(31, 31, 8)
+  easel.fingers[0].load[(8 + down) * 17 + 8 + across] = Wet { red: 20_000 }
+  _ = easel.smear([move(i32(15 - dx), i32(15 - dy), 15, 15)])
+
+  // It marks the cell under it, and one at the rim.
+  (x, y) = if dy == 0 { (across / 2, 9 * down.sign()) } else { (9 * across.sign(), down / 2) }
+  expect easel.wet_at(15 + across, 15 + down).red > 0 and easel.wet_at(15 + x, 15 + y).red > 0
+  expect easel.wet.count(cell => cell.red > 0) == 2
+}
+
+test "the corners of a finger's load never touch the canvas" {
+  var easel = Easel(30, 30, 4)
+  for corner in [0, 8, 72, 80] { easel.fingers[0].load[corner] = Wet { red: 20_000 } }
+  _ = easel.smear([move(10, 10, 10, 10), move(10, 10, 20, 15)])
+  expect easel.wet.all(cell => cell == Wet {})
 }
 
 test "a ridge dries a mixture too, and doesn't muddy it" {
@@ -167,6 +208,19 @@ test "a finger that passes just outside the edge keeps its paint" {
   stroke = each(move(0, -7, 39, -7), move(0, 26, 39, 26), move(-7, 0, -7, 19), move(46, 0, 46, 19))
   expect easel.smear([stroke]).is_empty()
   expect easel == before
+}
+
+test "a finger paints the edge even if its center is off the canvas" {
+  var easel = Easel(20, 20, 6)
+  easel.fingers[0].dip(Wet { red: 40_000 })
+  (stroke, x, y) = each(
+    (move(-20, 10, -6, 10), 0, 10),
+    (move(40, 10, 25, 10), 19, 10),
+    (move(10, -20, 10, -6), 10, 0),
+    (move(10, 40, 10, 25), 10, 19),
+  )
+  _ = easel.smear([stroke])
+  expect easel.wet_at(x, y).red > 0
 }
 
 test "the half of a finger that's off the canvas keeps its paint" {

@@ -17,6 +17,9 @@ test "a dip replaces the load, and is thinner in the fingerprint's grooves" {
   expect tip.load[spot_at(4, 4, 0)] == Wet { red: 50, yellow: 20 }
   expect tip.load[spot_at(4, 4, 4)] == Wet {}
 
+  tip.dip(Wet { blue: 60 })
+  expect tip.load[spot_at(4, 4, 0)] == Wet { blue: 30 }
+
   tip.dip(Wet {})
   expect tip == Finger.new(4)
 }

@@ -29,6 +29,10 @@ test "primaries mix as they do in a paint box" {
   expect row([Wet { red: 900, blue: 900 }]) == [purple]
 }
 
+test "three parts of red to one of yellow is halfway from orange to red" {
+  expect row([Wet { red: 1500, yellow: 500 }]) == [Pixel { red: 246, green: 88, blue: 36 }]
+}
+
 test "paper shows through thin paint" {
   expect row([Wet { blue: 512 }]) == [Pixel { red: 131, green: 180, blue: 242 }]
 }
