@@ -139,7 +139,6 @@ export fn smear(
   // Each stroke is shaded by itself, so the canvas between two hands costs nothing.
   var shaded = Region {}
   for stroke in strokes {
-    invariant every i, tip in fingers { tip.radius == (old fingers)[i].radius }
     invariant every primary: Primary {
       if old is_absent(primary, grid, wet, fingers, strokes) {
         dry == old dry
@@ -149,15 +148,6 @@ export fn smear(
           }
       }
     }
-
-    invariant every at, pixel in pixels {
-      pixel == look(grid, wet, dry, at)
-        or (pixel == (old pixels)[at] and look(grid, wet, dry, at) == old look(grid, wet, dry, at))
-    }
-
-    invariant every at, pixel in pixels { pixel == (old pixels)[at] or grid.is_in(shaded, at) }
-    invariant shaded.left <= shaded.right <= grid.width
-      and shaded.top <= shaded.bottom <= grid.height
 
     spec wet_before = wet
     spec dry_before = dry

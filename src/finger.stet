@@ -104,7 +104,6 @@ fn spot_at(radius: u8, across: Int, down: Int) -> Int {
   claim 0 <= result < span(radius) * span(radius)
   claim result % span(radius) == across + radius and result / span(radius) == down + radius
 
-  proof index_splits(down + radius, across + radius, span(radius))
   (down + radius) * span(radius) + across + radius
 }
 

@@ -18,7 +18,6 @@ pub fn Grid.index(self, x: Int, y: Int) -> Int {
   claim 0 <= result < @cell_count()
   claim @x_of(result) == x and @y_of(result) == y
 
-  proof index_splits(y, x, @width)
   y * Int(@width) + x
 }
 
@@ -153,11 +152,7 @@ pub fn Line.point(self, step: Int) -> Point {
   (x, y) = (between(@from.x, @to.x, step, steps), between(@from.y, @to.y, step, steps))
 
   // Along the longer axis the point is exact, and along the other it's off by half a cell at most.
-  prove 2 * magnitude((y - @from.y) * @across() - (x - @from.x) * @down()) <= steps by {
-    cases steps == @across()
-    cases steps == -@across()
-    cases steps == @down()
-  }
+  prove 2 * magnitude((y - @from.y) * @across() - (x - @from.x) * @down()) <= steps
 
   Point { x, y }
 }

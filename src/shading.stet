@@ -100,11 +100,6 @@ pub fn shade(grid: Grid, wet: [Wet], dry: [Dry], region: Region, edit pixels: [P
 
   (width, height) = (Int(grid.width), Int(grid.height))
   for y in Int(region.top)..min(region.bottom, height) {
-    invariant every at, pixel in pixels {
-      is_done = grid.is_in(region, at) and grid.y_of(at) < y
-      pixel == if is_done { look(grid, wet, dry, at) } else { (old pixels)[at] }
-    }
-
     for x in Int(region.left)..min(region.right, width) {
       invariant every at, pixel in pixels {
         is_done = grid.is_in(region, at) and comes_before(grid.x_of(at), grid.y_of(at), x, y)

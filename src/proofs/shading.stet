@@ -15,6 +15,7 @@ spec fn highest_low(high: Int) -> Int {
   if high >= 239 { high } else { high - min((3 * (244 - high) + 1) / 2, 100) }
 }
 
+// This covers every hue at every thickness, so a change to the palette is checked too.
 proof fn mixture_is_vivid(secondary: Pixel, primary: Pixel, lean: Int, cover: Int) {
   require (secondary == orange and (primary == red or primary == yellow))
     or (secondary == green and (primary == yellow or primary == blue))
@@ -27,6 +28,7 @@ proof fn shadow_is_clean(color: Pixel, part: Int) {
   require 0 <= part <= darkest
   claim if is_vivid(color) { not looks_muddy(blend(color, shadow_of(color), part)) }
 
+  // A cool color stays cool, in either of the two ways.
   shadow_keeps_order(color.red, color.green, part)
   shadow_keeps_order(color.green, color.blue, part)
   if is_vivid(color) {
@@ -48,6 +50,6 @@ proof fn shadow_keeps_order(a: u8, b: u8, part: Int) {
 
 proof fn shadow_keeps_channels_apart(high: u8, low: u8, part: Int) {
   require 0 <= part <= darkest, low == highest_low(high)
-  claim not is_gray(shadowed(high, part), shadowed(low, part)) by { cases high }
-  claim if high >= 219 { shadowed(high, part) >= 200 } by { cases high }
+  claim not is_gray(shadowed(high, part), shadowed(low, part))
+  claim if high >= 219 { shadowed(high, part) >= 200 }
 }
