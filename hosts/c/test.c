@@ -135,6 +135,30 @@ static void test_mistakes(void) {
   EXPECT(fingerpaint_TRY(NULL, smear(NULL, 0)) != fingerpaint_RETURNED);
 }
 
+static void shade_part(const fingerpaint_Grid *size, const fingerpaint_Region *region) {
+  fingerpaint_NothingOrProblem shaded = fingerpaint_shade(size, (fingerpaint_WetSlice){wet, CELLS},
+    (fingerpaint_DrySlice){dry, CELLS}, region, (fingerpaint_MutablePixelSlice){pixels, CELLS});
+  EXPECT(shaded.kind == fingerpaint_NothingOrProblem_ok);
+}
+
+// The proofs take these for granted, so each has to be stopped on its way in.
+static void test_bad_data(void) {
+  fingerpaint_Wet mud = {.red = 1, .yellow = 1, .blue = 1};
+  EXPECT(fingerpaint_TRY(NULL, fingerpaint_Finger_dip(&fingers[2], &mud)) != fingerpaint_RETURNED);
+
+  fingerpaint_Finger_dip(&fingers[2], &pots[0]);
+  fingers[2].radius++;
+  EXPECT(fingerpaint_TRY(NULL, smear(NULL, 0)) != fingerpaint_RETURNED);
+  fingers[2].radius--;
+  EXPECT(fingerpaint_TRY(NULL, smear(NULL, 0)) == fingerpaint_RETURNED);
+
+  fingerpaint_Grid negative = {.width = -WIDTH, .height = -HEIGHT};
+  fingerpaint_Region corner = {.right = 1, .bottom = 1}, outside = {.left = -1, .right = 1, .bottom = 1};
+  EXPECT(fingerpaint_TRY(NULL, shade_part(&grid, &corner)) == fingerpaint_RETURNED);
+  EXPECT(fingerpaint_TRY(NULL, shade_part(&negative, &corner)) != fingerpaint_RETURNED);
+  EXPECT(fingerpaint_TRY(NULL, shade_part(&grid, &outside)) != fingerpaint_RETURNED);
+}
+
 int main(void) {
   for (int i = 0; i < FINGERS; i++) fingers[i] = fingerpaint_Finger_new(20);
   EXPECT(shade(pixels, CELLS).kind == fingerpaint_NothingOrProblem_ok);
@@ -142,6 +166,7 @@ int main(void) {
   test_scribbling(1);
   test_scribbling(FINGERS);
   test_widest_finger_on_longest_stroke();
+  test_bad_data();
   test_mistakes();
   for (int i = 0; i < FINGERS; i++) fingerpaint_drop_Finger(&fingers[i]);
 }
