@@ -55,16 +55,30 @@ On one core and a 1920 × 1080 canvas, a frame took 1.4 ms with one scribbling f
 
 ## What's proved
 For any canvas and fingers that pass the check on the way in, and any strokes, even off the edge:
-- A smear leaves the same amount of each primary in the wet grid, the dry grid and the fingers together.
-- After it, no wet cell and no spot of a finger holds all three primaries.
-- No cell ever has less dry paint of any primary than it had before the smear.
-- A smear is refused only for the two `Problem`s above, and then it changes nothing.
-- No call overflows a number or reads outside a grid.
+- **No paint is made or lost.** A smear leaves the same amount of each primary in the wet grid, the dry grid and the fingers together.
+- **No mud.** After it, no wet cell and no spot of a finger holds all three primaries.
+- **Dry paint never moves.** No cell loses any. A cell's `surface` changes only if more paint dries there, and then shows no more of a primary than it showed before plus what dried.
+- **Paint dries only for a third primary.** If a primary is on none of the fingers that have strokes, and wet in no cell within their reach, nothing dries.
+- **And then it does dry.** A tap that's alone in its frame dries exactly the cells to which it brings a third primary, and all of their older paint, unless the dry layer is full.
+- **The rest is left alone.** A finger with no stroke keeps its load, and a cell that's out of every stroke's reach keeps its paint. The reach is 1¼ radii and 2½ cells from the stroke's line, across and down.
+- **The screen keeps up.** If a pixel was up to date before a smear, or the smear changed how its cell looks, it's now what `shade` would draw. The region that's returned is on the canvas, and has every pixel that changed.
+- **`shade` draws exactly its region,** each pixel from its own cell and the depth of wet paint in the four beside it.
+- **No pixel is drawn brown or gray,** for any paint, surface and slope. Brown means that 200 > red ≥ green ≥ blue. Gray means that the channels differ by less than 50 and are all under 200, or by less than 10 and are all under 230. A faint stain can still be a neutral off-white.
+- A smear or a `shade` is refused only for the `Problem`s above, and then it changes nothing.
+- No call overflows a number or reads outside a grid, and every smear ends.
 
-Each time a spot lays paint in a cell, it's proved that paint dries only if the two hold all three primaries between them, and that it's then all of the cell's older paint that dries.
+Two more are proved each time that a spot lays paint in a cell, in a tap or a drag:
+- The cell's older paint dries, all of it, exactly when the two hold all three primaries between them and the dry layer has room.
+- What dries becomes the surface as it was seen over the old one, so a layer of up to 1,024 keeps its color exactly.
 
 ## What's only tested
-- That paint does move: it's picked up, dragged, mixed and piled into ridges.
-- That a smear shades every pixel that it affects, and returns a region that covers them.
-- The colors, and that no pixel looks brown or gray.
+- That paint does move: it's picked up, dragged, mixed and piled into ridges. So is which cells a drag lays paint in, and therefore which ones it dries.
+- That a frame's strokes are made in order, and that two fingers that both have strokes aren't mixed up.
+- That the part of a finger that's off the canvas keeps its paint, and that a finger comes clean.
+- Which color a mixture has, how thin paint blends with the surface, and that slopes shine toward the top left. The proofs about the screen use the library's own functions for those.
+- That the region that's returned is no larger than the strokes need.
+- What `Finger_new` and `Finger_dip` put on a finger.
 - The calls from C.
+
+## What's checked at run time
+Each call checks the data that the game passes in: that no wet cell or spot holds all three primaries, that a finger's load is the right size for its radius, and that a grid or a region has no negative number.
