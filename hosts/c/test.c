@@ -141,6 +141,15 @@ static void shade_part(const fingerpaint_Grid *size, const fingerpaint_Region *r
   EXPECT(shaded.kind == fingerpaint_NothingOrProblem_ok);
 }
 
+// As README.md says to, the game clears the page, and shades it with a margin of one cell.
+static void test_clearing_the_page(void) {
+  memset(wet, 0, sizeof wet);
+  memset(dry, 0, sizeof dry);
+  Totals before = remember_paint();
+  shade_part(&grid, &(fingerpaint_Region){.left = -1, .top = -1, .right = WIDTH + 1, .bottom = HEIGHT + 1});
+  expect_rules_kept(before);
+}
+
 // The proofs take these for granted, so each has to be stopped on its way in.
 static void test_bad_data(void) {
   fingerpaint_Wet mud = {.red = 1, .yellow = 1, .blue = 1};
@@ -166,6 +175,7 @@ int main(void) {
   test_scribbling(1);
   test_scribbling(FINGERS);
   test_widest_finger_on_longest_stroke();
+  test_clearing_the_page();
   test_bad_data();
   test_mistakes();
   for (int i = 0; i < FINGERS; i++) fingerpaint_drop_Finger(&fingers[i]);
