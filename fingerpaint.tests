@@ -7,6 +7,27 @@ test "only the region is shaded, up to the canvas's edge" {
   expect pixels.map(pixel => pixel.alpha) == [0, 0, 0, 0, 255, 255]
 }
 
+// The edges are plain numbers, so that a Region's type can't narrow what's tried.
+test "any rectangle can be shaded, whichever edges it hangs over" {
+  edges: List<i32> = [i32.min_value(), -1, 0, 1, 2, 3, 4, i32.max_value()]
+  for left in edges {
+    for top in edges {
+      for right in edges {
+        for bottom in edges { expect_shades_exactly(left, top, right, bottom) }
+      }
+    }
+  }
+}
+
+fn expect_shades_exactly(left: i32, top: i32, right: i32, bottom: i32) {
+  var pixels = [unshaded; 6]
+  region = Region { left, top, right, bottom }
+  shade(Grid { width: 3, height: 2 }, [Wet {}; 6], [Dry {}; 6], region, edit pixels)
+  for at, pixel in pixels {
+    expect (pixel != unshaded) == (left <= at % 3 < right and top <= at / 3 < bottom)
+  }
+}
+
 test "grids of the wrong size aren't shaded" {
   (wet, dry, screen) = each((5, 6, 6), (6, 7, 6), (6, 6, 0), (4, 4, 4))
   var pixels = List.filled(screen, unshaded)
