@@ -48,7 +48,7 @@ int main(void) {
 - **Grids** are stored row by row, with one pixel for each cell. A wet cell holds up to 65,535 of each primary, and 1,024 in all hides what's under it.
 - **A finger** has a radius of 0 to 255 cells, and a `load` with one spot of paint for each cell under it. `dip` replaces the load, so it's how paint comes into the game. The load is allocated, so make each finger by `Finger_new`, and not by copying another, and drop it once.
 - **Strokes** are made in order. Send a tap, whose `from` and `to` are the same, when a finger touches down, and then start each stroke where the last one ended.
-- **You can write to the grids yourself,** to pour paint or clear the page. Then `shade` that region, with a margin of one cell. Dry paint is drawn from its `surface`, and not from its amounts.
+- **You can write to the grids yourself,** to pour paint or clear the page. Then `shade` that region, with a margin of one cell, which can hang over the edge. Dry paint is drawn from its `surface`, and not from its amounts.
 - **Mistakes.** A grid of the wrong size, or a stroke by a finger that you didn't pass, is returned as a `Problem`. Data that breaks a rule in the header, such as a wet cell with all three primaries, is checked on every call, and aborts the process unless the call is inside `fingerpaint_TRY`.
 
 On one core and a 1920 × 1080 canvas, a frame took 1.4 ms with one scribbling finger of radius 20, and 11 ms with ten. About 0.9 ms of that is the check of the wet grid, so skip frames that have no strokes. The work for each cell that a finger moves grows with the square of its radius, and at 255 a stroke across the whole canvas took 7 s.
@@ -81,4 +81,4 @@ Two more are proved each time that a spot lays paint in a cell, in a tap or a dr
 - The calls from C.
 
 ## What's checked at run time
-Each call checks the data that the game passes in: that no wet cell or spot holds all three primaries, that a finger's load is the right size for its radius, and that a grid or a region has no negative number.
+Each call checks the data that the game passes in: that no wet cell or spot holds all three primaries, that a finger's load is the right size for its radius, and that the canvas's width and height aren't negative.

@@ -113,8 +113,8 @@ export fn smear(
 
   // The game can copy the region that's returned. It's on the canvas, and has every changed pixel.
   claim if succeeds {
-    result.left <= result.right <= grid.width
-      and result.top <= result.bottom <= grid.height
+    0 <= result.left <= result.right <= grid.width
+      and 0 <= result.top <= result.bottom <= grid.height
       and every at, pixel in pixels { pixel == (old pixels)[at] or grid.is_in(result, at) }
   }
 

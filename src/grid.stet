@@ -8,8 +8,8 @@ pub data Grid { width: Position, height: Position }
 // A point can be anywhere, on the canvas or off it.
 pub data Point { x: i32, y: i32 }
 
-// The cells where left <= x < right and top <= y < bottom.
-pub data Region { left: Position = 0, top: Position = 0, right: Position = 0, bottom: Position = 0 }
+// The cells where left <= x < right and top <= y < bottom. It can hang over any edge of the canvas.
+pub data Region { left: i32 = 0, top: i32 = 0, right: i32 = 0, bottom: i32 = 0 }
 
 pub fn Grid.cell_count(self) -> Int { Int(@width) * Int(@height) }
 

@@ -99,8 +99,8 @@ pub fn shade(grid: Grid, wet: [Wet], dry: [Dry], region: Region, edit pixels: [P
   claim is_shaded(region, grid, wet, dry, old pixels, pixels)
 
   (width, height) = (Int(grid.width), Int(grid.height))
-  for y in Int(region.top)..min(region.bottom, height) {
-    for x in Int(region.left)..min(region.right, width) {
+  for y in max(Int(region.top), 0)..min(region.bottom, height) {
+    for x in max(Int(region.left), 0)..min(region.right, width) {
       invariant every at, pixel in pixels {
         is_done = grid.is_in(region, at) and comes_before(grid.x_of(at), grid.y_of(at), x, y)
         pixel == if is_done { look(grid, wet, dry, at) } else { (old pixels)[at] }

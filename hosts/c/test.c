@@ -162,10 +162,9 @@ static void test_bad_data(void) {
   EXPECT(fingerpaint_TRY(NULL, smear(NULL, 0)) == fingerpaint_RETURNED);
 
   fingerpaint_Grid negative = {.width = -WIDTH, .height = -HEIGHT};
-  fingerpaint_Region corner = {.right = 1, .bottom = 1}, outside = {.left = -1, .right = 1, .bottom = 1};
+  fingerpaint_Region corner = {.right = 1, .bottom = 1};
   EXPECT(fingerpaint_TRY(NULL, shade_part(&grid, &corner)) == fingerpaint_RETURNED);
   EXPECT(fingerpaint_TRY(NULL, shade_part(&negative, &corner)) != fingerpaint_RETURNED);
-  EXPECT(fingerpaint_TRY(NULL, shade_part(&grid, &outside)) != fingerpaint_RETURNED);
 }
 
 int main(void) {
