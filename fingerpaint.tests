@@ -149,6 +149,16 @@ test "a clean finger picks up paint, and drags it the way that it's going" {
   expect easel.wet_at(60, 10).yellow > 0
 }
 
+test "a wide finger moves paint that's thick enough to hide the paper" {
+  orange = Wet { red: 512, yellow: 512 }
+  var easel = Easel(700, 3, 128)
+  for y in 0..3 { easel.wet[y * 700..y * 700 + 400].fill(orange) }
+
+  _ = easel.smear([move(0, 1, 699, 1)])
+  expect easel.wet_at(200, 1).thickness() < orange.thickness()
+  expect easel.wet_at(450, 1).thickness() > 0
+}
+
 test "a finger plows a furrow through wet paint, with a ridge on each side" {
   (dx, dy) = each((1, 0), (-1, 0), (0, 1), (0, -1), (1, 1), (-1, 1), (2, -1))
   var easel = Easel(101, 101, 6, Wet { blue: 3000 })
