@@ -159,6 +159,27 @@ test "a wide finger moves paint that's thick enough to hide the paper" {
   expect easel.wet_at(450, 1).thickness() > 0
 }
 
+// A canvas that's one cell wide keeps a test of every radius cheap.
+test "a finger of any size drags thin paint along, and no color is left behind" {
+  radius = each(0..=255)
+  (is_across, is_forward) = (each(true, false), each(true, false))
+  span = 2 * radius + 1
+  (length, ground) = (4 * span, Wet { red: 3000, yellow: 256 })
+  (width, height) = if is_across { (length, 1) } else { (1, length) }
+  var easel = Easel(u16(width), u16(height), u8(radius))
+  (start, end) = if is_forward { (0, length - 1) } else { (length - 1, 0) }
+  way = (end - start).sign()
+  for i in 0..2 * span { easel.wet[start + way * i] = ground }
+
+  (from, to) = (i32(start), i32(end))
+  _ = easel.smear([if is_across { move(from, 0, to, 0) } else { move(0, from, 0, to) }])
+  (furrow, trail) = (easel.wet[start + way * span], easel.wet[start + way * (2 * span + radius)])
+  for primary in [Primary.red, Primary.yellow] {
+    expect furrow.amount(primary) <= ground.amount(primary) * 2 / 3
+    expect trail.amount(primary) >= ground.amount(primary) / 20
+  }
+}
+
 test "a finger plows a furrow through wet paint, with a ridge on each side" {
   (dx, dy) = each((1, 0), (-1, 0), (0, 1), (0, -1), (1, 1), (-1, 1), (2, -1))
   var easel = Easel(101, 101, 6, Wet { blue: 3000 })

@@ -66,6 +66,13 @@ const stickiness = 8
 // A spot gives this many times less to the ridge than it would take from a cell.
 const ridge_divisor = 14
 
+// The most times that a cell is pressed as a finger passes over it. Amounts are whole numbers, so
+// with more presses, each one's share of thin paint would be lost in the rounding.
+const most_presses = 41
+
+// The share of a cell's paint that the middle of a finger takes in one press.
+type Grip = Share where it >= whole / most_presses
+
 // Returns a clean finger, which covers 2 * radius + 1 cells across.
 export fn Finger.new(radius: u8) -> Finger {
   Finger { radius, load: List.filled(span(radius) * span(radius), Wet {}) }
@@ -165,7 +172,7 @@ pub fn Finger.drag(edit self, line: Line, grid: Grid, edit wet: [Wet], edit dry:
 
 // Returns the share of a cell's paint that a moving finger takes at each step. A cell is passed
 // over more times by a wider finger, and fewer on a diagonal, where the steps are longer.
-fn grip_for(radius: u8, heading: Heading) -> Share {
+fn grip_for(radius: u8, heading: Heading) -> Grip {
   passes_in_256ths = span(radius) * max(heading.x.abs(), heading.y.abs())
   if passes_in_256ths <= 256 { whole } else { whole * 256 / passes_in_256ths }
 }
@@ -174,7 +181,7 @@ fn grip_for(radius: u8, heading: Heading) -> Share {
 fn Finger.press(
   edit self,
   center: Point,
-  grip: Share,
+  grip: Grip,
   grid: Grid,
   edit wet: [Wet],
   edit dry: [Dry],
@@ -251,7 +258,7 @@ fn Finger.squeeze(
   edit self,
   center: Point,
   heading: Heading,
-  grip: Share,
+  grip: Grip,
   grid: Grid,
   edit wet: [Wet],
   edit dry: [Dry],
