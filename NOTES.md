@@ -21,7 +21,8 @@
 - A thin layer keeps its color when it dries, including what showed through it.
 - What doesn't fit in a full cell or on a full spot of a finger stays where it was. If a cell's dry layer is too full to take the older paint, the third primary stays on the finger.
 - The part of a finger that's off the canvas keeps its paint, and lays it when it comes back.
-- A finger that's dragged far enough over blank paper comes completely clean. A faint stain on the canvas can't be picked up.
+- A finger that's dragged far enough over blank paper comes completely clean. A faint stain, of up to about 80 of each primary, can't be dragged, whatever the finger's size.
+- A finger with a radius over 20 presses every few cells as it moves, from every 2nd up to every 13th at radius 255. So a shorter move than that may leave no mark, and a very wide trail has fine ripples.
 - A tap leaves a fingerprint and no ridges. A finger of radius 0 never leaves ridges.
 - Where thin wet paint lies over dry, the two colors blend, or look pale if together they'd have all three primaries.
 - Only wet paint has highlights and shadows. They reach one cell past its edge, and the light comes from the top left. Dry paint looks flat.

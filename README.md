@@ -51,7 +51,7 @@ int main(void) {
 - **You can write to the grids yourself,** to pour paint or clear the page. Then `shade` that region, with a margin of one cell, which can hang over the edge. Dry paint is drawn from its `surface`, and not from its amounts.
 - **Mistakes.** A grid of the wrong size, or a stroke by a finger that you didn't pass, is returned as a `Problem`. Data that breaks a rule in the header, such as a wet cell with all three primaries, is checked on every call, and aborts the process unless the call is inside `fingerpaint_TRY`.
 
-On one core and a 1920 × 1080 canvas, a frame took 1.4 ms with one scribbling finger of radius 20, and 11 ms with ten. About 0.9 ms of that is the check of the wet grid, so skip frames that have no strokes. The work for each cell that a finger moves grows with the square of its radius, and at 255 a stroke across the whole canvas took 7 s.
+On one core and a 1920 × 1080 canvas, a frame took 1.4 ms with one scribbling finger of radius 20, and 11 ms with ten. About 0.9 ms of that is the check of the wet grid, so skip frames that have no strokes. The work for each cell that a finger moves grows with its radius, and at 255 a stroke across the whole canvas took 1 s.
 
 ## What's proved
 For any canvas and fingers that pass the check on the way in, and any strokes, even off the edge:
@@ -72,7 +72,7 @@ Two more are proved each time that a spot lays paint in a cell, in a tap or a dr
 - What dries becomes the surface as it was seen over the old one, so a layer of up to 1,024 keeps its color exactly.
 
 ## What's only tested
-- That paint does move: it's picked up, dragged, mixed and piled into ridges. So is which cells a drag lays paint in, and therefore which ones it dries.
+- That paint does move: it's picked up and dragged by a finger of any size, mixed, and piled into ridges. So is which cells a drag lays paint in, and therefore which ones it dries.
 - That a frame's strokes are made in order, and that two fingers that both have strokes aren't mixed up.
 - That the part of a finger that's off the canvas keeps its paint, and that a finger comes clean.
 - Which color a mixture has, how thin paint blends with the surface, and that slopes shine toward the top left. The proofs about the screen use the library's own functions for those.

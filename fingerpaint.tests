@@ -296,6 +296,43 @@ test "it makes no difference how a drag is cut into strokes" {
   expect cut.wet == whole.wet and cut.fingers == whole.fingers
 }
 
+test "a wide finger keeps its pace, even if it moves one cell in each frame" {
+  (dx, dy) = each((1, 0), (0, -1), (-1, 1))
+  var whole = Easel(30, 30, 45, Wet { yellow: 2000 })
+  whole.fingers[0].dip(Wet { red: 20_000 })
+  var slow = copy whole
+  _ = whole.smear([move(4, 4, i32(4 + 20 * dx), i32(4 + 20 * dy))])
+  for i in 0..20 {
+    (x, y) = (4 + i * dx, 4 + i * dy)
+    _ = slow.smear([move(i32(x), i32(y), i32(x + dx), i32(y + dy))])
+  }
+
+  expect whole.wet_at(4, 4).red > 0
+  expect slow.wet == whole.wet and slow.fingers == whole.fingers
+}
+
+test "a wide finger leaves a furrow and ridges with no gaps between its presses" {
+  (dx, dy) = each((1, 0), (0, -1), (-1, 1), (2, -1))
+
+  // A ridge builds up as the finger loads, so it gets a run-up of three widths.
+  var easel = Easel(801, 801, 64, Wet { blue: 3000 })
+  _ = easel.smear([
+    move(i32(400 - 400 * dx), i32(400 - 400 * dy), i32(400 + 400 * dx), i32(400 + 400 * dy)),
+  ])
+
+  for along in 0..12 {
+    (x, y) = (400 + along * dx, 400 + along * dy)
+    expect easel.wet_at(x, y).blue < 2000
+    for side in [-1, 1] {
+      heights = List.filled_by(90 / max(dx.abs(), dy.abs()), i => {
+        easel.wet_at(x - side * i * dy, y + side * i * dx).blue
+      })
+
+      expect heights.any(height => height > 3600)
+    }
+  }
+}
+
 test "each stroke is made by the finger that it names" {
   var easel = Easel(40, 9, 0)
   easel.fingers = [0, 1, 2, 3].map(radius => Finger.new(u8(radius)))

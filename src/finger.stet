@@ -144,6 +144,7 @@ pub fn Finger.drag(edit self, line: Line, grid: Grid, edit wet: [Wet], edit dry:
   }
 
   heading = line.heading()
+  stride = stride_for(@radius)
   grip = grip_for(@radius, heading)
   (first, last) = line.steps_near(grid, @radius)
   var changed = Region {}
@@ -154,6 +155,7 @@ pub fn Finger.drag(edit self, line: Line, grid: Grid, edit wet: [Wet], edit dry:
     }
 
     center = line.point(step)
+    if not line.is_on_stride(center, stride) { continue }
     if grid.around(center, @radius).is_empty() { continue }
 
     prove every at in 0..wet.size {
@@ -170,11 +172,14 @@ pub fn Finger.drag(edit self, line: Line, grid: Grid, edit wet: [Wet], edit dry:
   changed
 }
 
-// Returns the share of a cell's paint that a moving finger takes at each step. A cell is passed
-// over more times by a wider finger, and fewer on a diagonal, where the steps are longer.
+// Returns how many steps a moving finger takes from one press to the next.
+fn stride_for(radius: u8) -> Int { span(radius).ceil_div(most_presses) }
+
+// Returns the share of a cell's paint that a moving finger takes at each press. A cell is pressed
+// more times by a finger that's more strides wide, and fewer on a diagonal, where they're longer.
 fn grip_for(radius: u8, heading: Heading) -> Grip {
-  passes_in_256ths = span(radius) * max(heading.x.abs(), heading.y.abs())
-  if passes_in_256ths <= 256 { whole } else { whole * 256 / passes_in_256ths }
+  presses_in_256ths = span(radius) * max(heading.x.abs(), heading.y.abs()) / stride_for(radius)
+  if presses_in_256ths <= 256 { whole } else { whole * 256 / presses_in_256ths }
 }
 
 // Each spot trades paint with the cell under it. A spot that's off the canvas keeps what it has.

@@ -106,6 +106,7 @@ pub data Line { from: Point, to: Point }
 fn Line.across(self) -> Int { Int(@to.x) - @from.x }
 fn Line.down(self) -> Int { Int(@to.y) - @from.y }
 fn Line.last_step(self) -> Int { max(@across().abs(), @down().abs()) }
+fn Line.is_mostly_across(self) -> Bool { @across().abs() >= @down().abs() }
 
 // The line passes within `reach` of a cell, both across and down, give or take half a cell. This
 // is plain geometry, and doesn't depend on how the line is walked.
@@ -157,6 +158,14 @@ pub fn Line.point(self, step: Int) -> Point {
   Point { x, y }
 }
 
+// Picks one of the line's points in every `stride`. It goes by their place on the canvas, along the
+// line's longer axis, so that a drag keeps its pace however it's cut into strokes.
+pub fn Line.is_on_stride(self, point: Point, stride: Int) -> Bool {
+  proved require stride >= 1
+
+  Int(if @is_mostly_across() { point.x } else { point.y }) % stride == 0
+}
+
 // Returns the whole number nearest to `step / steps` of the way from one number to the other.
 fn between(from: i32, to: i32, step: Int, steps: Int) -> i32 {
   proved require 1 <= step <= steps < 1 << 32
@@ -178,7 +187,7 @@ pub fn Line.steps_near(self, grid: Grid, reach: u16) -> (Int, Int) {
   claim result.1 - result.0 < max(grid.width, grid.height) + 2 * reach
 
   // Each step moves exactly one cell along the line's longer axis.
-  (start, distance, side) = if @across().abs() >= @down().abs() {
+  (start, distance, side) = if @is_mostly_across() {
     (Int(@from.x), @across(), Int(grid.width))
   } else {
     (Int(@from.y), @down(), Int(grid.height))
