@@ -3,7 +3,10 @@
 ## Open questions about the spec
 - **Which paint is "older"?** We take it to be all of the wet paint that was in the cell, even a primary that the finger also carries. Green laid on orange dries the whole orange, and not only its red.
 - **Do fingers count as wet cells?** We say yes, since a muddy finger could only lay mud. So a finger never picks up the primary that would be its third.
-- **Does a trace count as a primary?** We say yes, since no wet cell may hold all three. So blue dries a yellow that has a little red in it, where a child might expect green.
+- **Does a trace count as a primary?** We say yes, since no wet cell may hold all three. So blue dries a yellow that has a little red in it, where a child might expect green. And a finger with too little blue to see, such as a coat of 40, still dries the orange that it crosses. The alternative is for a trace to stay on the finger, or to dry by itself.
+- **May a thin third primary look white?** We cancel equal parts of the three, so that they can't look brown. So a blue trail over orange turns as white as the paper where it has thinned to about 340, and then orange again, though the paint is all still there. The alternative is to go from one color to the other by way of a hue, such as purple.
+- **Should ridges show in every direction?** There's one light, at the top left, so a stroke that runs straight toward it or away from it looks flat. Its ridges are there, but have no shine or shadow. The alternative is a second, weaker light.
+- **Should the library pour paint?** We leave that to the game, which is aborted if it adds a third primary to a wet cell. The alternative is a call that pours, and dries what's there if it has to.
 - **What counts as brown or gray?** We use the limits in README.md, which nobody has tried on a child. They allow a bright lime in shadow, and a faint blue stain that's a neutral off-white.
 
 ## Rules that must always hold
