@@ -84,7 +84,8 @@ export fn smear(
     if old is_absent(primary, grid, wet, fingers, strokes) { dry == old dry }
   }
 
-  // A tap dries exactly the cells that it brings a third primary to.
+  // A tap dries paint in just the cells where all three primaries meet: the least trace if there is
+  // one, and otherwise the older paint.
   claim if succeeds and strokes is [tap] and tap.from == tap.to {
     is_dried_by_press((old fingers)[tap.finger], tap.to, grid, old wet, old dry, dry)
   }

@@ -238,6 +238,74 @@ test "red through yellow makes wet orange, and blue through that dries it" {
   expect easel.wet_at(20, 20).blue == easel.wet_at(20, 20).thickness() > 0
 }
 
+// A finger of radius 0 is dipped, and taps a canvas of one cell.
+fn tapped(coat: Wet, ground: Wet) -> Easel {
+  var easel = Easel(1, 1, 0, ground)
+  easel.fingers[0].dip(coat)
+  _ = easel.smear([move(0, 0, 0, 0)])
+  easel
+}
+
+fn amounts(dry: Dry) -> (u32, u32, u32) { (dry.red, dry.yellow, dry.blue) }
+
+test "blue on yellow with a trace of red makes green" {
+  blue = Wet { blue: 50_000 }
+  easel = tapped(blue, Wet { red: 80, yellow: 5000 })
+  expect easel.dry[0] == Dry { red: 80 }
+  expect easel.wet[0].yellow > 0 and easel.wet[0].blue > 0
+  expect easel.wet == tapped(blue, Wet { yellow: 5000 }).wet
+  pixel = easel.pixels[0]
+  expect pixel.green > pixel.red + 50 and pixel.green > pixel.blue + 50
+
+  more = tapped(blue, Wet { red: 81, yellow: 5000 })
+  expect amounts(more.dry[0]) == (81, 5000, 0)
+  expect more.wet[0].blue == more.wet[0].thickness() > 0
+}
+
+test "a trace of blue on a finger leaves orange wet, and looking the same" {
+  orange = Wet { red: 3000, yellow: 3000 }
+  easel = tapped(Wet { blue: 640 }, orange)
+  expect easel.dry[0] == Dry { blue: 640 }
+  expect easel.fingers[0].load[0].blue == 0
+  expect easel.pixels == Easel(1, 1, 0, orange).shaded_afresh()
+  expect amounts(tapped(Wet { blue: 641 }, orange).dry[0]) == (3000, 3000, 0)
+}
+
+test "yellow with a trace of blue mixes with red" {
+  easel = tapped(Wet { yellow: 50_000, blue: 40 }, Wet { red: 3000 })
+  expect easel.dry[0] == Dry { blue: 40 }
+  expect easel.wet[0].red > 0 and easel.wet[0].yellow > 0
+}
+
+test "of two traces the lesser dries, or on a tie the red" {
+  blue = Wet { blue: 50_000 }
+  expect tapped(blue, Wet { red: 30, yellow: 30 }).dry[0] == Dry { red: 30 }
+  expect tapped(blue, Wet { red: 30, yellow: 29 }).dry[0] == Dry { yellow: 29 }
+  expect tapped(blue, Wet { yellow: 30 }).dry[0] == Dry {}
+}
+
+test "a finger with a trace of blue dries none of the orange that it crosses" {
+  var easel = Easel(300, 80, 20, Wet { red: 3000, yellow: 3000 })
+  easel.fingers[0].dip(Wet { blue: each(u16(40), 640) })
+  blue = easel.totals()[2]
+
+  // It makes no difference whether it taps first.
+  if each(true, false) { _ = easel.smear([move(50, 40, 50, 40)]) }
+  _ = easel.smear([move(50, 40, 250, 40)])
+  expect easel.dry.all(cell => cell == Dry { blue: cell.blue })
+  expect easel.dry.sum(cell => Int(cell.blue)) == blue
+  expect easel.fingers[0].load.all(spot => spot.blue == 0)
+  expect easel.fingers[0].load.any(spot => spot.red > 0 and spot.yellow > 0)
+}
+
+test "a ridge dries a trace by itself too" {
+  var easel = Easel(60, 31, 6, Wet { red: 80, yellow: 900 })
+  easel.fingers[0].dip(Wet { blue: 40_000 })
+  _ = easel.smear([move(10, 15, 50, 15)])
+  expect easel.wet_at(30, 22).yellow >= 900 and easel.wet_at(30, 22).blue > 0
+  expect easel.dry[22 * 60 + 30] == Dry { red: 80 }
+}
+
 test "a finger that runs off the edge brings its paint back with it" {
   var easel = Easel(20, 20, 3)
   easel.fingers[0].dip(Wet { red: 20_000 })

@@ -45,8 +45,8 @@ spec fn spot_over(tip: Finger, center: Point, grid: Grid, at: Int) -> Wet {
   tip.load.get((down + radius) * (2 * radius + 1) + across + radius) else Wet {}
 }
 
-// A finger that's pressed here has dried the cells that it brought a third primary to, and no
-// others.
+// A finger that's pressed here has dried a trace or the older paint in each cell where all three
+// primaries met, and nothing else.
 pub spec fn is_dried_by_press(
   tip: Finger,
   center: Point,
@@ -226,10 +226,10 @@ fn Finger.press(
       share = if 4 * inside >= edge { grip } else { grip * 4 * inside / edge }
       at = grid.index(x, y)
       edit spot = @load[spot_at(@radius, across, down)]
-      paint.pick_up(edit spot, edit wet[at], share)
 
       // However lightly a spot touches, it lays something, or it would never come clean.
-      paint.lay(edit spot, edit wet[at], edit dry[at], max(share / stickiness, 1))
+      laid = max(share / stickiness, 1)
+      paint.trade(edit spot, edit wet[at], edit dry[at], taken: share, laid: laid)
     }
   }
 }
