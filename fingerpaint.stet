@@ -6,7 +6,9 @@ must not panic
 import ./src/finger { Finger, can_reach, is_dried_by_press }
 import ./src/grid { Grid, Line, Point, Region }
 import ./src/paint { Dry, Primary, Wet, dry_total, lacks, stays_put, wet_total }
-import ./src/shading { Pixel, is_shaded, light_reach, look, looks_change_nearby, looks_muddy }
+import ./src/shading {
+  Pixel, is_shaded, light_reach, look, looks_change_nearby, looks_muddy, looks_white,
+}
 
 // A finger's move, from where it was to where it is. `finger` is an index into the fingers. If the
 // two points are the same, it's a tap.
@@ -121,6 +123,13 @@ export fn smear(
 
   // The picture never turns brown or gray.
   claim every at, pixel in pixels { pixel == (old pixels)[at] or not looks_muddy(pixel) }
+
+  // New paint never makes solid dry paint look white.
+  claim if succeeds {
+    every at, pixel in pixels {
+      pixel == (old pixels)[at] or not ((old dry)[at].surface.is_solid() and looks_white(pixel))
+    }
+  }
 
   claim terminates
 

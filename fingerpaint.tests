@@ -306,6 +306,16 @@ test "a ridge dries a trace by itself too" {
   expect easel.dry[22 * 60 + 30] == Dry { red: 80 }
 }
 
+test "a blue trail doesn't rub out the orange under it, however thin it gets" {
+  var easel = Easel(400, 21, 3, Wet { red: 1500, yellow: 1500 })
+  easel.fingers[0].dip(Wet { blue: 50_000 })
+  _ = easel.smear([move(5, 10, 395, 10)])
+  expect easel.wet.any(cell => 300 < cell.blue < 380)
+
+  // Even where it shines, some channel is far below the paper's 245.
+  expect easel.shaded_afresh().all(pixel => min(pixel.red, min(pixel.green, pixel.blue)) < 170)
+}
+
 test "a finger that runs off the edge brings its paint back with it" {
   var easel = Easel(20, 20, 3)
   easel.fingers[0].dip(Wet { red: 20_000 })

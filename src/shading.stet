@@ -34,6 +34,11 @@ spec fn is_gray(high: Int, low: Int) -> Bool {
   (high < 200 and high - low < 50) or (high < 230 and high - low < 10)
 }
 
+// Every channel of the paper is at least 245.
+pub spec fn looks_white(pixel: Pixel) -> Bool { pixel.low() >= 170 }
+
+spec fn is_bright(pixel: Pixel) -> Bool { pixel.high() - pixel.low() >= 100 }
+
 spec fn Pixel.high(self) -> u8 { max(@red, max(@green, @blue)) }
 spec fn Pixel.low(self) -> u8 { min(@red, min(@green, @blue)) }
 
@@ -43,12 +48,23 @@ pub spec fn look(grid: Grid, wet: [Wet], dry: [Dry], at: Int) -> Pixel {
 
   claim not looks_muddy(result) and result.alpha == 255
 
+  // No paint makes solid dry paint look white, and a flat coat on it is bright.
+  claim if 0 <= at < wet.size and dry.size == wet.size and dry[at].surface.is_solid() {
+    not looks_white(result) and (is_bright(result) or not is_flat(grid, wet, at))
+  }
+
   if not (0 <= at < wet.size and dry.size == wet.size) { return paper }
 
   (x, y) = (grid.x_of(at), grid.y_of(at))
   lit_side = depth_at(x - 1, y, grid, wet) + depth_at(x, y - 1, grid, wet)
   far_side = depth_at(x + 1, y, grid, wet) + depth_at(x, y + 1, grid, wet)
   lit(color_of(wet[at].over(dry[at].surface)), u32(lit_side), u32(far_side))
+}
+
+spec fn is_flat(grid: Grid, wet: [Wet], at: Int) -> Bool {
+  (x, y) = (grid.x_of(at), grid.y_of(at))
+  depth_at(x - 1, y, grid, wet) == depth_at(x + 1, y, grid, wet)
+    and depth_at(x, y - 1, grid, wet) == depth_at(x, y + 1, grid, wet)
 }
 
 // How thick the wet paint is in the cell that's nearest to (x, y).

@@ -43,6 +43,37 @@ test "dry paint shows its surface, unless wet paint covers it" {
   expect row([Wet { blue: opaque }], dry) == [blue]
 }
 
+fn spread(pixel: Pixel) -> Int {
+  max(pixel.red, max(pixel.green, pixel.blue)) - min(pixel.red, min(pixel.green, pixel.blue))
+}
+
+test "a coat of any thickness stays bright on its opposite color" {
+  thickness = u16(each(0..=1024))
+  even_orange = Wet { red: thickness / 2, yellow: thickness - thickness / 2 }
+  for (coat, surface, dry_color, wet_color) in [
+    (Wet { blue: thickness }, Tint { red: 1500, yellow: 1500 }, orange, blue),
+    (Wet { red: thickness }, Tint { yellow: 1500, blue: 1500 }, green, red),
+    (Wet { yellow: thickness }, Tint { red: 1500, blue: 1500 }, purple, yellow),
+    (even_orange, Tint { blue: 3000 }, blue, orange),
+  ] {
+    pixel = row([coat], Dry { surface })[0]
+    expect spread(pixel) >= 100
+    if thickness == 0 { expect pixel == dry_color }
+    if thickness == 1024 { expect pixel == wet_color }
+  }
+}
+
+test "thin paint of any color is bright on any dry paint that hides the paper" (
+  coat: Wet,
+  under: Wet,
+) {
+  if under.thickness() < opaque { return }
+
+  thin = Wet { red: coat.red % 600, yellow: coat.yellow % 600, blue: coat.blue % 600 }
+  surface = Tint { red: under.red, yellow: under.yellow, blue: under.blue }
+  expect spread(row([thin], Dry { surface })[0]) >= 100
+}
+
 test "a ridge shines on its left, and is in shadow on its right" {
   (low, high) = (Wet { blue: 2000 }, Wet { blue: 3000 })
   [flat, rising, top, falling, _] = row([low, low, high, low, low]) else panic("a pixel is missing")
