@@ -195,6 +195,43 @@ test "a finger plows a furrow through wet paint, with a ridge on each side" {
   }
 }
 
+// Returns how much the most varied channel varies across a thick stroke that runs this way, in a
+// strip 10 cells wide and 100 from the start. Only cells whose paint hides the paper count.
+fn contrast_across(coat: Wet, degrees: Int) -> Int {
+  (dx, dy) = (F64(degrees).to_radians().cos(), F64(degrees).to_radians().sin())
+  (x0, y0, x1, y1) = (
+    from_middle(-125.0 * dx),
+    from_middle(-125.0 * dy),
+    from_middle(125.0 * dx),
+    from_middle(125.0 * dy),
+  )
+  var easel = Easel(320, 320, 20)
+  easel.fingers[0].dip(coat)
+  _ = easel.smear([move(x0, y0, x0, y0), move(x0, y0, x1, y1)])
+
+  var strip = List<Pixel>()
+  for at, cell in easel.wet {
+    along = F64(at % 320 - x0) * dx + F64(at / 320 - y0) * dy
+    if 95.0 <= along < 105.0 and cell.thickness() >= paint.opaque { strip.push(easel.pixels[at]) }
+  }
+
+  max(
+    range_of(strip.map(pixel => pixel.red)),
+    max(range_of(strip.map(pixel => pixel.green)), range_of(strip.map(pixel => pixel.blue))),
+  )
+}
+
+fn from_middle(offset: F64) -> i32 { i32(160 + (offset.round().to_int() else panic("too far"))) }
+
+fn range_of(values: [u8]) -> Int {
+  (values.max() else panic("no paint")) - (values.min() else panic("no paint"))
+}
+
+test "ridges show in each primary, in the eight directions of the compass and between them" {
+  coat = paints(50_000)[each(0..3)]
+  expect contrast_across(coat, 15 * each(0..24)) >= 40
+}
+
 test "a spot's paint goes to the ridge on its own side, and at its own end of the finger" {
   (dx, dy) = each((1, 0), (-1, 0), (0, 1), (0, -1))
   (across, down) = each((4, 4), (4, -4), (-4, 4), (-4, -4))

@@ -20,6 +20,11 @@ const purple = Pixel { red: 150, green: 56, blue: 210 }
 const brightest = 110
 const darkest = 150
 
+// The most that the side lights add to a slope, so that they stay weaker than the main one.
+const most_side_light = 36
+
+type Slope = Int where -512 <= it <= 512 + most_side_light
+
 // A pixel depends on its own cell and the four beside it.
 pub const light_reach = 1
 
@@ -42,7 +47,7 @@ spec fn is_bright(pixel: Pixel) -> Bool { pixel.high() - pixel.low() >= 100 }
 spec fn Pixel.high(self) -> u8 { max(@red, max(@green, @blue)) }
 spec fn Pixel.low(self) -> u8 { min(@red, min(@green, @blue)) }
 
-// The pixel that shows a cell's paint. The light falls on it from the left and from above.
+// The pixel that shows a cell's paint.
 pub spec fn look(grid: Grid, wet: [Wet], dry: [Dry], at: Int) -> Pixel {
   opaque
 
@@ -56,9 +61,13 @@ pub spec fn look(grid: Grid, wet: [Wet], dry: [Dry], at: Int) -> Pixel {
   if not (0 <= at < wet.size and dry.size == wet.size) { return paper }
 
   (x, y) = (grid.x_of(at), grid.y_of(at))
-  lit_side = depth_at(x - 1, y, grid, wet) + depth_at(x, y - 1, grid, wet)
-  far_side = depth_at(x + 1, y, grid, wet) + depth_at(x, y + 1, grid, wet)
-  lit(color_of(wet[at].over(dry[at].surface)), u32(lit_side), u32(far_side))
+  slope = slope_to_light(
+    left: u32(depth_at(x - 1, y, grid, wet)),
+    above: u32(depth_at(x, y - 1, grid, wet)),
+    right: u32(depth_at(x + 1, y, grid, wet)),
+    below: u32(depth_at(x, y + 1, grid, wet)),
+  )
+  lit(color_of(wet[at].over(dry[at].surface)), slope)
 }
 
 spec fn is_flat(grid: Grid, wet: [Wet], at: Int) -> Bool {
@@ -122,14 +131,16 @@ pub fn shade(grid: Grid, wet: [Wet], dry: [Dry], region: Region, edit pixels: [P
         pixel == if is_done { look(grid, wet, dry, at) } else { (old pixels)[at] }
       }
 
-      // The light comes from the top left. A cell on the edge stands in for its missing neighbor.
-      lit_side = wet[grid.index(max(x - 1, 0), y)].thickness()
-        + wet[grid.index(x, max(y - 1, 0))].thickness()
-      far_side = wet[grid.index(min(x + 1, width - 1), y)].thickness()
-        + wet[grid.index(x, min(y + 1, height - 1))].thickness()
+      // A cell on the edge stands in for its missing neighbor.
+      slope = slope_to_light(
+        left: u32(wet[grid.index(max(x - 1, 0), y)].thickness()),
+        above: u32(wet[grid.index(x, max(y - 1, 0))].thickness()),
+        right: u32(wet[grid.index(min(x + 1, width - 1), y)].thickness()),
+        below: u32(wet[grid.index(x, min(y + 1, height - 1))].thickness()),
+      )
 
       at = grid.index(x, y)
-      pixels[at] = lit(color_of(wet[at].over(dry[at].surface)), u32(lit_side), u32(far_side))
+      pixels[at] = lit(color_of(wet[at].over(dry[at].surface)), slope)
       prove pixels[at] == look(grid, wet, dry, at)
     }
   }
@@ -163,14 +174,26 @@ inline fn on_paper(secondary: Pixel, primary: Pixel, lean: Int, cover: Int) -> P
   blend(paper, blend(secondary, primary, lean), cover)
 }
 
-// Wet paint shines where it rises away from the light, and is in shadow where it falls. The slope
-// is measured against the paint's thickness, so that a deep puddle doesn't glare.
-fn lit(color: Pixel, lit_side: u32, far_side: u32) -> Pixel {
+// Returns how much a cell faces the light, from the depth of wet paint on each side of it. The
+// slope is measured against the paint's thickness, so that a deep puddle doesn't glare.
+fn slope_to_light(left: u32, above: u32, right: u32, below: u32) -> Slope {
+  (across, down) = (Int(right) - left, Int(below) - above)
+  if across == 0 and down == 0 { return 0 }
+
+  // The main light is at the top left, and misses a ridge that runs toward it. So a slope that
+  // faces the top right or the bottom left gets a side light. Those cast no shadows, or they'd add
+  // up with the main light to one from another angle, which would miss other ridges.
+  sideways = if (across < 0) == (down < 0) { 0 } else { min(across.abs(), down.abs()) }
+  depth = Int(left) + above + right + below + 4 * opaque
+  (across + down) * 512 / depth + min(sideways * 512 / depth, most_side_light)
+}
+
+// Wet paint shines where it faces the light, and is in shadow where it faces away.
+fn lit(color: Pixel, slope: Slope) -> Pixel {
   claim if is_vivid(color) { not looks_muddy(result) }
 
-  if lit_side == far_side { return color }
+  if slope == 0 { return color }
 
-  slope = (Int(far_side) - lit_side) * 512 / (Int(lit_side) + far_side + 4 * opaque)
   if slope > 0 {
     blend(color, Pixel { red: 255, green: 255, blue: 255 }, min(2 * slope, brightest))
   } else {

@@ -99,6 +99,42 @@ test "the light comes from the top left" {
   }
 }
 
+// The pixel in the middle of a flat slope, which rises by this much from one cell to the next.
+fn on_slope(across: Int, down: Int) -> Pixel {
+  wet = List.filled_by(9, at => {
+    Wet { blue: u16(30_000 + (at % 3 - 1) * across + (at / 3 - 1) * down) }
+  })
+
+  var pixels = [paper; 9]
+  shade(Grid { width: 3, height: 3 }, wet, [Dry {}; 9], Region { right: 3, bottom: 3 }, edit pixels)
+  pixels[4]
+}
+
+test "one side of a ridge shines whichever way it runs, and none outshines the top left" {
+  steepness = each(1000.0, 3000.0, 20_000.0)
+  facing = List.filled_by(360, degrees => {
+    angle = F64(degrees).to_radians()
+    (across, down) = ((steepness * angle.cos()).round(), (steepness * angle.sin()).round())
+    on_slope(across.to_int() else panic("too steep"), down.to_int() else panic("too steep")).red
+  })
+
+  (top_left, top_right, bottom_right, bottom_left) =
+    (facing[45], facing[135], facing[225], facing[315])
+  expect facing.max() == top_left
+  expect top_left > top_right > blue.red > bottom_right and bottom_left == top_right
+  for degrees in 0..180 {
+    expect max(facing[degrees], facing[degrees + 180]) >= top_right - 2
+  }
+}
+
+test "dry paint looks flat, however uneven it is" {
+  surface = Tint { blue: 2000 }
+  dry = List.filled_by(9, at => Dry { blue: u32(2000 + 9000 * at * at), surface })
+  var pixels = [paper; 9]
+  shade(Grid { width: 3, height: 3 }, [Wet {}; 9], dry, Region { right: 3, bottom: 3 }, edit pixels)
+  expect pixels == [blue; 9]
+}
+
 test "an even coat looks flat, right up to the canvas's edges" (coat: Wet) {
   var pixels = [paper; 12]
   shade(
