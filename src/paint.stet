@@ -1,5 +1,7 @@
 // Wet and dry paint, and how it passes between a finger and one cell of the canvas.
 
+part proofs/paint
+
 pub type Primary = red | yellow | blue
 
 // The wet paint in one cell of the canvas, or on one spot of a finger. At least one of the three
@@ -127,6 +129,7 @@ pub fn Wet.over(self, surface: Tint) -> Wet {
   if uncovered <= 0 or surface.thickness() == 0 { return self }
 
   depth = max(surface.thickness(), opaque)
+  proof surface_shows_through(surface, uncovered, depth)
   under = without_mud(surface.red, surface.yellow, surface.blue)
   if clash(self, under) { return @round_the_wheel(under, uncovered, depth) }
 

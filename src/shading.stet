@@ -9,6 +9,7 @@ import ./paint { Dry, Wet, opaque }
 pub data Pixel { red: u8, green: u8, blue: u8, alpha: u8 = 255 }
 
 const paper = Pixel { red: 255, green: 252, blue: 245 }
+const white = Pixel { red: 255, green: 255, blue: 255 }
 const red = Pixel { red: 238, green: 36, blue: 52 }
 const orange = Pixel { red: 255, green: 140, blue: 20 }
 const yellow = Pixel { red: 255, green: 224, blue: 24 }
@@ -150,6 +151,7 @@ pub fn shade(grid: Grid, wet: [Wet], dry: [Dry], region: Region, edit pixels: [P
 // Paper shows through thin paint.
 fn color_of(seen: Wet) -> Pixel {
   claim is_vivid(result)
+  claim if seen.thickness() >= nearly_opaque { is_strong(result) }
 
   if seen.thickness() == 0 { return paper }
 
@@ -164,6 +166,7 @@ fn color_of(seen: Wet) -> Pixel {
   lean = (a - b).abs() * 256 / (a + b)
   (primary, cover) = (if a > b { first } else { second }, min(a + b, opaque) * 256 / opaque)
   proof mixture_is_vivid(middle, primary, lean, cover)
+  proof thick_mixture_is_strong(middle, primary, lean, cover)
   on_paper(middle, primary, lean, cover)
 }
 
@@ -177,6 +180,8 @@ inline fn on_paper(secondary: Pixel, primary: Pixel, lean: Int, cover: Int) -> P
 // Returns how much a cell faces the light, from the depth of wet paint on each side of it. The
 // slope is measured against the paint's thickness, so that a deep puddle doesn't glare.
 fn slope_to_light(left: u32, above: u32, right: u32, below: u32) -> Slope {
+  claim if left == right and above == below { result == 0 }
+
   (across, down) = (Int(right) - left, Int(below) - above)
   if across == 0 and down == 0 { return 0 }
 
@@ -191,11 +196,14 @@ fn slope_to_light(left: u32, above: u32, right: u32, below: u32) -> Slope {
 // Wet paint shines where it faces the light, and is in shadow where it faces away.
 fn lit(color: Pixel, slope: Slope) -> Pixel {
   claim if is_vivid(color) { not looks_muddy(result) }
+  claim if is_strong(color) { not looks_white(result) }
+  claim if slope == 0 { result == color }
 
   if slope == 0 { return color }
 
   if slope > 0 {
-    blend(color, Pixel { red: 255, green: 255, blue: 255 }, min(2 * slope, brightest))
+    proof shine_is_clean(color, min(2 * slope, brightest))
+    blend(color, white, min(2 * slope, brightest))
   } else {
     proof shadow_is_clean(color, min(-3 * slope, darkest))
     blend(color, shadow_of(color), min(-3 * slope, darkest))

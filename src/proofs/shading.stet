@@ -1,5 +1,5 @@
 // Why no pixel looks muddy. Every flat color is vivid, and no light can dull a vivid color that
-// far.
+// far. Likewise, paint that hides the paper has a strong color, which no light can bleach.
 
 part of shading
 
@@ -15,17 +15,42 @@ spec fn highest_low(high: Int) -> Int {
   if high >= 239 { high } else { high - min((3 * (244 - high) + 1) / 2, 100) }
 }
 
-// This covers every hue at every thickness, so a change to the palette is checked too.
-proof fn mixture_is_vivid(secondary: Pixel, primary: Pixel, lean: Int, cover: Int) {
-  require (secondary == orange and (primary == red or primary == yellow))
+// The least that's seen of any coat on a solid surface, and the part of the paper that it covers.
+const nearly_opaque = 956
+const nearly_covered = nearly_opaque * 256 / opaque
+
+spec fn is_strong(color: Pixel) -> Bool { is_bright(color) and color.low() <= 104 }
+
+spec fn are_neighbors(secondary: Pixel, primary: Pixel) -> Bool {
+  (secondary == orange and (primary == red or primary == yellow))
     or (secondary == green and (primary == yellow or primary == blue))
     or (secondary == purple and (primary == blue or primary == red))
+}
+
+// This covers every hue at every thickness, so a change to the palette is checked too.
+proof fn mixture_is_vivid(secondary: Pixel, primary: Pixel, lean: Int, cover: Int) {
+  require are_neighbors(secondary, primary)
   require 0 <= lean <= 256, 0 <= cover <= 256
   claim is_vivid(on_paper(secondary, primary, lean, cover)) by { cases cover }
 }
 
+proof fn thick_mixture_is_strong(secondary: Pixel, primary: Pixel, lean: Int, cover: Int) {
+  require are_neighbors(secondary, primary)
+  require 0 <= lean <= 256, 0 <= cover <= 256
+  claim if cover >= nearly_covered { is_strong(on_paper(secondary, primary, lean, cover)) } by {
+    cases cover
+  }
+}
+
+proof fn shine_is_clean(color: Pixel, part: Int) {
+  require 0 <= part <= brightest
+  claim if is_vivid(color) { not looks_muddy(blend(color, white, part)) } by { cases part }
+  claim if is_strong(color) { not looks_white(blend(color, white, part)) }
+}
+
 proof fn shadow_is_clean(color: Pixel, part: Int) {
   require 0 <= part <= darkest
+  claim if is_strong(color) { not looks_white(blend(color, shadow_of(color), part)) }
   claim if is_vivid(color) { not looks_muddy(blend(color, shadow_of(color), part)) }
 
   // A cool color stays cool, in either of the two ways.
