@@ -149,6 +149,21 @@ test "a clean finger picks up paint, and drags it the way that it's going" {
   expect easel.wet_at(60, 10).yellow > 0
 }
 
+// Drags a clean finger out of a stain, and returns whether any of it ends up on the blank paper.
+fn drags_stain(radius: Int, stain: u16) -> Bool {
+  span = 2 * radius + 1
+  var easel = Easel(u16(4 * span), 1, u8(radius))
+  easel.wet[..2 * span].fill(Wet { red: stain })
+  _ = easel.smear([move(0, 0, i32(4 * span - 1), 0)])
+  easel.wet[2 * span..].any(cell => cell.red > 0)
+}
+
+test "how faint a stain can be dragged depends on the finger" {
+  expect drags_stain(5, 23) and not drags_stain(5, 22)
+  expect drags_stain(20, 83) and not drags_stain(20, 82)
+  expect drags_stain(each(0..=255), 83)
+}
+
 test "a wide finger moves paint that's thick enough to hide the paper" {
   orange = Wet { red: 512, yellow: 512 }
   var easel = Easel(700, 3, 128)
