@@ -1,5 +1,6 @@
 // Why no pixel looks muddy. Every flat color is vivid, and no light can dull a vivid color that
-// far. Likewise, paint that hides the paper has a strong color, which no light can bleach.
+// far. Likewise, paint that hides the paper has a strong color, which no light can bleach. The last
+// part shows that the lights miss no ridge.
 
 part of shading
 
@@ -77,4 +78,27 @@ proof fn shadow_keeps_channels_apart(high: u8, low: u8, part: Int) {
   require 0 <= part <= darkest, low == highest_low(high)
   claim not is_gray(shadowed(high, part), shadowed(low, part))
   claim if high >= 219 { shadowed(high, part) >= 200 }
+}
+
+// A ridge has two faces that slope opposite ways. Whichever way it runs, one of them gets the light
+// that its steepness calls for, up to a limit. And no face gets more than it would if it were
+// turned toward the top left.
+pub proof fn ridges_show_in_every_direction(left: u32, above: u32, right: u32, below: u32) {
+  spec across = max(left, right) - min(left, right)
+  spec down = max(above, below) - min(above, below)
+  spec depth = left + above + right + below + 4 * opaque
+  spec face = slope_to_light(left, above, right, below)
+  spec other_face = slope_to_light(right, below, left, above)
+  claim max(face, other_face) >= min(max(across, down) * 512 / depth - 1, 36)
+  claim face
+    <= slope_to_light(min(left, right), min(above, below), max(left, right), max(above, below))
+
+  slopes_add_up(across, down, depth)
+  slopes_add_up(max(across, down) - min(across, down), min(across, down), depth)
+}
+
+proof fn slopes_add_up(a: Int, b: Int, depth: Int) {
+  require a >= 0, b >= 0, depth > 0
+  claim 0 <= (a + b) * 512 / depth - a * 512 / depth - b * 512 / depth <= 1
+  claim -a * 512 / depth == -(a * 512 / depth) <= 0
 }
