@@ -17,10 +17,8 @@ proof fn surface_shows_through(surface: Tint, uncovered: Int, depth: Int) {
       and 16 * (red + yellow + blue - 3 * min(red, min(yellow, blue)) + 3) >= 15 * uncovered
   }
 
-  prove (red + yellow + blue) * depth <= uncovered * depth
   if surface.is_solid() {
     prove 16 * color * uncovered >= 15 * depth * uncovered
     prove min(red, min(yellow, blue)) <= mud * uncovered / depth
-    prove (red + yellow + blue - 3 * (mud * uncovered / depth) + 3) * depth >= color * uncovered
   }
 }

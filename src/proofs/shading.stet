@@ -38,14 +38,12 @@ proof fn mixture_is_vivid(secondary: Pixel, primary: Pixel, lean: Int, cover: In
 proof fn thick_mixture_is_strong(secondary: Pixel, primary: Pixel, lean: Int, cover: Int) {
   require are_neighbors(secondary, primary)
   require 0 <= lean <= 256, 0 <= cover <= 256
-  claim if cover >= nearly_covered { is_strong(on_paper(secondary, primary, lean, cover)) } by {
-    cases cover
-  }
+  claim if cover >= nearly_covered { is_strong(on_paper(secondary, primary, lean, cover)) }
 }
 
 proof fn shine_is_clean(color: Pixel, part: Int) {
   require 0 <= part <= brightest
-  claim if is_vivid(color) { not looks_muddy(blend(color, white, part)) } by { cases part }
+  claim if is_vivid(color) { not looks_muddy(blend(color, white, part)) }
   claim if is_strong(color) { not looks_white(blend(color, white, part)) }
 }
 
