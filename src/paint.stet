@@ -111,7 +111,7 @@ pub spec fn Tint.is_solid(self) -> Bool {
 
 // Returns the color that's seen when this paint lies on a dry surface. Where the surface shows
 // through, the two mix, or if that would make mud, meet at a hue between them.
-pub fn Wet.over(self, surface: Tint) -> Wet {
+pub inline fn Wet.over(self, surface: Tint) -> Wet {
   // Thick paint hides the surface, and thin paint on it is never more than opaque.
   claim if @thickness() >= opaque { result == self } else { result.thickness() <= opaque }
 
