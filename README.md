@@ -1,7 +1,7 @@
 # fingerpaint
 Finger paint that smears and never turns brown, as a library for a game written in C.
 
-A finger picks up wet paint, drags it along and leaves a ridge on each side of its trail. Two primaries mix. Where a third would join them, the older paint dries underneath, and the new paint lies on top. The game keeps the touch input, the screen and all of the state.
+A finger picks up wet paint, drags it along and leaves a ridge on each side of its trail. Two primaries mix. Where a third would join them, the older paint dries underneath, and the new paint lies on top. But if one of the three is only a trace, it dries by itself, out of sight, and the other two mix. Thin paint on dry takes a bright hue between the two colors. NOTES.md has the exact rules. The game keeps the touch input, the screen and all of the state.
 
 ## Build it, and see a picture
 ```sh
@@ -57,25 +57,31 @@ On one core and a 1920 × 1080 canvas, a frame took 1.4 ms with one scribbling f
 For any canvas and fingers that pass the check on the way in, and any strokes, even off the edge:
 - **No paint is made or lost.** A smear leaves the same amount of each primary in the wet grid, the dry grid and the fingers together.
 - **No mud.** After it, no wet cell and no spot of a finger holds all three primaries.
-- **Dry paint never moves.** No cell loses any. A cell's `surface` changes only if more paint dries there, and then shows no more of a primary than it showed before plus what dried.
+- **Dry paint never moves.** No cell loses any. A cell's `surface` changes only if more paint dries there, and then shows no more paint than it showed before plus what dried. That's so of each primary too, unless the old surface and what dried have all three between them.
 - **Paint dries only for a third primary.** If a primary is on none of the fingers that have strokes, and wet in no cell within their reach, nothing dries.
-- **And then it does dry.** A tap that's alone in its frame dries exactly the cells to which it brings a third primary, and all of their older paint, unless the dry layer is full.
+- **And then it does dry.** A tap that's alone in its frame dries paint in exactly the cells where it brings all three primaries together, unless the dry layer is full. That's all of the least trace and nothing else, which leaves the `surface` as it was, or with no trace, all of the older paint.
 - **The rest is left alone.** A finger with no stroke keeps its load, and a cell that's out of every stroke's reach keeps its paint. The reach is 1¼ radii and 2½ cells from the stroke's line, across and down.
 - **The screen keeps up.** If a pixel was up to date before a smear, or the smear changed how its cell looks, it's now what `shade` would draw. The region that's returned is on the canvas, and has every pixel that changed.
 - **`shade` draws exactly its region,** each pixel from its own cell and the depth of wet paint in the four beside it.
 - **No pixel is drawn brown or gray,** for any paint, surface and slope. Brown means that 200 > red ≥ green ≥ blue. Gray means that the channels differ by less than 50 and are all under 200, or by less than 10 and are all under 230. A faint stain can still be a neutral off-white.
+- **New paint never makes solid dry paint look white.** Solid means that the `surface` covers at least 15/16 of the paper, as 960 of one or two primaries does. It stays solid, whatever dries on it. Under any wet paint and on any slope, its pixel has a channel below 170, and where the paint is flat, its highest and lowest channels differ by at least 100.
 - A smear or a `shade` is refused only for the `Problem`s above, and then it changes nothing.
 - No call overflows a number or reads outside a grid, and every smear ends.
 
-Two more are proved each time that a spot lays paint in a cell, in a tap or a drag:
-- The cell's older paint dries, all of it, exactly when the two hold all three primaries between them and the dry layer has room.
-- What dries becomes the surface as it was seen over the old one, so a layer of up to 1,024 keeps its color exactly.
+More is proved each time that a spot lays paint in a cell, in a tap, a drag or a ridge:
+- Paint dries exactly when the two hold all three primaries between them and the dry layer has room. With no room, nothing passes between them.
+- If there's a trace, all of the least one dries, and no other color does. The surface stays as it was.
+- With no trace, all of the cell's older paint dries. It becomes the surface as it was seen over the old one, so a layer of up to 1,024 keeps its color exactly.
+
+And of the slope that each pixel is lit by: whichever way a ridge runs, one of its two faces gets light in proportion to its steepness, up to a limit. No face gets more than it would if it were turned toward the top left.
 
 ## What's only tested
 - That paint does move: it's picked up and dragged by a finger of any size, mixed, and piled into ridges. So is which cells a drag lays paint in, and therefore which ones it dries.
 - That a frame's strokes are made in order, and that two fingers that both have strokes aren't mixed up.
 - That the part of a finger that's off the canvas keeps its paint, and that a finger comes clean.
-- Which color a mixture has, how thin paint blends with the surface, and that slopes shine toward the top left. The proofs about the screen use the library's own functions for those.
+- That once a trace has dried, the other two primaries mix just as they would have without it.
+- Which color a mixture has, and how thin paint blends with the surface: that the hue goes steadily from one to the other, and the same way round for nearly even mixtures. The proofs about the screen use the library's own functions for those, and for the light.
+- How much a slope's light changes its pixel, and so that a real stroke's ridges can be seen in every direction. That an even coat and dry paint look flat.
 - That the region that's returned is no larger than the strokes need.
 - What `Finger_new` and `Finger_dip` put on a finger.
 - The calls from C.
