@@ -1,18 +1,20 @@
 # Notes
 
 ## Open questions about the spec
-- **How even is "nearly even"?** We say up to about three parts of one primary to one of the other. Thin blue reaches red by way of purple, and yellow by way of green, so the way round has to switch at some orange between them. It switches at three parts of yellow to one of red, and a thin trail shows a seam where the dry paint crosses that mixture. The seam can be moved, but not removed.
+None.
 
 ## Rules that must always hold
 1. Smearing never makes or loses paint. The red on the canvas and the fingers adds up to the same whole number afterward, and so do the yellow and the blue.
 2. No wet paint holds all three primaries, on the canvas or on a finger. Fingers count as wet cells, so a finger never picks up the primary that would be its third.
 3. Dry paint never moves, and nor does the color that it shows.
-4. Nothing dries unless all three primaries meet, where a spot of a finger lands on a cell. Otherwise paint stays wet, and mixes.
+4. Nothing dries unless all three primaries meet, where a spot of a finger or a tube's drop lands on a cell. Otherwise paint stays wet, and mixes.
 5. A trace never dries another color.
 6. A stroke can run off the edge, however far, and no paint is lost and nothing crashes.
-7. The screen keeps up: after a smear, every pixel shows the paint that's there now.
+7. The screen keeps up: after a smear, a squirt or a wipe, every pixel shows the paint that's there now.
 8. The picture never turns brown or gray, by the limits in README.md.
 9. New paint never makes solid dry paint look white. On dry paint that hides the paper, a flat coat of any color and thickness has highest and lowest channels that differ by at least 100.
+10. The canvas's paint, wet and dry together, changes by exactly what a squirt or a wipe reports, in each primary.
+11. Holding a tube still adds nothing: the same blob twice in a row is the same as once.
 
 ## Other rules
 ### Drying
@@ -33,11 +35,21 @@
 - A stain can be too faint to drag, and how faint depends on the finger. One of radius 5 drags as little as 23 of a primary, and one of radius 20 needs 83. No finger needs more than that.
 - A finger with a radius over 20 presses every few cells as it moves, from every 2nd up to every 13th at radius 255. So a shorter move than that may leave no mark, and a very wide trail has fine ripples.
 - A tap leaves a fingerprint and no ridges. A finger of radius 0 never leaves ridges.
-- Pouring paint is the game's job, and so is keeping a third primary out of the cells that it pours into.
+
+### Squirting and wiping
+- A tube's or a sponge's stroke acts at its start, and then at each cell that a finger's center would pass, up to its end. It skips none, whatever its radius. If its ends are the same, it acts once.
+- At each point it covers the cells where D < R. D is the square of the cell's distance from the point, and R is radius × radius + radius + 1. What's off the canvas is skipped, and isn't counted.
+- A tube offers each covered cell a *drop*, which has depth × (R − D) / R of each primary, rounded down. Each primary becomes the greater of the cell's amount and the drop's.
+- Where a cell and a drop hold all three primaries between them, that's settled first, by the rules for drying. But a drop lands whole, so a primary is a trace only if each has at most 80 of it. Only the cell's part of a trace dries. The drop's part stays in the tube, and isn't counted.
+- If the dry layer has no room for what must dry, the cell stays as it is.
+- A sponge takes all of the wet paint from the cells that it covers. It leaves dry paint, and dries nothing.
+- A squirt in which any tube has all three primaries is refused whole, even if that tube is off the canvas. If a grid is the wrong size too, that's the problem that's returned.
+- If the game writes to the grids itself, it has to keep a third primary out of the wet cells.
 
 ### How paint looks
 - Where thin wet paint lies over dry, the two colors blend. If they have all three primaries between them, the hue goes round the color wheel from the dry color to the wet one as the coat thickens, and loses none of its strength.
 - To choose the way round, each color counts as the nearest of red, orange, yellow, green, blue and purple, and the shorter way is taken. Opposites go in the reverse of that order, so blue on orange goes by red and purple, and orange on blue by green and yellow.
+- So the way round switches at three parts of one primary to one of the other, and a thin trail shows a seam where the dry paint crosses that mixture.
 - If the game itself writes all three primaries into a dry cell's `surface`, equal parts of them cancel, and the paper shows through in their place.
 - Only wet paint has highlights and shadows, and they reach one cell past its edge. An even coat and dry paint look flat.
 - Ridges show whichever way a stroke runs. The strongest shine faces the top left, and slopes that face the top right or the bottom left have a weaker one.
