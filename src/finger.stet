@@ -1,6 +1,6 @@
 // A fingertip, and what it does to the paint under it.
 
-import ./grid { Grid, Heading, Line, Point, Region, comes_before, passes_near_point }
+import ./grid { Grid, Heading, Line, Point, Region, comes_before, passes_near_point, rim }
 import ./paint {
   Dry, Primary, Share, Wet, dries_as_needed, dry_total, lacks, stays_put, wet_total, whole,
 }
@@ -103,9 +103,6 @@ fn is_in_groove(across: i16, down: i16) -> Bool {
   (3 * Int(across) * across + 2 * Int(down) * down).isqrt() % 10 >= 6
 }
 
-// A spot touches the canvas if the square of its distance from the center is less than this.
-fn rim(radius: u8) -> Int { Int(radius) * radius + radius + 1 }
-
 fn spot_at(radius: u8, across: Int, down: Int) -> Int {
   proved require -Int(radius) <= across <= radius, -Int(radius) <= down <= radius
   claim 0 <= result < span(radius) * span(radius)
@@ -148,7 +145,9 @@ pub fn Finger.drag(edit self, line: Line, grid: Grid, edit wet: [Wet], edit dry:
   grip = grip_for(@radius, heading)
   (first, last) = line.steps_near(grid, @radius)
   var changed = Region {}
-  for step in first..=last {
+
+  // Step 0 is left out, because the stroke before this one ended there.
+  for step in max(first, 1)..=last {
     invariant every at in 0..wet.size {
       (wet[at] == (old wet)[at] and dry[at] == (old dry)[at])
         or (grid.is_in(changed, at) and can_reach(@radius, line, grid, at))

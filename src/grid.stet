@@ -75,6 +75,9 @@ pub fn Grid.around(self, center: Point, reach: u16) -> Region {
   @clip(x - reach, y - reach, x + reach + 1, y + reach + 1)
 }
 
+// A round tool covers a cell if the square of its distance from the center is less than this.
+pub fn rim(radius: u8) -> Int { Int(radius) * radius + radius + 1 }
+
 // Adds a margin on every side of a region, unless it's empty.
 pub fn Grid.widened(self, region: Region, margin: u16) -> Region {
   if region.is_empty() { return Region {} }
@@ -146,8 +149,10 @@ pub fn Line.heading(self) -> Heading {
 }
 
 pub fn Line.point(self, step: Int) -> Point {
-  proved require 1 <= step <= @last_step()
+  proved require 0 <= step <= @last_step()
   claim @passes(result.x, result.y, 0)
+
+  if step == 0 { return @from }
 
   steps = @last_step()
   (x, y) = (between(@from.x, @to.x, step, steps), between(@from.y, @to.y, step, steps))
@@ -180,10 +185,9 @@ fn between(from: i32, to: i32, step: Int, steps: Int) -> i32 {
 }
 
 // Returns the first and last of a run of steps, which has every one that comes within `reach` of
-// the canvas. So the work depends on the canvas's size, however long the line is. Step 0 is left
-// out, because the stroke before this one ended there.
+// the canvas. So the work depends on the canvas's size, however long the line is.
 pub fn Line.steps_near(self, grid: Grid, reach: u16) -> (Int, Int) {
-  claim 1 <= result.0 and result.1 <= @last_step()
+  claim 0 <= result.0 and result.1 <= @last_step()
   claim result.1 - result.0 < max(grid.width, grid.height) + 2 * reach
 
   // Each step moves exactly one cell along the line's longer axis.
@@ -200,5 +204,5 @@ pub fn Line.steps_near(self, grid: Grid, reach: u16) -> (Int, Int) {
     (start - high, start - low)
   }
 
-  (max(first, 1), min(last, @last_step()))
+  (max(first, 0), min(last, @last_step()))
 }

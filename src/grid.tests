@@ -10,8 +10,15 @@ test "a line goes to the nearest cell at each step" {
   expect points.map(p => (p.x, p.y)) == [(1, 1), (0, 2), (-1, 2), (-2, 3), (-3, 3)]
 }
 
-test "a line has no gaps, and ends at its end" (x0: i8, y0: i8, x1: i8, y1: i8) {
+test "a line starts at its start, has no gaps, and ends at its end" (
+  x0: i8,
+  y0: i8,
+  x1: i8,
+  y1: i8,
+) {
   path = line(x0, y0, x1, y1)
+  expect path.point(0) == path.from
+
   var previous = path.from
   for step in 1..=path.last_step() {
     point = path.point(step)
@@ -26,7 +33,7 @@ test "no step that's near the canvas is skipped" (x0: i8, y0: i8, x1: i8, y1: i8
   path = line(x0, y0, x1, y1)
   reach = each(u16(0), 1, 40)
   (first, last) = path.steps_near(small, reach)
-  for step in 1..=path.last_step() {
+  for step in 0..=path.last_step() {
     expect first <= step <= last or small.around(path.point(step), reach).is_empty()
   }
 }
@@ -37,6 +44,11 @@ test "the longest line takes only the steps that cross the canvas" {
   expect path.point(first) == Point { x: -2, y: -2 }
   expect path.point(last) == Point { x: 10, y: 10 }
   expect path.point(path.last_step()) == path.to
+}
+
+test "a line with no length has one step" {
+  dot = line(3, 2, 3, 2)
+  expect dot.steps_near(small, 2) == (0, 0) and dot.point(0) == dot.from
 }
 
 test "the cells around a point stop at the edges" {
