@@ -5,14 +5,21 @@ must not panic
 
 import ./src/finger { Finger, can_reach, is_dried_by_press }
 import ./src/grid { Grid, Line, Point, Region }
-import ./src/paint { Dry, Primary, Wet, dry_total, lacks, stays_put, wet_total }
+import ./src/paint { Amounts, Dry, Primary, Wet, dry_total, lacks, stays_put, wet_total }
 import ./src/shading {
   Pixel, is_shaded, light_reach, look, looks_change_nearby, looks_muddy, looks_white,
 }
+import ./src/sponge
 
 // A finger's move, from where it was to where it is. `finger` is an index into the fingers. If the
 // two points are the same, it's a tap.
 pub data Stroke { finger: u32, from: Point, to: Point }
+
+// A sponge's move. It acts at both ends, and at every point between them.
+pub data SpongeStroke { from: Point, to: Point, radius: u8 }
+
+// What a wipe did: the region to redraw, and the paint that it took.
+pub data Report { region: Region = Region {}, paint: Amounts = Amounts {} }
 
 pub type Problem = wrong_grid_size | unknown_finger
 
@@ -170,6 +177,45 @@ export fn smear(
   }
 
   shaded
+}
+
+// Takes all of the wet paint from the cells that the strokes cover, and shades the pixels that they
+// change. Returns a region that has all of those, and how much paint was taken.
+export fn wipe(
+  grid: Grid,
+  edit wet: [Wet],
+  dry: [Dry],
+  strokes: [SpongeStroke],
+  edit pixels: [Pixel],
+) -> Report fails Problem {
+  // The canvas loses exactly what's reported. Its dry paint is only read.
+  claim if succeeds {
+    every primary: Primary {
+      wet_total(wet, primary) == old wet_total(wet, primary) - result.paint.amount(primary)
+    }
+  }
+
+  claim terminates
+
+  // Only grids of the wrong size are refused, and then nothing changes.
+  claim succeeds
+    == (wet.size == Int(grid.width) * grid.height
+      and dry.size == wet.size
+      and pixels.size == wet.size)
+  claim if fails { wet == old wet and pixels == old pixels }
+
+  check_sizes(grid, wet.size, dry.size, pixels.size)
+
+  var report = Report {}
+  for stroke in strokes {
+    line = Line { from: stroke.from, to: stroke.to }
+    (changed, taken) = sponge.drag(stroke.radius, line, grid, edit wet)
+    stale = grid.widened(changed, light_reach)
+    shading.shade(grid, wet, dry, stale, edit pixels)
+    report = Report { region: report.region.joined(stale), paint: report.paint.plus(taken) }
+  }
+
+  report
 }
 
 // Works out the pixels in a region, or in the part of it that's on the canvas. Call it for the

@@ -1,3 +1,5 @@
+import arrays
+
 const unshaded = Pixel { red: 0, green: 0, blue: 0, alpha: 0 }
 
 test "only the region is shaded, up to the canvas's edge" {
@@ -604,8 +606,9 @@ test "any stroke keeps the rules, even on a canvas with no room" (from: Point, t
   expect_rules_kept(before, easel, shaded)
 }
 
-fn expect_rules_kept(before: Easel, after: Easel, shaded: Region) {
-  expect after.totals() == before.totals()
+fn expect_rules_kept(before: Easel, after: Easel, shaded: Region, gain: [Int; 3] = [0; 3]) {
+  (now_total, old_total) = (after.totals(), before.totals())
+  for i in 0..3 { expect now_total[i] == old_total[i] + gain[i] }
   expect after.pixels == after.shaded_afresh()
 
   for at, cell in after.wet {
@@ -619,4 +622,114 @@ fn expect_rules_kept(before: Easel, after: Easel, shaded: Region) {
     is_inside = shaded.left <= x < shaded.right and shaded.top <= y < shaded.bottom
     expect is_inside or after.pixels[at] == before.pixels[at]
   }
+}
+
+fn Easel.wipe(edit self, strokes: [SpongeStroke]) -> Report {
+  wipe(@grid, edit @wet, @dry, strokes, edit @pixels)
+}
+
+fn rub(x0: i32, y0: i32, x1: i32, y1: i32, radius: u8) -> SpongeStroke {
+  SpongeStroke { from: Point { x: x0, y: y0 }, to: Point { x: x1, y: y1 }, radius }
+}
+
+fn Easel.shaded(width: u16, height: u16, ground: Wet = Wet {}, crust: Dry = Dry {}) -> Easel {
+  var easel = Easel(width, height, 0, ground)
+  easel.dry.fill(crust)
+  easel.pixels = easel.shaded_afresh()
+  easel
+}
+
+fn Report.amounts(self) -> [Int; 3] { [Int(@paint.red), Int(@paint.yellow), Int(@paint.blue)] }
+
+test "a sponge takes the wet paint from a round patch, and the dry paint shows again" {
+  crust = Dry { red: 2000, surface: paint.Tint { red: 2000 } }
+  var easel = Easel.shaded(9, 9, Wet { yellow: 3000, blue: 10 }, crust)
+  report = easel.wipe([rub(4, 4, 4, 4, radius: 2)])
+  expect report.amounts() == [0, 21 * 3000, 21 * 10]
+  expect report.region == Region { left: 1, top: 1, right: 8, bottom: 8 }
+  expect easel.wet_at(6, 5) == Wet {} and easel.wet_at(6, 6).yellow == 3000
+  expect easel.pixels[4 * 9 + 4] == Easel.shaded(1, 1, Wet {}, crust).pixels[0]
+  expect easel.pixels == easel.shaded_afresh()
+}
+
+test "a sponge acts at both ends, and skips nothing between them, however wide it is" {
+  radius = each(u8(0), 1, 20, 21, 255)
+  var easel = Easel.shaded(600, 1, Wet { blue: 1 })
+
+  // Only the bottom of the sponge is on the canvas, so that a step that's skipped would show.
+  y = -i32(radius)
+  _ = easel.wipe([rub(290, y, 307, y, radius)])
+  half_width = Int(radius).isqrt()
+  for x, cell in easel.wet {
+    expect (cell == Wet {}) == (290 - half_width <= x <= 307 + half_width)
+  }
+}
+
+test "a wipe with grids of the wrong size changes nothing" {
+  var easel = Easel.shaded(9, 9, Wet { yellow: 2000 })
+  match each(0..3) {
+    0 => easel.wet.push(Wet {})
+    1 => easel.dry.truncate(80)
+    else => easel.pixels.clear()
+  }
+
+  before = copy easel
+  expect easel.wipe([rub(1, 1, 7, 7, radius: 2)]) fails :wrong_grid_size
+  expect easel == before
+}
+
+// The model follows the owner's words, and tries every cell at every point, on the canvas or off
+// it.
+type Small = u8 where it <= 6
+data Sweep { x0: Near, y0: Near, x1: Near, y1: Near, radius: Small }
+
+// A finger's center passes the nearest cell at each step, and on a tie, the one further along.
+fn Sweep.points(self) -> List<(Int, Int)> {
+  (across, down) = (Int(@x1) - @x0, Int(@y1) - @y0)
+  steps = max(across.abs(), down.abs())
+  if steps == 0 { return [(Int(@x0), Int(@y0))] }
+
+  List.filled_by(steps + 1, i => (@x0 + nearest(across * i, steps), @y0 + nearest(down * i, steps)))
+}
+
+fn nearest(n: Int, divisor: Int) -> Int { n.sign() * ((2 * n.abs() + divisor) / (2 * divisor)) }
+
+// Returns each cell that's covered, in order, with its R - D and its R.
+fn Sweep.covered(self, grid: Grid) -> List<(Int, Int, Int)> {
+  r = Int(@radius).pow(2) + @radius + 1
+  var cells = List<(Int, Int, Int)>()
+  for (x, y) in @points() {
+    for at in 0..Int(grid.width) * grid.height {
+      d = (at % grid.width - x).pow(2) + (at / grid.width - y).pow(2)
+      if d < r { cells.push((at, r - d, r)) }
+    }
+  }
+
+  cells
+}
+
+fn Sweep.rub(self) -> SpongeStroke { rub(@x0, @y0, @x1, @y1, @radius) }
+
+fn Easel.wiped_by_model(self, sweeps: [Sweep]) -> Easel {
+  var model = copy self
+  for sweep in sweeps {
+    for (at, _, _) in sweep.covered(@grid) { model.wet[at] = Wet {} }
+  }
+
+  Easel { ..model, pixels: model.shaded_afresh() }
+}
+
+test "a wipe agrees with the model" (ground: Wet, crust: Dry, sweeps: List<Sweep>) {
+  var easel = Easel.shaded(13, 10, ground, crust)
+  before = copy easel
+  report = easel.wipe(sweeps.map(sweep => sweep.rub()))
+  expect easel == before.wiped_by_model(sweeps)
+  expect_rules_kept(before, easel, report.region, arrays.map(report.amounts(), n => -n))
+}
+
+test "any wipe keeps the rules, even on a canvas with no room" (stroke: SpongeStroke) {
+  var easel = Easel.shaded(each(u16(0), 1, 7), each(u16(0), 1, 5), Wet { red: 500, yellow: 500 })
+  before = copy easel
+  report = easel.wipe([stroke])
+  expect_rules_kept(before, easel, report.region, arrays.map(report.amounts(), n => -n))
 }

@@ -22,6 +22,10 @@ pub data Dry {
 // This isn't a Wet, because then each call from C would have to check the whole dry grid too.
 pub data Tint { red: u16 = 0, yellow: u16 = 0, blue: u16 = 0 }
 
+// How much of each primary a call added or took. The game can make a canvas of any size, so these
+// have 128 bits. In C, `low` is the whole amount unless the canvas has over four billion cells.
+pub data Amounts { red: i128 = 0, yellow: i128 = 0, blue: i128 = 0 }
+
 // Paint this thick hides what's under it.
 export const opaque = 1024
 
@@ -55,6 +59,24 @@ spec fn Tint.amount(self, primary: Primary) -> Int {
     :yellow => @yellow
     :blue => @blue
   }
+}
+
+pub spec fn Amounts.amount(self, primary: Primary) -> Int {
+  match primary {
+    :red => @red
+    :yellow => @yellow
+    :blue => @blue
+  }
+}
+
+pub inline fn Amounts.add(edit self, more: Wet) {
+  @red += more.red
+  @yellow += more.yellow
+  @blue += more.blue
+}
+
+pub inline fn Amounts.plus(self, more: Amounts) -> Amounts {
+  Amounts { red: @red + more.red, yellow: @yellow + more.yellow, blue: @blue + more.blue }
 }
 
 pub spec fn wet_total(cells: [Wet], primary: Primary) -> Int {
