@@ -1,4 +1,4 @@
-// Wet and dry paint, and how it passes between a finger and one cell of the canvas.
+// Wet and dry paint, and how it passes between a finger or a tube and one cell of the canvas.
 
 part proofs/paint
 
@@ -33,9 +33,13 @@ export const opaque = 1024
 pub type Share = Int where 0 <= it <= whole
 pub const whole = 65_536
 
-// Where all three primaries meet, one is a trace if the cell and the spot have no more than this.
+// Where all three primaries meet, one is a trace if the cell and the load that lands on it have no
+// more than this. The load is a finger's spot, or a tube's drop.
 const trace_in_cell = 80
 const trace_on_spot = 640
+const trace_in_drop = 80
+
+type LoadKind = spot | drop
 
 pub fn Wet.amount(self, primary: Primary) -> Int {
   match primary {
@@ -225,28 +229,35 @@ spec fn would_be_mud(a: Wet, b: Wet) -> Bool {
 }
 
 // The limits are written out, so that a slip in the code's constants is caught.
-spec fn is_trace(primary: Primary, load: Wet, cell: Wet) -> Bool {
-  would_be_mud(load, cell) and cell.amount(primary) <= 80 and load.amount(primary) <= 640
+spec fn is_trace(primary: Primary, load: Wet, cell: Wet, kind: LoadKind) -> Bool {
+  limit = if kind == :spot { 640 } else { 80 }
+  would_be_mud(load, cell) and cell.amount(primary) <= 80 and load.amount(primary) <= limit
 }
 
-spec fn has_trace(load: Wet, cell: Wet) -> Bool {
-  any primary: Primary { is_trace(primary, load, cell) }
+spec fn has_trace(load: Wet, cell: Wet, kind: LoadKind) -> Bool {
+  any primary: Primary { is_trace(primary, load, cell, kind) }
 }
 
 // Of several traces, the least one dries. On a tie that's red, and then yellow.
-spec fn is_least_trace(primary: Primary, load: Wet, cell: Wet) -> Bool {
-  is_trace(primary, load, cell) and every other: Primary {
+spec fn is_least_trace(primary: Primary, load: Wet, cell: Wet, kind: LoadKind) -> Bool {
+  is_trace(primary, load, cell, kind) and every other: Primary {
     lead = load.amount(other) + cell.amount(other) - load.amount(primary) - cell.amount(primary)
-    not is_trace(other, load, cell) or lead > 0 or (lead == 0 and Int(primary) <= Int(other))
+    not is_trace(other, load, cell, kind) or lead > 0 or (lead == 0 and Int(primary) <= Int(other))
   }
 }
 
 // How much of a primary has to dry when a load lands on a cell. If they hold all three, that's
 // all of the least trace, or with no trace, all of the older paint.
 spec fn due_to_dry(primary: Primary, load: Wet, cell: Wet) -> Int {
-  if is_least_trace(primary, load, cell) { return load.amount(primary) + cell.amount(primary) }
+  if is_least_trace(primary, load, cell, :spot) {
+    return load.amount(primary) + cell.amount(primary)
+  }
 
-  if would_be_mud(load, cell) and not has_trace(load, cell) { cell.amount(primary) } else { 0 }
+  if would_be_mud(load, cell) and not has_trace(load, cell, :spot) {
+    cell.amount(primary)
+  } else {
+    0
+  }
 }
 
 // What happens to a cell's dry paint when a load lands there. Just what's due dries, unless the dry
@@ -255,7 +266,7 @@ pub spec fn dries_as_needed(load: Wet, cell: Wet, before: Dry, after: Dry) -> Bo
   if would_be_mud(load, cell) and has_room(before, load, cell) {
     every primary: Primary {
       after.amount(primary) == before.amount(primary) + due_to_dry(primary, load, cell)
-    } and (after.surface == before.surface or not has_trace(load, cell))
+    } and (after.surface == before.surface or not has_trace(load, cell, :spot))
   } else {
     after == before
   }
@@ -284,7 +295,7 @@ pub inline fn trade(edit load: Wet, edit cell: Wet, edit dry: Dry, taken: Share,
   claim dry == old dry or is_built_on(old dry, dry)
 
   // Older paint that dries becomes the surface, with the look that it had over the old one.
-  claim dry == old dry or has_trace(old load, old cell) or every primary: Primary {
+  claim dry == old dry or has_trace(old load, old cell, :spot) or every primary: Primary {
     dry.surface.amount(primary) == (old cell).over((old dry).surface).amount(primary)
   }
 
@@ -292,9 +303,10 @@ pub inline fn trade(edit load: Wet, edit cell: Wet, edit dry: Dry, taken: Share,
   claim if laid > 0 { dries_as_needed(old load, old cell, old dry, dry) } else { dry == old dry }
 
   // A trace never dries another color.
-  claim if has_trace(old load, old cell) {
+  claim if has_trace(old load, old cell, :spot) {
     every primary: Primary {
-      dry.amount(primary) == (old dry).amount(primary) or is_trace(primary, old load, old cell)
+      dry.amount(primary) == (old dry).amount(primary)
+        or is_trace(primary, old load, old cell, :spot)
     }
   }
 
@@ -304,7 +316,7 @@ pub inline fn trade(edit load: Wet, edit cell: Wet, edit dry: Dry, taken: Share,
     every primary: Primary {
       (old load).amount(primary) == 0
         or cell.amount(primary) > 0
-        or is_least_trace(primary, old load, old cell)
+        or is_least_trace(primary, old load, old cell, :spot)
     }
   } else {
     load == old load and cell == old cell
@@ -329,7 +341,7 @@ pub fn lay(edit load: Wet, edit cell: Wet, edit dry: Dry, share: Share) {
 fn prevent_mud(edit load: Wet, edit cell: Wet, edit dry: Dry) -> Bool {
   proved require would_be_mud(load, cell)
 
-  if least_trace(load, cell) is some(primary) {
+  if least_trace(load, cell, :spot) is some(primary) {
     amount = u32(load.amount(primary) + cell.amount(primary))
     dry = dry.with_trace(primary, amount) else return false
     (load, cell) = (load.without(primary), cell.without(primary))
@@ -341,14 +353,92 @@ fn prevent_mud(edit load: Wet, edit cell: Wet, edit dry: Dry) -> Bool {
   true
 }
 
-// Returns the primary that dries by itself, if there is one.
-fn least_trace(load: Wet, cell: Wet) -> Primary? {
-  proved require would_be_mud(load, cell)
-  claim every primary: Primary { (result == primary) == is_least_trace(primary, load, cell) }
+// One cell of the canvas.
+pub spec data Cell { wet: Wet, dry: Dry }
 
-  red = trace_size(load.red, cell.red)
-  yellow = trace_size(load.yellow, cell.yellow)
-  blue = trace_size(load.blue, cell.blue)
+// All that happens to a cell when it's offered a drop.
+pub spec fn is_topped_up(drop: Wet, was: Cell, now: Cell) -> Bool {
+  is_full = any primary: Primary {
+    was.dry.amount(primary) + due_under_drop(primary, drop, was.wet) > u32.max_value()
+  }
+
+  if is_full { return now == was }
+
+  all_dries = would_be_mud(drop, was.wet) and not has_trace(drop, was.wet, :drop)
+  every primary: Primary {
+    dried = due_under_drop(primary, drop, was.wet)
+    landed = if is_least_trace(primary, drop, was.wet, :drop) { 0 } else { drop.amount(primary) }
+    now.wet.amount(primary) == max(was.wet.amount(primary) - dried, landed)
+      and now.dry.amount(primary) == was.dry.amount(primary) + dried
+      and now.dry.surface.amount(primary)
+        == if all_dries {
+          was.wet.over(was.dry.surface).amount(primary)
+        } else {
+          was.dry.surface.amount(primary)
+        }
+  }
+}
+
+// Under a drop, only the cell's own paint dries: the least trace, or with no trace, all of it.
+spec fn due_under_drop(primary: Primary, drop: Wet, cell: Wet) -> Int {
+  dries = is_least_trace(primary, drop, cell, :drop)
+    or (would_be_mud(drop, cell) and not has_trace(drop, cell, :drop))
+  if dries { cell.amount(primary) } else { 0 }
+}
+
+// Raises each primary in a cell to a drop's amount, and returns how much that took. If it would
+// make mud, something dries first.
+pub inline fn top_up(drop: Wet, edit cell: Wet, edit dry: Dry) -> Wet {
+  claim is_topped_up(drop, Cell { wet: old cell, dry: old dry }, Cell { wet: cell, dry })
+  claim every primary: Primary {
+    cell.amount(primary) + dry.amount(primary)
+      == old (cell.amount(primary) + dry.amount(primary)) + result.amount(primary)
+  }
+
+  claim dry == old dry or is_built_on(old dry, dry)
+
+  // A trace never dries another color.
+  claim if has_trace(drop, old cell, :drop) {
+    every primary: Primary {
+      dry.amount(primary) == (old dry).amount(primary) or is_trace(primary, drop, old cell, :drop)
+    }
+  }
+
+  if not clash(drop, cell) { return raise(edit cell, drop) }
+
+  if least_trace(drop, cell, :drop) is some(primary) {
+    dry = dry.with_trace(primary, u32(cell.amount(primary))) else return Wet {}
+    cell = cell.without(primary)
+    return raise(edit cell, drop.without(primary))
+  }
+
+  dry = dry.topped_with(cell) else return Wet {}
+  cell = drop
+  drop
+}
+
+// Each primary becomes the greater of the two amounts. Returns what was added.
+inline fn raise(edit cell: Wet, drop: Wet) -> Wet {
+  proved require not would_be_mud(drop, cell)
+
+  (red, yellow, blue) =
+    (max(cell.red, drop.red), max(cell.yellow, drop.yellow), max(cell.blue, drop.blue))
+  added = Wet { red: red - cell.red, yellow: yellow - cell.yellow, blue: blue - cell.blue }
+  cell = Wet { red, yellow, blue }
+  added
+}
+
+// Returns the primary that dries by itself, if there is one.
+fn least_trace(load: Wet, cell: Wet, kind: LoadKind) -> Primary? {
+  proved require would_be_mud(load, cell)
+  claim every primary: Primary {
+    (result == primary) == is_least_trace(primary, load, cell, kind)
+  }
+
+  limit: u16 = if kind == :spot { trace_on_spot } else { trace_in_drop }
+  red = trace_size(load.red, cell.red, limit)
+  yellow = trace_size(load.yellow, cell.yellow, limit)
+  blue = trace_size(load.blue, cell.blue, limit)
   least = min(red, min(yellow, blue))
   if least == no_trace { return none }
 
@@ -358,8 +448,8 @@ fn least_trace(load: Wet, cell: Wet) -> Primary? {
 // This is more than any trace.
 const no_trace = trace_on_spot + trace_in_cell + 1
 
-fn trace_size(on_spot: u16, in_cell: u16) -> Int {
-  if on_spot <= trace_on_spot and in_cell <= trace_in_cell { on_spot + in_cell } else { no_trace }
+fn trace_size(in_load: u16, in_cell: u16, limit: u16) -> Int {
+  if in_load <= limit and in_cell <= trace_in_cell { Int(in_load) + in_cell } else { no_trace }
 }
 
 fn Wet.without(self, primary: Primary) -> Wet {
