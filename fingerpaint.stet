@@ -10,18 +10,23 @@ import ./src/shading {
   Pixel, is_shaded, light_reach, look, looks_change_nearby, looks_muddy, looks_white,
 }
 import ./src/sponge
+import ./src/tube { Depths, canvas_total }
 
 // A finger's move, from where it was to where it is. `finger` is an index into the fingers. If the
 // two points are the same, it's a tap.
 pub data Stroke { finger: u32, from: Point, to: Point }
 
-// A sponge's move. It acts at both ends, and at every point between them.
+// A tube's move. It acts at both ends, and at every point between them, so a still tube makes a
+// blob and a moving one a rope. At least one of its three primaries has to be 0.
+pub data TubeStroke { from: Point, to: Point, radius: u8, paint: Depths }
+
+// A sponge's move, which acts at the same points as a tube's.
 pub data SpongeStroke { from: Point, to: Point, radius: u8 }
 
-// What a wipe did: the region to redraw, and the paint that it took.
+// What a squirt or a wipe did: the region to redraw, and the paint that it added or took.
 pub data Report { region: Region = Region {}, paint: Amounts = Amounts {} }
 
-pub type Problem = wrong_grid_size | unknown_finger
+pub type Problem = wrong_grid_size | unknown_finger | muddy_tube
 
 spec fn total(wet: [Wet], dry: [Dry], fingers: [Finger], primary: Primary) -> Int {
   wet_total(wet, primary)
@@ -177,6 +182,54 @@ export fn smear(
   }
 
   shaded
+}
+
+// Squirts the strokes in order, and shades the pixels that they change. Returns a region that has
+// all of those, and how much paint was added.
+export fn squirt(
+  grid: Grid,
+  edit wet: [Wet],
+  edit dry: [Dry],
+  strokes: [TubeStroke],
+  edit pixels: [Pixel],
+) -> Report fails Problem {
+  // The canvas gains exactly what's reported.
+  claim if succeeds {
+    every primary: Primary {
+      canvas_total(wet, dry, primary)
+        == old canvas_total(wet, dry, primary) + result.paint.amount(primary)
+    }
+  }
+
+  // Dry paint never moves, and its surface changes only where more dries on top.
+  claim stays_put(old dry, dry)
+
+  claim terminates
+
+  // Only the game's own mistakes are refused, and then nothing changes.
+  claim succeeds
+    == (wet.size == Int(grid.width) * grid.height
+      and dry.size == wet.size
+      and pixels.size == wet.size
+      and every stroke in strokes {
+        stroke.paint.red == 0 or stroke.paint.yellow == 0 or stroke.paint.blue == 0
+      })
+
+  claim if fails { wet == old wet and dry == old dry and pixels == old pixels }
+
+  check_sizes(grid, wet.size, dry.size, pixels.size)
+  if strokes.any(stroke => stroke.paint.is_mud()) { fail :muddy_tube }
+
+  var report = Report {}
+  for stroke in strokes {
+    line = Line { from: stroke.from, to: stroke.to }
+    (changed, added) = tube.drag(stroke.paint, stroke.radius, line, grid, edit wet, edit dry)
+    stale = grid.widened(changed, light_reach)
+    shading.shade(grid, wet, dry, stale, edit pixels)
+    report = Report { region: report.region.joined(stale), paint: report.paint.plus(added) }
+  }
+
+  report
 }
 
 // Takes all of the wet paint from the cells that the strokes cover, and shades the pixels that they

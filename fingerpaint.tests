@@ -733,3 +733,125 @@ test "any wipe keeps the rules, even on a canvas with no room" (stroke: SpongeSt
   report = easel.wipe([stroke])
   expect_rules_kept(before, easel, report.region, arrays.map(report.amounts(), n => -n))
 }
+
+// Every squirt that's tested has to keep the rules.
+fn Easel.squirt(edit self, strokes: [TubeStroke]) -> Report {
+  before = copy self
+  report = squirt(@grid, edit @wet, edit @dry, strokes, edit @pixels)
+  expect_rules_kept(before, self, report.region, report.amounts())
+  report
+}
+
+fn rope(x0: i32, y0: i32, x1: i32, y1: i32, radius: u8, depths: Depths) -> TubeStroke {
+  TubeStroke { from: Point { x: x0, y: y0 }, to: Point { x: x1, y: y1 }, radius, paint: depths }
+}
+
+fn blob(x: i32, y: i32, radius: u8, depths: Depths) -> TubeStroke {
+  rope(x, y, x, y, radius, depths)
+}
+
+test "a still tube makes a domed blob, and holding it there adds nothing" {
+  red = Depths { red: 7000 }
+  var easel = Easel.shaded(9, 9)
+  report = easel.squirt([blob(4, 4, 2, red)])
+  expect report.amounts() == [79_000, 0, 0]
+  expect report.region == Region { left: 1, top: 1, right: 8, bottom: 8 }
+  expect easel.wet.count(cell => cell != Wet {}) == 21
+  expect [(4, 4), (5, 4), (5, 5), (6, 4), (6, 5), (6, 6)].map(((x, y)) => easel.wet_at(x, y).red)
+    == [7000, 6000, 5000, 3000, 2000, 0]
+
+  once = copy easel
+  expect easel.squirt([blob(4, 4, 2, red)]).amounts() == [0, 0, 0]
+  expect easel == once
+
+  var corner = Easel.shaded(9, 9)
+  expect corner.squirt([blob(0, 0, 2, red)]).amounts() == [34_000, 0, 0]
+}
+
+// A tube of radius 0 squirts on a canvas of one cell. Returns its paint, and what's reported.
+fn squirted(depths: Depths, ground: Wet, crust: Dry = Dry {}) -> (Wet, Dry, [Int; 3]) {
+  var easel = Easel.shaded(1, 1, ground, crust)
+  report = easel.squirt([blob(0, 0, 0, depths)])
+  (easel.wet[0], easel.dry[0], report.amounts())
+}
+
+test "a tube tops a cell up" {
+  expect squirted(Depths { red: 5000 }, Wet { red: 2000, yellow: 3000 })
+    == (Wet { red: 5000, yellow: 3000 }, Dry {}, [3000, 0, 0])
+  expect squirted(Depths { red: 5000, yellow: 1000 }, Wet { red: 6000 })
+    == (Wet { red: 6000, yellow: 1000 }, Dry {}, [0, 1000, 0])
+}
+
+test "a tube's third primary dries the older paint, unless it's a trace or there's no room" {
+  orange = Wet { red: 3000, yellow: 3000 }
+  dried = Dry { red: 3000, yellow: 3000, surface: paint.Tint { red: 3000, yellow: 3000 } }
+  expect squirted(Depths { blue: 81 }, orange) == (Wet { blue: 81 }, dried, [0, 0, 81])
+  expect squirted(Depths { blue: 80 }, orange) == (orange, Dry {}, [0, 0, 0])
+
+  (green, full) = (Depths { yellow: 2000, blue: 2000 }, Dry { red: 4_294_967_295 })
+  expect squirted(green, orange) == (Wet { yellow: 2000, blue: 2000 }, dried, [0, 2000, 2000])
+  expect squirted(green, orange, full) == (orange, full, [0, 0, 0])
+}
+
+test "under a tube, the cell's part of a trace dries out of sight" {
+  expect squirted(Depths { blue: 5000 }, Wet { red: 80, yellow: 3000 })
+    == (Wet { yellow: 3000, blue: 5000 }, Dry { red: 80 }, [0, 0, 5000])
+  expect squirted(Depths { yellow: 5000, blue: 40 }, Wet { red: 3000, blue: 30 })
+    == (Wet { red: 3000, yellow: 5000 }, Dry { blue: 30 }, [0, 5000, 0])
+  expect squirted(Depths { blue: 30 }, Wet { red: 30, yellow: 30 })
+    == (Wet { yellow: 30, blue: 30 }, Dry { red: 30 }, [0, 0, 30])
+}
+
+test "a moving tube lays a rope, however its stroke is cut, and however far it runs" {
+  (orange, blue) = (Wet { red: 3000, yellow: 3000 }, Depths { blue: 7000 })
+  stops: List<List<i32>> = [[-30, 50], [-30, 7, 50], [i32.min_value(), i32.max_value()]]
+  xs = stops[each(0..3)]
+  var easel = Easel.shaded(20, 9, orange)
+  report = easel.squirt(List.filled_by(xs.size - 1, i => rope(xs[i], 4, xs[i + 1], 4, 2, blue)))
+  expect report.amounts() == [0, 0, 500_000]
+
+  depths: [u16; 9] = [0, 0, 3000, 6000, 7000, 6000, 3000, 0, 0]
+  for at, cell in easel.wet {
+    depth = depths[at / 20]
+    expect cell == if depth > 0 { Wet { blue: depth } } else { orange }
+    expect amounts(easel.dry[at]) == if depth > 0 { (3000, 3000, 0) } else { (0, 0, 0) }
+  }
+}
+
+test "a sponge across a rope shows the dry paint under it, and the paper beside it" {
+  orange = Wet { red: 3000, yellow: 3000 }
+  var easel = Easel.shaded(20, 9, orange)
+  _ = easel.squirt([rope(-30, 4, 50, 4, 2, Depths { blue: 7000 })])
+  before = copy easel
+  expect easel.wipe([rub(10, -5, 10, 20, radius: 1)]).amounts() == [36_000, 36_000, 75_000]
+  for at, cell in easel.wet {
+    expect cell == if 9 <= at % 20 <= 11 { Wet {} } else { before.wet[at] }
+  }
+
+  expect easel.pixels[4 * 20 + 10] == Easel.shaded(1, 1, orange).pixels[0]
+  expect easel.pixels[10] == Easel.shaded(1, 1).pixels[0]
+  expect easel.dry == before.dry and easel.pixels == easel.shaded_afresh()
+}
+
+test "the widest, deepest blob is counted exactly, and so is wiping it off" {
+  blank = Easel.shaded(511, 511)
+  var easel = copy blank
+  expect easel.squirt([blob(255, 255, 255, Depths { yellow: 65_535 })]).amounts()
+    == [0, 6_720_064_363, 0]
+  expect easel.wipe([rub(255, 255, 255, 255, radius: 255)]).amounts() == [0, 6_720_064_363, 0]
+  expect easel == blank
+}
+
+test "a squirt that's refused changes nothing" {
+  var easel = Easel.shaded(9, 9)
+  before = copy easel
+  red = blob(4, 4, 2, Depths { red: 7000 })
+  mud = blob(9000, -9000, 2, Depths { red: 1, yellow: 1, blue: 1 })
+  expect easel.squirt([red, mud]) fails :muddy_tube
+  expect easel == before
+
+  easel.grid.height = 8
+  expect easel.squirt([red]) fails :wrong_grid_size
+  expect easel.squirt([mud]) fails :wrong_grid_size
+  expect easel == Easel { ..before, grid: easel.grid }
+}
