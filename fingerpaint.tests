@@ -855,3 +855,124 @@ test "a squirt that's refused changes nothing" {
   expect easel.squirt([mud]) fails :wrong_grid_size
   expect easel == Easel { ..before, grid: easel.grid }
 }
+
+// These are near a trace's limit, at a tube's center or toward its rim.
+const levels: [u16; 8] = [0, 30, 80, 81, 200, 640, 3000, 65_535]
+type Level = Int where 0 <= it < 8
+data Mixture { missing: Primary, first: Level, second: Level }
+
+fn Mixture.wet(self) -> Wet {
+  (a, b) = (levels[@first], levels[@second])
+  match @missing {
+    :red => Wet { yellow: a, blue: b }
+    :yellow => Wet { blue: a, red: b }
+    :blue => Wet { red: a, yellow: b }
+  }
+}
+
+fn Sweep.rope(self, mixture: Mixture) -> TubeStroke {
+  Wet { red, yellow, blue } = mixture.wet()
+  rope(@x0, @y0, @x1, @y1, @radius, Depths { red, yellow, blue })
+}
+
+fn Easel.drop_by_model(edit self, at: Int, offered: [Int]) {
+  var drop = copy offered, cell = Primary.all.map(primary => @wet[at].amount(primary))
+  var dry = Primary.all.map(primary => @dry[at].amount(primary)), surface = copy @dry[at].surface
+  if [0, 1, 2].all(i => cell[i] + drop[i] > 0) {
+    traces = [0, 1, 2].filter(i => cell[i] <= 80 and drop[i] <= 80)
+    if traces.sorted_by(i => cell[i] + drop[i]) is [i, ..] {
+      (dry[i], cell[i], drop[i]) = (dry[i] + cell[i], 0, 0)
+    } else {
+      for i in 0..3 { (dry[i], cell[i]) = (dry[i] + cell[i], 0) }
+      Wet { red, yellow, blue } = @wet[at].over(surface)
+      surface = paint.Tint { red, yellow, blue }
+    }
+  }
+
+  if dry.any(amount => amount > 4_294_967_295) { return }
+
+  wet = [0, 1, 2].map(i => u16(max(cell[i], drop[i])))
+  @wet[at] = Wet { red: wet[0], yellow: wet[1], blue: wet[2] }
+  @dry[at] = Dry { red: u32(dry[0]), yellow: u32(dry[1]), blue: u32(dry[2]), surface }
+}
+
+fn Easel.squirted_by_model(self, tubes: [(Sweep, Mixture)]) -> Easel {
+  var model = copy self
+  for (sweep, mixture) in tubes {
+    for (at, inside, r) in sweep.covered(@grid) {
+      model.drop_by_model(
+        at,
+        Primary.all.map(primary => mixture.wet().amount(primary) * inside / r),
+      )
+    }
+  }
+
+  Easel { ..model, pixels: model.shaded_afresh() }
+}
+
+test "a rope agrees with the model over every mixture, even where the dry layer is nearly full" {
+  crust = each(Dry {}, Dry { red: u32.max_value() - 79, blue: u32.max_value() - 3000 })
+  tube = Mixture { missing: each(Primary.all), first: each(0, 2, 4, 6), second: each(1, 3, 5, 7) }
+  var easel = Easel.shaded(24, 8, Wet {}, crust)
+  for at, edit cell in easel.wet {
+    cell = Mixture { missing: Primary.all[at % 3], first: at / 3 % 8, second: at / 24 }.wet()
+  }
+
+  easel.pixels = easel.shaded_afresh()
+  sweep = Sweep { x0: 18, y0: 5, x1: -2, y1: 2, radius: 6 }
+  expected = easel.squirted_by_model([(sweep, tube)])
+  _ = easel.squirt([sweep.rope(tube)])
+  expect easel == expected
+}
+
+type Craft = squirt(List<(Sweep, Mixture)>) | wipe(List<Sweep>) | smear(List<Move>)
+
+test "tubes and sponges agree with the model, between any smears" (
+  crust: Dry,
+  crafts: List<Craft>,
+) {
+  var easel = Easel.with_three_fingers(Wet {}, crust)
+  for craft in crafts {
+    before = copy easel
+    match craft {
+      :squirt(tubes) => {
+        _ = easel.squirt(tubes.map(((sweep, mixture)) => sweep.rope(mixture)))
+        expect easel == before.squirted_by_model(tubes)
+      }
+      :wipe(sweeps) => {
+        report = easel.wipe(sweeps.map(sweep => sweep.rub()))
+        expect easel == before.wiped_by_model(sweeps)
+        expect_rules_kept(before, easel, report.region, arrays.map(report.amounts(), n => -n))
+      }
+      :smear(moves) => {
+        shaded = easel.smear(moves.map(m => m.stroke()))
+        expect_rules_kept(before, easel, shaded)
+      }
+    }
+  }
+}
+
+test "a tube that stops adds no more" (ground: Mixture, sweep: Sweep, mixture: Mixture) {
+  var easel = Easel.shaded(13, 10, ground.wet())
+  stroke = sweep.rope(mixture)
+  _ = easel.squirt([stroke])
+  (stopped, still) = (copy easel, TubeStroke { ..stroke, from: stroke.to })
+  expect easel.squirt([still, still]).amounts() == [0, 0, 0]
+  expect easel == stopped
+}
+
+test "a wide tube skips no point" {
+  radius = each(u8(20), 21, 255)
+  var easel = Easel.shaded(40, 1)
+  _ = easel.squirt([rope(5, 0, 34, 0, radius, Depths { red: 65_535 })])
+  for x, cell in easel.wet { expect (cell.red == 65_535) == (5 <= x <= 34) }
+}
+
+test "any squirt keeps the rules, even on a canvas with no room" (stroke: TubeStroke) {
+  var easel = Easel.shaded(each(u16(0), 1, 7), each(u16(0), 1, 5), Wet { red: 500, yellow: 500 })
+  if stroke.paint.red > 0 and stroke.paint.yellow > 0 and stroke.paint.blue > 0 {
+    expect easel.squirt([stroke]) fails :muddy_tube
+  }
+
+  _ = easel.squirt([TubeStroke { ..stroke, paint: Depths { ..stroke.paint, red: 0 } }])
+}
