@@ -32,6 +32,18 @@ static fingerpaint_RegionOrProblem smear(const fingerpaint_Stroke *strokes, size
     (fingerpaint_MutablePixelSlice){pixels, CELLS});
 }
 
+static fingerpaint_ReportOrProblem squirt(const fingerpaint_TubeStroke *strokes, size_t count) {
+  return fingerpaint_squirt(
+    &grid, (fingerpaint_MutableWetSlice){wet, CELLS}, (fingerpaint_MutableDrySlice){dry, CELLS},
+    (fingerpaint_TubeStrokeSlice){strokes, count}, (fingerpaint_MutablePixelSlice){pixels, CELLS});
+}
+
+static fingerpaint_ReportOrProblem wipe(const fingerpaint_SpongeStroke *strokes, size_t count) {
+  return fingerpaint_wipe(
+    &grid, (fingerpaint_MutableWetSlice){wet, CELLS}, (fingerpaint_DrySlice){dry, CELLS},
+    (fingerpaint_SpongeStrokeSlice){strokes, count}, (fingerpaint_MutablePixelSlice){pixels, CELLS});
+}
+
 static fingerpaint_NothingOrProblem shade(fingerpaint_Pixel *screen, size_t size) {
   fingerpaint_Region everything = {.right = WIDTH, .bottom = HEIGHT};
   return fingerpaint_shade(&grid, (fingerpaint_WetSlice){wet, CELLS}, (fingerpaint_DrySlice){dry, CELLS},
@@ -67,6 +79,14 @@ static void expect_rules_kept(Totals before) {
 
   EXPECT(shade(fresh_pixels, CELLS).kind == fingerpaint_NothingOrProblem_ok);
   EXPECT(memcmp(pixels, fresh_pixels, sizeof pixels) == 0);
+}
+
+// Adds what a squirt reports to the totals, or with a sign of -1, takes away what a wipe does.
+static void count_report(Totals *totals, int sign, fingerpaint_ReportOrProblem report) {
+  EXPECT(report.kind == fingerpaint_ReportOrProblem_ok);
+  fingerpaint_Amounts paint = report.ok.paint;
+  EXPECT(paint.red.high == 0 && paint.yellow.high == 0 && paint.blue.high == 0);
+  totals->red += sign * paint.red.low, totals->yellow += sign * paint.yellow.low, totals->blue += sign * paint.blue.low;
 }
 
 static double milliseconds_since(clock_t start) { return (clock() - start) * 1000.0 / CLOCKS_PER_SEC; }
@@ -115,6 +135,72 @@ static void test_widest_finger_on_longest_stroke(void) {
   printf("the widest finger on the longest stroke: %.0f ms\n", milliseconds_since(start));
   EXPECT(shaded.kind == fingerpaint_RegionOrProblem_ok && shaded.ok.top == 0 && shaded.ok.bottom == HEIGHT);
   EXPECT(wet[500 * WIDTH + 500].blue > 0);
+  expect_rules_kept(before);
+}
+
+// Tubes, fingers and sponges of radius 20 take turns on the same strokes, so a busy machine slows all three alike.
+static void test_tubes_and_sponges_keep_up_with_fingers(void) {
+  enum { FRAMES = 100 };
+  const fingerpaint_Depths tubes[] = {{.red = 7000}, {.yellow = 7000}, {.blue = 7000}};
+  for (int i = 0; i < FINGERS; i++) fingerpaint_Finger_dip(&fingers[i], &pots[i % 3]);
+
+  Totals expected = remember_paint();
+  double squirting = 0, smearing = 0, wiping = 0;
+  for (int frame = 0; frame < FRAMES; frame++) {
+    fingerpaint_TubeStroke ropes[FINGERS];
+    fingerpaint_Stroke strokes[FINGERS];
+    fingerpaint_SpongeStroke rubs[FINGERS];
+    for (int i = 0; i < FINGERS; i++) {
+      fingerpaint_Point from = {random_between(0, WIDTH), random_between(0, HEIGHT)};
+      fingerpaint_Point to = {from.x + random_between(-30, 30), from.y + random_between(-30, 30)};
+      ropes[i] = (fingerpaint_TubeStroke){.from = from, .to = to, .radius = 20, .paint = tubes[frame % 3]};
+      strokes[i] = (fingerpaint_Stroke){.finger = i, .from = from, .to = to};
+      rubs[i] = (fingerpaint_SpongeStroke){.from = from, .to = to, .radius = 20};
+    }
+
+    clock_t start = clock();
+    count_report(&expected, 1, squirt(ropes, FINGERS));
+    squirting += milliseconds_since(start), start = clock();
+    EXPECT(smear(strokes, FINGERS).kind == fingerpaint_RegionOrProblem_ok);
+    smearing += milliseconds_since(start), start = clock();
+    count_report(&expected, -1, wipe(rubs, FINGERS));
+    wiping += milliseconds_since(start);
+  }
+
+  printf("ten tubes: %.1f ms a frame, ten fingers: %.1f, ten sponges: %.1f\n",
+    squirting / FRAMES, smearing / FRAMES, wiping / FRAMES);
+  EXPECT(squirting <= smearing && wiping <= smearing);
+  expect_rules_kept(expected);
+}
+
+static void test_widest_tube_and_sponge_on_longest_stroke(void) {
+  fingerpaint_Point from = {INT32_MIN, 500}, to = {INT32_MAX, 500};
+  fingerpaint_TubeStroke rope = {.from = from, .to = to, .radius = UINT8_MAX, .paint = {.yellow = UINT16_MAX}};
+  Totals expected = remember_paint();
+  clock_t start = clock();
+  count_report(&expected, 1, squirt(&rope, 1));
+  printf("the widest tube on the longest stroke: %.0f ms\n", milliseconds_since(start));
+  for (int x = 0; x < WIDTH; x++) EXPECT(wet[500 * WIDTH + x].yellow == UINT16_MAX);
+  expect_rules_kept(expected);
+
+  remember_paint();
+  start = clock();
+  count_report(&expected, -1, wipe(&(fingerpaint_SpongeStroke){.from = from, .to = to, .radius = UINT8_MAX}, 1));
+  printf("the widest sponge on the longest stroke: %.0f ms\n", milliseconds_since(start));
+  for (int i = 245 * WIDTH; i < 756 * WIDTH; i++) EXPECT(!wet[i].red && !wet[i].yellow && !wet[i].blue);
+  EXPECT(memcmp(dry, dry_before, sizeof dry) == 0);
+  expect_rules_kept(expected);
+}
+
+// There's no fingerpaint_TRY here, so this fails if the process is ended.
+static void test_muddy_tube(void) {
+  fingerpaint_TubeStroke blobs[] = {
+    {.from = {4, 4}, .to = {4, 4}, .radius = 2, .paint = {.red = 7000}},
+    {.from = {-9000, 9000}, .to = {-9000, 9000}, .paint = {.red = 1, .yellow = 1, .blue = 1}},
+  };
+  Totals before = remember_paint();
+  fingerpaint_ReportOrProblem refused = squirt(blobs, 2);
+  EXPECT(refused.kind == fingerpaint_ReportOrProblem_failed && refused.failed == fingerpaint_Problem_muddy_tube);
   expect_rules_kept(before);
 }
 
@@ -173,8 +259,11 @@ int main(void) {
 
   test_scribbling(1);
   test_scribbling(FINGERS);
+  test_tubes_and_sponges_keep_up_with_fingers();
   test_widest_finger_on_longest_stroke();
+  test_widest_tube_and_sponge_on_longest_stroke();
   test_clearing_the_page();
+  test_muddy_tube();
   test_bad_data();
   test_mistakes();
   for (int i = 0; i < FINGERS; i++) fingerpaint_drop_Finger(&fingers[i]);
