@@ -1,7 +1,7 @@
 # fingerpaint
 Finger paint that smears and never turns brown, as a library for a game written in C.
 
-A finger picks up wet paint, drags it along and leaves a ridge on each side of its trail. Two primaries mix. Where a third would join them, the older paint dries underneath, and the new paint lies on top. But if one of the three is only a trace, it dries by itself, out of sight, and the other two mix. Thin paint on dry takes a bright hue between the two colors. NOTES.md has the exact rules. The game keeps the touch input, the screen and all of the state.
+A tube squirts paint on, and a sponge wipes wet paint off. A finger picks up wet paint, drags it along and leaves a ridge on each side of its trail. Two primaries mix. Where a third would join them, the older paint dries underneath, and the new paint lies on top. But if one of the three is only a trace, it dries by itself, out of sight, and the other two mix. Thin paint on dry takes a bright hue between the two colors. NOTES.md has the exact rules. The game keeps the touch input, the screen and all of the state.
 
 ## Build it, and see a picture
 ```sh
@@ -9,10 +9,11 @@ stet release fingerpaint.stet --lib c -o dist/c
 cc -O2 -iquote dist/c hosts/c/demo.c dist/c/fingerpaint_rt.c dist/c/libfingerpaint.a -pthread -lm -o dist/demo
 dist/demo > dist/demo.ppm
 ```
-[hosts/c/demo.c](hosts/c/demo.c) stands in for the game, and paints swirls and waves. [test/hosts.sh](test/hosts.sh) runs it, and the tests in C.
+[hosts/c/demo.c](hosts/c/demo.c) stands in for the game, and paints blobs, swirls, waves and ropes, and wipes across the ropes. Of its three straight strokes, only the yellow one ends without a tap. [test/hosts.sh](test/hosts.sh) runs it, and the tests in C.
 
 ## Call it
 ```c
+#include <inttypes.h>
 #include <stdio.h>
 #include "fingerpaint.h"
 
@@ -31,27 +32,53 @@ int main(void) {
     &(fingerpaint_Region){.right = WIDTH, .bottom = HEIGHT}, screen);
   if (blank.kind != fingerpaint_NothingOrProblem_ok) return 1;
 
+  // Squirt a blob. A tube whose `from` and `to` differ makes a rope.
+  fingerpaint_TubeStroke blob = {.from = {150, 100}, .to = {150, 100}, .radius = 40, .paint = {.yellow = 7000}};
+  fingerpaint_ReportOrProblem squirted = fingerpaint_squirt(
+    &grid, (fingerpaint_MutableWetSlice){wet, CELLS}, (fingerpaint_MutableDrySlice){dry, CELLS},
+    (fingerpaint_TubeStrokeSlice){&blob, 1}, screen);
+  if (squirted.kind != fingerpaint_ReportOrProblem_ok) return 1;
+
+  printf("The tube gave %" PRIu64 " of yellow.\n", squirted.ok.paint.yellow.low);  // 18041312
+
   fingerpaint_Finger finger = fingerpaint_Finger_new(20);
   fingerpaint_Finger_dip(&finger, &(fingerpaint_Wet){.red = 50000});
 
-  // In each frame, pass the latest strokes. This one runs off the edge.
-  fingerpaint_Stroke stroke = {.finger = 0, .from = {100, 100}, .to = {400, 100}};
+  // In each frame, pass the latest strokes. Tap as a finger touches down, and again as it lifts.
+  fingerpaint_Stroke strokes[] = {
+    {.finger = 0, .from = {100, 100}, .to = {100, 100}},
+    {.finger = 0, .from = {100, 100}, .to = {250, 100}},
+    {.finger = 0, .from = {250, 100}, .to = {250, 100}},
+  };
   fingerpaint_RegionOrProblem shaded = fingerpaint_smear(
     &grid, (fingerpaint_MutableWetSlice){wet, CELLS}, (fingerpaint_MutableDrySlice){dry, CELLS},
-    (fingerpaint_MutableFingerSlice){&finger, 1}, (fingerpaint_StrokeSlice){&stroke, 1}, screen);
+    (fingerpaint_MutableFingerSlice){&finger, 1}, (fingerpaint_StrokeSlice){strokes, 3}, screen);
   if (shaded.kind != fingerpaint_RegionOrProblem_ok) return 1;
 
-  printf("Redraw columns %d to %d.\n", shaded.ok.left, shaded.ok.right - 1);  // 73 to 319
+  printf("Redraw columns %d to %d.\n", shaded.ok.left, shaded.ok.right - 1);  // 73 to 278
+
+  // Wipe across the trail, and off the edges.
+  fingerpaint_SpongeStroke rub = {.from = {200, -50}, .to = {200, 250}, .radius = 15};
+  fingerpaint_ReportOrProblem wiped = fingerpaint_wipe(
+    &grid, (fingerpaint_MutableWetSlice){wet, CELLS}, (fingerpaint_DrySlice){dry, CELLS},
+    (fingerpaint_SpongeStrokeSlice){&rub, 1}, screen);
+  if (wiped.kind != fingerpaint_ReportOrProblem_ok) return 1;
+
+  printf("Redraw columns %d to %d.\n", wiped.ok.region.left, wiped.ok.region.right - 1);  // 184 to 216
   fingerpaint_drop_Finger(&finger);
 }
 ```
 - **Grids** are stored row by row, with one pixel for each cell. A wet cell holds up to 65,535 of each primary, and 1,024 in all hides what's under it.
-- **A finger** has a radius of 0 to 255 cells, and a `load` with one spot of paint for each cell under it. `dip` replaces the load, so it's how paint comes into the game. The load is allocated, so make each finger by `Finger_new`, and not by copying another, and drop it once.
-- **Strokes** are made in order. Send a tap, whose `from` and `to` are the same, when a finger touches down, and then start each stroke where the last one ended.
-- **You can write to the grids yourself,** to pour paint or clear the page. Then `shade` that region, with a margin of one cell, which can hang over the edge. Dry paint is drawn from its `surface`, and not from its amounts.
-- **Mistakes.** A grid of the wrong size, or a stroke by a finger that you didn't pass, is returned as a `Problem`. Data that breaks a rule in the header, such as a wet cell with all three primaries, is checked on every call, and aborts the process unless the call is inside `fingerpaint_TRY`.
+- **A finger** has a radius of 0 to 255 cells, and a `load` with one spot of paint for each cell under it. `dip` replaces the load, so it's how a finger gets fresh paint. The load is allocated, so make each finger by `Finger_new`, and not by copying another, and drop it once.
+- **Strokes** are made in order. Send a tap, whose `from` and `to` are the same, when a finger touches down, and then start each stroke where the last one ended. Send another tap as the finger lifts, or its trail ends in a pale, square fade.
+- **A tube or a sponge** needs no state and no taps. Each stroke has its own radius, from 0 to 255, and acts at both of its ends and all the way between. A tube's `paint` is the depth of one or two primaries at its center. It tops cells up to that, so a tube that's held still adds no more. A sponge leaves dry paint.
+- **A `Report`** from `squirt` or `wipe` has the `region` to redraw, and the `paint` that the call added or took. Each amount has 128 bits, and its `low` half is all of it unless the canvas has over four billion cells.
+- **You can write to the grids yourself,** to load a picture or clear the page. Then `shade` that region, with a margin of one cell, which can hang over the edge. Dry paint is drawn from its `surface`, and not from its amounts.
+- **Mistakes.** A grid of the wrong size, a stroke by a finger that you didn't pass, or a tube with all three primaries is returned as a `Problem`, and the call changes nothing. Data that breaks a rule in the header, such as a wet cell with all three primaries, is checked on every call, and aborts the process unless the call is inside `fingerpaint_TRY`.
 
 On one core and a 1920 × 1080 canvas, a frame took 1.4 ms with one scribbling finger of radius 20, and 11 ms with ten. About 0.9 ms of that is the check of the wet grid, so skip frames that have no strokes. The work for each cell that a finger moves grows with its radius, and at 255 a stroke across the whole canvas took 1 s.
+
+At radius 20, ten tubes take about half as long as ten fingers, and ten sponges about a third. They skip no points, so their work grows with the square of the radius. At 255, a tube took 3 s to cross the canvas, and a sponge 1 s.
 
 ## What's proved
 For any canvas and fingers that pass the check on the way in, and any strokes, even off the edge:

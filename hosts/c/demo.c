@@ -1,13 +1,15 @@
 // A stand-in for the game. A scripted child paints, and the screen is written out as a PPM picture.
+#include <inttypes.h>
 #include <math.h>
 #include <stdio.h>
 #include <stdlib.h>
 #include "fingerpaint.h"
 
-enum { WIDTH = 800, HEIGHT = 500, CELLS = WIDTH * HEIGHT, RADIUS = 20, COAT = 50000 };
+enum { WIDTH = 800, HEIGHT = 640, CELLS = WIDTH * HEIGHT, RADIUS = 20, COAT = 50000, DEPTH = 20000 };
 
 static const fingerpaint_Grid grid = {.width = WIDTH, .height = HEIGHT};
 static const fingerpaint_Wet red = {.red = COAT}, yellow = {.yellow = COAT}, blue = {.blue = COAT}, clean = {0};
+static const fingerpaint_Depths tubes[] = {{.red = DEPTH}, {.yellow = DEPTH}, {.blue = DEPTH}};
 
 // The game owns all of the state. Grids of zeros are blank paper.
 static fingerpaint_Wet wet[CELLS];
@@ -15,6 +17,7 @@ static fingerpaint_Dry dry[CELLS];
 static fingerpaint_Pixel pixels[CELLS];
 static fingerpaint_Finger finger;
 static fingerpaint_Point touch;
+static uint64_t squirted, wiped;
 
 // One frame. A real game passes the strokes of all its fingers at once, and then copies the region
 // in `shaded.ok` to the screen.
@@ -39,17 +42,33 @@ static void touch_down(fingerpaint_Wet paint, int x, int y) {
   move_to(x, y);
 }
 
-// The game can put paint straight on the canvas, as long as it shades it afterward.
-static void squirt(fingerpaint_Wet paint, int center_x, int center_y) {
-  enum { SIZE = 55 };
-  for (int y = -SIZE; y <= SIZE; y++) {
-    for (int x = -SIZE; x <= SIZE; x++) {
-      double depth = sqrt(fmax(0, 1 - (x * x + y * y) / (double)(SIZE * SIZE))) / 3;
-      if (depth == 0) continue;
-      wet[(center_y + y) * WIDTH + center_x + x] =
-        (fingerpaint_Wet){.red = paint.red * depth, .yellow = paint.yellow * depth, .blue = paint.blue * depth};
-    }
+// Without a tap as the finger lifts, its trail ends in a pale, square fade.
+static void lift(void) { move_to(touch.x, touch.y); }
+
+// A real game copies `report.ok.region` to the screen.
+static fingerpaint_Amounts paint_in(fingerpaint_ReportOrProblem report) {
+  if (report.kind == fingerpaint_ReportOrProblem_failed) {
+    fprintf(stderr, "The frame was refused, with problem %d.\n", report.failed);
+    exit(1);
   }
+  return report.ok.paint;
+}
+
+// A tube that stays still makes a blob, and one that moves makes a rope.
+static void squirt(fingerpaint_Depths paint, uint8_t radius, int x0, int y0, int x1, int y1) {
+  fingerpaint_TubeStroke stroke = {.from = {x0, y0}, .to = {x1, y1}, .radius = radius, .paint = paint};
+  fingerpaint_Amounts added = paint_in(fingerpaint_squirt(
+    &grid, (fingerpaint_MutableWetSlice){wet, CELLS}, (fingerpaint_MutableDrySlice){dry, CELLS},
+    (fingerpaint_TubeStrokeSlice){&stroke, 1}, (fingerpaint_MutablePixelSlice){pixels, CELLS}));
+  squirted += added.red.low + added.yellow.low + added.blue.low;
+}
+
+static void wipe(uint8_t radius, int x0, int y0, int x1, int y1) {
+  fingerpaint_SpongeStroke stroke = {.from = {x0, y0}, .to = {x1, y1}, .radius = radius};
+  fingerpaint_Amounts taken = paint_in(fingerpaint_wipe(
+    &grid, (fingerpaint_MutableWetSlice){wet, CELLS}, (fingerpaint_DrySlice){dry, CELLS},
+    (fingerpaint_SpongeStrokeSlice){&stroke, 1}, (fingerpaint_MutablePixelSlice){pixels, CELLS}));
+  wiped += taken.red.low + taken.yellow.low + taken.blue.low;
 }
 
 static void shade_everything(void) {
@@ -66,24 +85,27 @@ static void swirl(int center_x, int center_y) {
     double radius = 80 - i * 0.3;
     move_to(center_x - radius * cos(i * 0.1), center_y - radius * sin(i * 0.1));
   }
+  lift();
 }
 
 int main(void) {
   finger = fingerpaint_Finger_new(RADIUS);
-
-  // A clean finger stirs each pair of primaries into orange, green and purple.
-  fingerpaint_Wet primaries[] = {red, yellow, blue};
-  for (int i = 0; i < 3; i++) {
-    squirt(primaries[i], 75 + i * 265, 150);
-    squirt(primaries[(i + 1) % 3], 195 + i * 265, 150);
-  }
   shade_everything();
+
+  // A clean finger stirs each pair of blobs into orange, green and purple.
+  for (int i = 0; i < 3; i++) {
+    squirt(tubes[i], 55, 75 + i * 265, 150, 75 + i * 265, 150);
+    squirt(tubes[(i + 1) % 3], 55, 195 + i * 265, 150, 195 + i * 265, 150);
+  }
   for (int i = 0; i < 3; i++) swirl(135 + i * 265, 150);
 
-  // Each gets the primary that it lacks, which would turn real paint brown.
+  // Each gets the primary that it lacks, which would turn real paint brown. The last finger doesn't tap
+  // as it lifts, to show the difference.
+  fingerpaint_Wet primaries[] = {red, yellow, blue};
   for (int i = 0; i < 3; i++) {
     touch_down(primaries[(i + 2) % 3], 170 + i * 265, 35);
     move_to(100 + i * 265, 290);
+    if (i < 2) lift();
   }
 
   // Waves that cross, and run off the edges.
@@ -91,7 +113,17 @@ int main(void) {
     int start = i == 1 ? WIDTH - 40 : 40 + i * 140, direction = i == 1 ? -1 : 1;
     touch_down(primaries[i], start, 400);
     for (int step = 1; step < 100; step++) move_to(start + direction * step * 8, 400 + 70 * sin(step * 0.13));
+    lift();
   }
+
+  // Red and yellow ropes mix, and a blue one dries them. A sponge takes the wet paint off, and
+  // shows the dry orange that was under the blue.
+  squirt(tubes[0], 30, 50, 570, 750, 570);
+  squirt(tubes[1], 30, 200, 570, 750, 570);
+  squirt(tubes[2], 14, 350, 560, 850, 580);
+  wipe(RADIUS, 520, 520, 480, 630);
+  wipe(RADIUS, 660, 570, 660, 570);
+  fprintf(stderr, "The tubes gave %" PRIu64 " of paint, and the sponge took %" PRIu64 ".\n", squirted, wiped);
 
   printf("P6\n%d %d\n255\n", WIDTH, HEIGHT);
   for (int i = 0; i < CELLS; i++) printf("%c%c%c", pixels[i].red, pixels[i].green, pixels[i].blue);
