@@ -10,7 +10,7 @@ import ./src/shading {
   Pixel, is_shaded, light_reach, look, looks_change_nearby, looks_muddy, looks_white,
 }
 import ./src/sponge
-import ./src/tube { Depths, canvas_total }
+import ./src/tube { Canvas, Depths, canvas_total, is_blob }
 
 // A finger's move, from where it was to where it is. `finger` is an index into the fingers. If the
 // two points are the same, it's a tap.
@@ -184,6 +184,29 @@ export fn smear(
   shaded
 }
 
+// A pixel shows the paint that's there now, unless it was already out of date and that look hasn't
+// changed.
+spec fn keeps_up(grid: Grid, was: Canvas, now: Canvas, before: [Pixel], after: [Pixel]) -> Bool {
+  before.size == after.size and every at, pixel in after {
+    seen = look(grid, now.wet, now.dry, at)
+    pixel == seen or (pixel == before[at] and seen == look(grid, was.wet, was.dry, at))
+  }
+}
+
+// The region is on the canvas, and has every pixel that changed.
+spec fn has_every_change(region: Region, grid: Grid, before: [Pixel], after: [Pixel]) -> Bool {
+  0 <= region.left <= region.right <= grid.width
+    and 0 <= region.top <= region.bottom <= grid.height
+    and before.size == after.size
+    and every at, pixel in after { pixel == before[at] or grid.is_in(region, at) }
+}
+
+// Returns the blob, if the strokes are all that same one.
+spec fn held_still(strokes: [TubeStroke]) -> TubeStroke? {
+  blob = try strokes.first()
+  if blob.from == blob.to and every stroke in strokes { stroke == blob } { blob } else { none }
+}
+
 // Squirts the strokes in order, and shades the pixels that they change. Returns a region that has
 // all of those, and how much paint was added.
 export fn squirt(
@@ -204,6 +227,32 @@ export fn squirt(
   // Dry paint never moves, and its surface changes only where more dries on top.
   claim stays_put(old dry, dry)
 
+  // No wet paint is mud.
+  claim every cell in wet {
+    any primary: Primary { cell.amount(primary) == 0 }
+  }
+
+  // A blob tops each cell up by the rule for a drop, and repeating it in the frame adds nothing.
+  spec start = Canvas { wet: old wet, dry: old dry }
+  claim if succeeds and held_still(strokes) is some(blob) {
+    is_blob(blob.paint, blob.radius, blob.to, grid, start, Canvas { wet, dry })
+  }
+
+  // A cell that no tube covers keeps its paint.
+  claim if succeeds {
+    every at in 0..wet.size {
+      (wet[at] == (old wet)[at] and dry[at] == (old dry)[at]) or any stroke in strokes {
+        Line { from: stroke.from, to: stroke.to }.covers(stroke.radius, grid, at)
+      }
+    }
+  }
+
+  // The screen keeps up, and the game can copy the region that's returned.
+  claim if succeeds {
+    keeps_up(grid, start, Canvas { wet, dry }, old pixels, pixels)
+      and has_every_change(result.region, grid, old pixels, pixels)
+  }
+
   claim terminates
 
   // Only the game's own mistakes are refused, and then nothing changes.
@@ -221,15 +270,43 @@ export fn squirt(
   if strokes.any(stroke => stroke.paint.is_mud()) { fail :muddy_tube }
 
   var report = Report {}
-  for stroke in strokes {
+  for i, stroke in strokes {
+    invariant if held_still(strokes) is some(blob) {
+      if i == 0 {
+        wet == old wet and dry == old dry
+      } else {
+        is_blob(blob.paint, blob.radius, blob.to, grid, start, Canvas { wet, dry })
+      }
+    }
+
+    spec wet_before = wet
+    spec dry_before = dry
     line = Line { from: stroke.from, to: stroke.to }
     (changed, added) = tube.drag(stroke.paint, stroke.radius, line, grid, edit wet, edit dry)
+    prove if i > 0 and held_still(strokes) is not none {
+      wet == wet_before and dry == dry_before
+    } by {
+      (once, twice) = (Canvas { wet: wet_before, dry: dry_before }, Canvas { wet, dry })
+      tube.second_blob_adds_nothing(
+        stroke.paint, stroke.radius, stroke.to, grid, start, once, twice,
+      )
+    }
+
     stale = grid.widened(changed, light_reach)
+    proof looks_change_nearby(changed, stale, grid, wet_before, dry_before, wet, dry)
     shading.shade(grid, wet, dry, stale, edit pixels)
+    proof tube.canvas_total_fits(old wet, old dry)
+    proof tube.canvas_total_fits(wet, dry)
     report = Report { region: report.region.joined(stale), paint: report.paint.plus(added) }
   }
 
   report
+}
+
+spec fn is_wiped(at: Int, grid: Grid, strokes: [SpongeStroke]) -> Bool {
+  any stroke in strokes {
+    Line { from: stroke.from, to: stroke.to }.covers(stroke.radius, grid, at)
+  }
 }
 
 // Takes all of the wet paint from the cells that the strokes cover, and shades the pixels that they
@@ -248,6 +325,19 @@ export fn wipe(
     }
   }
 
+  // The cells that a sponge covers are emptied, and the others keep their paint.
+  claim if succeeds {
+    every at, cell in wet {
+      cell == if is_wiped(at, grid, strokes) { Wet {} } else { (old wet)[at] }
+    }
+  }
+
+  // The screen keeps up, and the game can copy the region that's returned.
+  claim if succeeds {
+    keeps_up(grid, Canvas { wet: old wet, dry: dry }, Canvas { wet, dry }, old pixels, pixels)
+      and has_every_change(result.region, grid, old pixels, pixels)
+  }
+
   claim terminates
 
   // Only grids of the wrong size are refused, and then nothing changes.
@@ -261,10 +351,14 @@ export fn wipe(
 
   var report = Report {}
   for stroke in strokes {
+    spec wet_before = wet
     line = Line { from: stroke.from, to: stroke.to }
     (changed, taken) = sponge.drag(stroke.radius, line, grid, edit wet)
     stale = grid.widened(changed, light_reach)
+    proof looks_change_nearby(changed, stale, grid, wet_before, dry, wet, dry)
     shading.shade(grid, wet, dry, stale, edit pixels)
+    proof paint.wet_total_fits(old wet)
+    proof paint.wet_total_fits(wet)
     report = Report { region: report.region.joined(stale), paint: report.paint.plus(taken) }
   }
 

@@ -49,6 +49,19 @@ pub spec fn Grid.is_near(self, center: Point, reach: Int, at: Int) -> Bool {
   magnitude(@x_of(at) - center.x) <= reach and magnitude(@y_of(at) - center.y) <= reach
 }
 
+// The square of a cell's distance from a point.
+pub spec fn Grid.distance_squared(self, center: Point, at: Int) -> Int {
+  (across, down) = (@x_of(at) - center.x, @y_of(at) - center.y)
+  across * across + down * down
+}
+
+// A tube or a sponge at this point covers the cell.
+pub spec fn Grid.is_covered(self, center: Point, radius: Int, at: Int) -> Bool {
+  claim if result and radius >= 0 { @is_near(center, radius, at) }
+
+  @distance_squared(center, at) < radius * radius + radius + 1
+}
+
 // The order in which cells are visited, row by row.
 pub spec fn comes_before(x: Int, y: Int, next_x: Int, next_y: Int) -> Bool {
   y < next_y or (y == next_y and x < next_x)
@@ -122,6 +135,15 @@ pub spec fn Line.passes(self, x: Int, y: Int, reach: Int) -> Bool {
     and 2 * magnitude(aside) <= (2 * reach + 1) * (magnitude(across) + magnitude(down))
 }
 
+// A tube or a sponge covers the cell at one of the line's steps, before step `end`.
+pub spec fn Line.covers_before(self, end: Int, radius: Int, grid: Grid, at: Int) -> Bool {
+  any step in 0..@last_step() + 1 { step < end and grid.is_covered(@point(step), radius, at) }
+}
+
+pub spec fn Line.covers(self, radius: Int, grid: Grid, at: Int) -> Bool {
+  any step in 0..@last_step() + 1 { grid.is_covered(@point(step), radius, at) }
+}
+
 // Whatever is near a point on the line is near the line.
 pub proof fn passes_near_point(line: Line, center: Point, x: Int, y: Int, reach: Int) {
   require line.passes(center.x, center.y, 0)
@@ -189,6 +211,9 @@ fn between(from: i32, to: i32, step: Int, steps: Int) -> i32 {
 pub fn Line.steps_near(self, grid: Grid, reach: u16) -> (Int, Int) {
   claim 0 <= result.0 and result.1 <= @last_step()
   claim result.1 - result.0 < max(grid.width, grid.height) + 2 * reach
+  claim every step in 0..@last_step() + 1 {
+    result.0 <= step <= result.1 or grid.around(@point(step), reach).is_empty()
+  }
 
   // Each step moves exactly one cell along the line's longer axis.
   (start, distance, side) = if @is_mostly_across() {

@@ -79,7 +79,11 @@ pub inline fn Amounts.add(edit self, more: Wet) {
   @blue += more.blue
 }
 
-pub inline fn Amounts.plus(self, more: Amounts) -> Amounts {
+pub fn Amounts.plus(self, more: Amounts) -> Amounts {
+  proved require every primary: Primary {
+    i128.min_value() <= @amount(primary) + more.amount(primary) <= i128.max_value()
+  }
+
   Amounts { red: @red + more.red, yellow: @yellow + more.yellow, blue: @blue + more.blue }
 }
 
@@ -377,6 +381,12 @@ pub spec fn is_topped_up(drop: Wet, was: Cell, now: Cell) -> Bool {
           was.dry.surface.amount(primary)
         }
   }
+}
+
+// Offering a cell the same drop again changes nothing.
+pub proof fn second_drop_adds_nothing(drop: Wet, was: Cell, once: Cell, twice: Cell) {
+  require is_topped_up(drop, was, once), is_topped_up(drop, once, twice)
+  claim twice == once
 }
 
 // Under a drop, only the cell's own paint dries: the least trace, or with no trace, all of it.

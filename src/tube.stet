@@ -1,7 +1,7 @@
 // A tube, which squirts paint onto the canvas.
 
-import ./grid { Grid, Line, Point, Region, rim }
-import ./paint { Amounts, Dry, Primary, Wet, dry_total, stays_put, wet_total }
+import ./grid { Grid, Line, Point, Region, comes_before, rim }
+import ./paint { Amounts, Cell, Dry, Primary, Wet, dry_total, is_topped_up, stays_put, wet_total }
 
 // How deep each primary is at a tube's center. This isn't a Wet, because a tube with all three has
 // to be refused as a Problem, and a bad Wet would end the game.
@@ -11,6 +11,70 @@ pub fn Depths.is_mud(self) -> Bool { @red > 0 and @yellow > 0 and @blue > 0 }
 
 pub spec fn canvas_total(wet: [Wet], dry: [Dry], primary: Primary) -> Int {
   wet_total(wet, primary) + dry_total(dry, primary)
+}
+
+pub proof fn canvas_total_fits(wet: [Wet], dry: [Dry]) {
+  claim every primary: Primary {
+    0 <= canvas_total(wet, dry, primary) <= (wet.size + dry.size) << 32
+  }
+
+  paint.wet_total_fits(wet)
+  paint.dry_total_fits(dry)
+}
+
+// The drop that a tube at this point offers to a cell. It's blank if the cell isn't covered.
+spec fn drop_at(depths: Depths, radius: u8, center: Point, grid: Grid, at: Int) -> Wet {
+  (d, r) = (grid.distance_squared(center, at), radius * radius + radius + 1)
+  if depths.is_mud() or d >= r { return Wet {} }
+
+  Wet {
+    red: u16(depths.red * (r - d) / r),
+    yellow: u16(depths.yellow * (r - d) / r),
+    blue: u16(depths.blue * (r - d) / r),
+  }
+}
+
+pub spec data Canvas { wet: [Wet], dry: [Dry] }
+
+spec fn Canvas.cell(self, at: Int) -> Cell {
+  Cell { wet: @wet.get(at) else Wet {}, dry: @dry.get(at) else Dry {} }
+}
+
+// A tube has made one blob here, and nothing else has happened.
+pub spec fn is_blob(
+  depths: Depths,
+  radius: u8,
+  center: Point,
+  grid: Grid,
+  was: Canvas,
+  now: Canvas,
+) -> Bool {
+  every at in 0..grid.cell_count() {
+    is_topped_up(drop_at(depths, radius, center, grid, at), was.cell(at), now.cell(at))
+  }
+}
+
+pub proof fn second_blob_adds_nothing(
+  depths: Depths,
+  radius: u8,
+  center: Point,
+  grid: Grid,
+  was: Canvas,
+  once: Canvas,
+  twice: Canvas,
+) {
+  require once.wet.size == grid.cell_count(), once.dry.size == once.wet.size
+  require twice.wet.size == grid.cell_count(), twice.dry.size == once.wet.size
+  require is_blob(depths, radius, center, grid, was, once)
+  require is_blob(depths, radius, center, grid, once, twice)
+  claim twice.wet == once.wet and twice.dry == once.dry
+
+  prove every at in 0..grid.cell_count() {
+    twice.wet[at] == once.wet[at] and twice.dry[at] == once.dry[at]
+  } by {
+    drop = drop_at(depths, radius, center, grid, at)
+    paint.second_drop_adds_nothing(drop, was.cell(at), once.cell(at), twice.cell(at))
+  }
 }
 
 // Squirts paint along a line. Returns a region that has every cell that it changed, and the paint
@@ -31,11 +95,50 @@ pub fn drag(
 
   claim stays_put(old dry, dry)
 
+  claim every at in 0..wet.size {
+    (wet[at] == (old wet)[at] and dry[at] == (old dry)[at])
+      or (grid.is_in(result.0, at) and line.covers(radius, grid, at))
+  }
+
+  spec start = Canvas { wet: old wet, dry: old dry }
+  claim if line.from == line.to {
+    is_blob(depths, radius, line.to, grid, start, Canvas { wet, dry })
+  }
+
   (first, last) = line.steps_near(grid, radius)
+  prove if line.from == line.to and first > last {
+    is_blob(depths, radius, line.to, grid, start, start)
+  } by {
+    prove line.point(0) == line.to
+    prove grid.around(line.to, radius).is_empty()
+    prove every at in 0..wet.size { not grid.is_covered(line.to, radius, at) }
+    prove every at in 0..wet.size { drop_at(depths, radius, line.to, grid, at) == Wet {} }
+  }
+
   var changed = Region {}, added = Amounts {}
-  for step in first..=last {
+  for step in first..last + 1 {
+    invariant every primary: Primary {
+      canvas_total(wet, dry, primary) == old canvas_total(wet, dry, primary) + added.amount(primary)
+    }
+
+    invariant every at in 0..wet.size {
+      (wet[at] == (old wet)[at] and dry[at] == (old dry)[at])
+        or (grid.is_in(changed, at) and line.covers(radius, grid, at))
+    }
+
+    invariant if line.from == line.to {
+      if step == first {
+        wet == old wet and dry == old dry
+      } else {
+        is_blob(depths, radius, line.to, grid, start, Canvas { wet, dry })
+      }
+    }
+
     center = line.point(step)
-    added = added.plus(press(depths, radius, center, grid, edit wet, edit dry))
+    more = press(depths, radius, center, grid, edit wet, edit dry)
+    proof canvas_total_fits(old wet, old dry)
+    proof canvas_total_fits(wet, dry)
+    added = added.plus(more)
     changed = changed.joined(grid.around(center, radius))
   }
 
@@ -58,11 +161,30 @@ fn press(
 
   claim stays_put(old dry, dry)
 
+  claim every at in 0..wet.size {
+    (wet[at] == (old wet)[at] and dry[at] == (old dry)[at]) or grid.is_covered(center, radius, at)
+  }
+
+  spec start = Canvas { wet: old wet, dry: old dry }
+  claim is_blob(depths, radius, center, grid, start, Canvas { wet, dry })
+
   edge = rim(radius)
   region = grid.around(center, radius)
   var added = Amounts {}
   for y in Int(region.top)..region.bottom {
     for x in Int(region.left)..region.right {
+      invariant every at in 0..wet.size {
+        if grid.is_covered(center, radius, at)
+            and comes_before(grid.x_of(at), grid.y_of(at), x, y) {
+          is_topped_up(drop_at(depths, radius, center, grid, at), start.cell(at), Cell {
+            wet: wet[at],
+            dry: dry[at],
+          })
+        } else {
+          wet[at] == (old wet)[at] and dry[at] == (old dry)[at]
+        }
+      }
+
       (across, down) = (x - center.x, y - center.y)
       inside = edge - across * across - down * down
       if inside <= 0 { continue }
