@@ -357,8 +357,6 @@ export fn wipe(
     stale = grid.widened(changed, light_reach)
     proof looks_change_nearby(changed, stale, grid, wet_before, dry, wet, dry)
     shading.shade(grid, wet, dry, stale, edit pixels)
-    proof paint.wet_total_fits(old wet)
-    proof paint.wet_total_fits(wet)
     report = Report { region: report.region.joined(stale), paint: report.paint.plus(taken) }
   }
 

@@ -35,10 +35,7 @@ pub fn drag(radius: u8, line: Line, grid: Grid, edit wet: [Wet]) -> (Region, Amo
     }
 
     center = line.point(step)
-    more = press(radius, center, grid, edit wet)
-    proof paint.wet_total_fits(old wet)
-    proof paint.wet_total_fits(wet)
-    taken = taken.plus(more)
+    taken = taken.plus(press(radius, center, grid, edit wet))
     changed = changed.joined(grid.around(center, radius))
   }
 

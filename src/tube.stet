@@ -13,13 +13,11 @@ pub spec fn canvas_total(wet: [Wet], dry: [Dry], primary: Primary) -> Int {
   wet_total(wet, primary) + dry_total(dry, primary)
 }
 
+// A squirt adds no more than the canvas can hold, so its Amounts can't overflow.
 pub proof fn canvas_total_fits(wet: [Wet], dry: [Dry]) {
   claim every primary: Primary {
     0 <= canvas_total(wet, dry, primary) <= (wet.size + dry.size) << 32
   }
-
-  paint.wet_total_fits(wet)
-  paint.dry_total_fits(dry)
 }
 
 // The drop that a tube at this point offers to a cell. It's blank if the cell isn't covered.
@@ -69,6 +67,7 @@ pub proof fn second_blob_adds_nothing(
   require is_blob(depths, radius, center, grid, once, twice)
   claim twice.wet == once.wet and twice.dry == once.dry
 
+  // Each cell is offered the same drop as before.
   prove every at in 0..grid.cell_count() {
     twice.wet[at] == once.wet[at] and twice.dry[at] == once.dry[at]
   } by {
@@ -106,13 +105,12 @@ pub fn drag(
   }
 
   (first, last) = line.steps_near(grid, radius)
+
+  // A blob that's off the canvas has no steps to make.
   prove if line.from == line.to and first > last {
     is_blob(depths, radius, line.to, grid, start, start)
   } by {
-    prove line.point(0) == line.to
-    prove grid.around(line.to, radius).is_empty()
     prove every at in 0..wet.size { not grid.is_covered(line.to, radius, at) }
-    prove every at in 0..wet.size { drop_at(depths, radius, line.to, grid, at) == Wet {} }
   }
 
   var changed = Region {}, added = Amounts {}
@@ -137,7 +135,6 @@ pub fn drag(
     center = line.point(step)
     more = press(depths, radius, center, grid, edit wet, edit dry)
     proof canvas_total_fits(old wet, old dry)
-    proof canvas_total_fits(wet, dry)
     added = added.plus(more)
     changed = changed.joined(grid.around(center, radius))
   }

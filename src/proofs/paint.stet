@@ -1,5 +1,4 @@
-// How much of a dry surface shows through thin paint, once it's rounded down, and how much
-// paint a canvas can hold.
+// How much of a dry surface shows through thin paint, once it's rounded down.
 
 part of paint
 
@@ -21,18 +20,5 @@ proof fn surface_shows_through(surface: Tint, uncovered: Int, depth: Int) {
   if surface.is_solid() {
     prove 16 * color * uncovered >= 15 * depth * uncovered
     prove min(red, min(yellow, blue)) <= mud * uncovered / depth
-  }
-}
-
-// A call adds or takes no more than the canvas can hold, so its Amounts can't overflow.
-pub proof fn wet_total_fits(cells: [Wet]) {
-  claim every primary: Primary {
-    0 <= wet_total(cells, primary) <= cells.size * u16.max_value()
-  }
-}
-
-pub proof fn dry_total_fits(cells: [Dry]) {
-  claim every primary: Primary {
-    0 <= dry_total(cells, primary) <= cells.size * u32.max_value()
   }
 }
