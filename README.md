@@ -93,25 +93,36 @@ For any canvas and fingers that pass the check on the way in, and any strokes, e
 - **No pixel is drawn brown or gray,** for any paint, surface and slope. Brown means that 200 > red ≥ green ≥ blue. Gray means that the channels differ by less than 50 and are all under 200, or by less than 10 and are all under 230. A faint stain can still be a neutral off-white.
 - **New paint never makes solid dry paint look white.** Solid means that the `surface` covers at least 15/16 of the paper, as 960 of one or two primaries does. It stays solid, whatever dries on it. Under any wet paint and on any slope, its pixel has a channel below 170, and where the paint is flat, its highest and lowest channels differ by at least 100.
 - A smear or a `shade` is refused only for the `Problem`s above, and then it changes nothing.
-- No call overflows a number or reads outside a grid, and every smear ends.
+- No call overflows a number or reads outside a grid, and every smear, squirt and wipe ends.
 
 More is proved each time that a spot lays paint in a cell, in a tap, a drag or a ridge:
 - Paint dries exactly when the two hold all three primaries between them and the dry layer has room. With no room, nothing passes between them.
 - If there's a trace, all of the least one dries, and no other color does. The surface stays as it was.
 - With no trace, all of the cell's older paint dries. It becomes the surface as it was seen over the old one, so a layer of up to 1,024 keeps its color exactly.
 
+Of squirts and wipes, again for any canvas and strokes:
+- **The report is exact.** The canvas's paint, wet and dry together, changes by just what the call reports, in each primary.
+- **Holding a tube still adds nothing.** The same blob in the next call changes no paint, and reports none. A frame that only repeats one blob leaves the paint that one would.
+- **A blob follows the rule for drops,** in every cell: how deep the drop is, what's topped up, which trace or older paint dries, and that nothing changes if the dry layer has no room. So does each point of a rope.
+- **A sponge empties exactly the cells that it covers,** and a tube changes no cell that it doesn't cover. That's measured from the points that the library takes along each stroke, which are within half a cell of its line.
+- **No mud, and dry paint never moves,** just as in a smear. A wipe only reads the dry grid, and neither call is given the fingers.
+- **The screen keeps up,** and the region that's returned has every pixel that changed, just as in a smear.
+- Either is refused only for grids of the wrong size or a tube with all three primaries, and then it changes nothing.
+
 And of the slope that each pixel is lit by: whichever way a ridge runs, one of its two faces gets light in proportion to its steepness, up to a limit. No face gets more than it would if it were turned toward the top left.
 
 ## What's only tested
 - That paint does move: it's picked up and dragged by a finger of any size, mixed, and piled into ridges. So is which cells a drag lays paint in, and therefore which ones it dries.
 - That a frame's strokes are made in order, and that two fingers that both have strokes aren't mixed up.
+- That a stroke's points run from one end to the other with no gaps, and that a rope is a blob at each of them, in order. Ropes, and frames of several tubes, are tested against a slow model.
+- Which `Problem` a refused call returns.
 - That the part of a finger that's off the canvas keeps its paint, and that a finger comes clean.
 - That once a trace has dried, the other two primaries mix just as they would have without it.
 - Which color a mixture has, and how thin paint blends with the surface: that the hue goes steadily from one to the other, and the same way round for nearly even mixtures. The proofs about the screen use the library's own functions for those, and for the light.
 - How much a slope's light changes its pixel, and so that a real stroke's ridges can be seen in every direction. That an even coat and dry paint look flat.
 - That the region that's returned is no larger than the strokes need.
 - What `Finger_new` and `Finger_dip` put on a finger.
-- The calls from C.
+- The calls from C, and that tubes and sponges of radius 20 are no slower than fingers.
 
 ## What's checked at run time
 Each call checks the data that the game passes in: that no wet cell or spot holds all three primaries, that a finger's load is the right size for its radius, and that the canvas's width and height aren't negative.
