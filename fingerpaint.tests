@@ -1,5 +1,3 @@
-import arrays
-
 const unshaded = Pixel { red: 0, green: 0, blue: 0, alpha: 0 }
 
 test "only the region is shaded, up to the canvas's edge" {
@@ -641,6 +639,8 @@ fn Easel.shaded(width: u16, height: u16, ground: Wet = Wet {}, crust: Dry = Dry 
 
 fn Report.amounts(self) -> [Int; 3] { [Int(@paint.red), Int(@paint.yellow), Int(@paint.blue)] }
 
+fn Report.negated(self) -> [Int; 3] { [-Int(@paint.red), -Int(@paint.yellow), -Int(@paint.blue)] }
+
 test "a sponge takes the wet paint from a round patch, and the dry paint shows again" {
   crust = Dry { red: 2000, surface: paint.Tint { red: 2000 } }
   var easel = Easel.shaded(9, 9, Wet { yellow: 3000, blue: 10 }, crust)
@@ -724,14 +724,14 @@ test "a wipe agrees with the model" (ground: Wet, crust: Dry, sweeps: List<Sweep
   before = copy easel
   report = easel.wipe(sweeps.map(sweep => sweep.rub()))
   expect easel == before.wiped_by_model(sweeps)
-  expect_rules_kept(before, easel, report.region, arrays.map(report.amounts(), n => -n))
+  expect_rules_kept(before, easel, report.region, report.negated())
 }
 
 test "any wipe keeps the rules, even on a canvas with no room" (stroke: SpongeStroke) {
   var easel = Easel.shaded(each(u16(0), 1, 7), each(u16(0), 1, 5), Wet { red: 500, yellow: 500 })
   before = copy easel
   report = easel.wipe([stroke])
-  expect_rules_kept(before, easel, report.region, arrays.map(report.amounts(), n => -n))
+  expect_rules_kept(before, easel, report.region, report.negated())
 }
 
 // Every squirt that's tested has to keep the rules.
@@ -942,7 +942,7 @@ test "tubes and sponges agree with the model, between any smears" (
       :wipe(sweeps) => {
         report = easel.wipe(sweeps.map(sweep => sweep.rub()))
         expect easel == before.wiped_by_model(sweeps)
-        expect_rules_kept(before, easel, report.region, arrays.map(report.amounts(), n => -n))
+        expect_rules_kept(before, easel, report.region, report.negated())
       }
       :smear(moves) => {
         shaded = easel.smear(moves.map(m => m.stroke()))
