@@ -4,7 +4,7 @@
 None.
 
 ## Rules that must always hold
-1. Smearing never makes or loses paint. The red on the canvas and the fingers adds up to the same whole number afterward, and so do the yellow and the blue.
+1. Smearing never makes or loses paint. The red on the canvas and the fingers adds up to the same whole number afterward, and so do the yellow and the blue. That's so when a finger changes its size, too.
 2. No wet paint holds all three primaries, on the canvas or on a finger. Fingers count as wet cells, so a finger never picks up the primary that would be its third.
 3. Dry paint never moves, and nor does the color that it shows.
 4. Nothing dries unless all three primaries meet, where a spot of a finger or a tube's drop lands on a cell. Otherwise paint stays wet, and mixes.
@@ -15,6 +15,8 @@ None.
 9. New paint never makes solid dry paint look white. On dry paint that hides the paper, a flat coat of any color and thickness has highest and lowest channels that differ by at least 100.
 10. The canvas's paint, wet and dry together, changes by exactly what a squirt or a wipe reports, in each primary.
 11. Holding a tube still adds nothing: the same blob twice in a row is the same as once.
+12. A stroke leaves no mark beyond the reach of a finger of its own size.
+13. A game that never changes a finger's size paints exactly what it did before strokes could give one.
 
 ## Other rules
 ### Drying
@@ -35,6 +37,15 @@ None.
 - A stain can be too faint to drag, and how faint depends on the finger. One of radius 5 drags as little as 23 of a primary, and one of radius 20 needs 83. No finger needs more than that.
 - A finger with a radius over 20 presses every few cells as it moves, from every 2nd up to every 13th at radius 255. So a shorter move than that may leave no mark, and a very wide trail has fine ripples.
 - A tap leaves a fingerprint and no ridges. A finger of radius 0 never leaves ridges.
+
+### Changing a finger's size
+- A stroke that gives a radius changes its finger's size as it starts, with no tapering, even if it's off the canvas. The finger keeps that size until another stroke changes it.
+- The stroke goes by the new size in everything. A clean finger paints exactly as one that was made at that size would.
+- The finger's paint stretches or shrinks with it, and its streaks keep their order. It has as much as before, so it's thinner on a wider finger and thicker on a narrower one. None of it dries, and none goes to the canvas.
+- A streak's edge can be up to two spots of the narrower finger from its exact place, and then that streak is a little thinner or thicker.
+- Streaks that shrink into one spot mix. If that would make mud, the spot takes the color at its middle, and the rest goes to the other spots that have those primaries. Paint that has no other place waits as spare paint.
+- Streaks blur no further than they would at the smallest size that the finger has had, however often its size changes.
+- What doesn't fit on a spot stays on the finger as *spare paint*, under that spot. It tops the spot up after each press, unless that would make mud, and it stretches with the rest. A dip wipes it off.
 
 ### Squirting and wiping
 - A tube's or a sponge's stroke acts at its start, and then at each cell that a finger's center would pass, up to its end. It skips none, whatever its radius. If its ends are the same, it acts once.
