@@ -1,3 +1,5 @@
+import ./src/spare { Dab }
+
 const unshaded = Pixel { red: 0, green: 0, blue: 0, alpha: 0 }
 
 test "only the region is shaded, up to the canvas's edge" {
@@ -74,6 +76,10 @@ fn Easel.totals(self) -> [Int; 3] {
     (red, yellow, blue) = (red + cell.red, yellow + cell.yellow, blue + cell.blue)
   }
 
+  for dab in @fingers.flat_map(each_finger => each_finger.spare) {
+    (red, yellow, blue) = (red + dab.red, yellow + dab.yellow, blue + dab.blue)
+  }
+
   for cell in @dry {
     (red, yellow, blue) = (red + cell.red, yellow + cell.yellow, blue + cell.blue)
   }
@@ -135,6 +141,27 @@ test "even the rim of a wide finger comes clean" {
   easel.fingers[0].dip(Wet { red: 2 })
   _ = easel.smear([move(50, 50, 149, 149)])
   expect easel.fingers[0].load.count(spot => spot != Wet {}) == 0
+}
+
+test "spare paint tops its spot up after each press, until the finger comes clean" {
+  var easel = Easel(400, 1, 0)
+  easel.fingers[0].dip(Wet { red: 65_535 })
+  easel.fingers[0].spare = [Dab { spot: 0, red: 500_000 }]
+  _ = easel.smear([move(0, 0, 0, 0)])
+  expect easel.fingers[0].load[0].red == 65_535
+
+  _ = easel.smear([move(0, 0, 399, 0)])
+  expect easel.wet_at(1, 0).red == easel.wet_at(50, 0).red > easel.wet_at(100, 0).red
+  expect easel.fingers[0] == Finger.new(0) and easel.totals() == [565_535, 0, 0]
+}
+
+test "spare paint that would make mud waits for its spot to run out" {
+  var easel = Easel(400, 1, 0)
+  easel.fingers[0].dip(Wet { red: 9000, yellow: 9000 })
+  easel.fingers[0].spare = [Dab { spot: 0, blue: 9000 }]
+  _ = easel.smear([move(0, 0, 399, 0)])
+  expect easel.wet_at(30, 0).red > 0 and easel.wet_at(90, 0).blue > 0
+  expect easel.fingers[0] == Finger.new(0) and easel.dry.all(cell => cell == Dry {})
 }
 
 test "a clean finger picks up paint, and drags it the way that it's going" {

@@ -4,11 +4,13 @@ import ./grid { Grid, Heading, Line, Point, Region, comes_before, passes_near_po
 import ./paint {
   Dry, Primary, Share, Wet, dries_as_needed, dry_total, lacks, stays_put, wet_total, whole,
 }
+import ./spare { Dab }
 
 // A finger's load is a square of spots, 2 * radius + 1 on a side, stored row by row. Each spot
 // has paint of its own, which is why a smear has streaks. Only the circle inside the square touches
-// the canvas.
-pub data Finger { radius: u8, load: List<Wet> } where load.size == span(radius) * span(radius)
+// the canvas. `spare` has the rest of the finger's paint, and is empty unless its size has changed.
+pub data Finger { radius: u8, load: List<Wet>, spare: List<Dab> = [] }
+  where load.size == span(radius) * span(radius) and every dab in spare { dab.spot < load.size }
 
 fn span(radius: u8) -> Int { 2 * Int(radius) + 1 }
 
@@ -82,6 +84,7 @@ export fn Finger.new(radius: u8) -> Finger {
 // groove of the fingerprint. About 50,000 in all makes a thick trail, and a coat of 0 just wipes
 // it.
 export fn Finger.dip(edit self, coat: Wet) {
+  @spare.clear()
   thin_coat = Wet { red: coat.red / 2, yellow: coat.yellow / 2, blue: coat.blue / 2 }
   radius = Int(@radius)
   for down in -radius..=radius {
@@ -137,6 +140,7 @@ pub fn Finger.drag(edit self, line: Line, grid: Grid, edit wet: [Wet], edit dry:
 
   if line.from == line.to {
     @press(line.to, whole / 2, grid, edit wet, edit dry)
+    @refill()
     return grid.around(line.to, @radius)
   }
 
@@ -165,10 +169,17 @@ pub fn Finger.drag(edit self, line: Line, grid: Grid, edit wet: [Wet], edit dry:
 
     @press(center, grip, grid, edit wet, edit dry)
     @squeeze(center, heading, grip, grid, edit wet, edit dry)
+    @refill()
     changed = changed.joined(grid.around(center, reach(@radius)))
   }
 
   changed
+}
+
+// Tops the spots up from the spare paint under them.
+fn Finger.refill(edit self) {
+  for edit dab in @spare { dab.feed(edit @load[Int(dab.spot)]) }
+  @spare.retain(dab => not dab.is_empty())
 }
 
 // Returns how many steps a moving finger takes from one press to the next.

@@ -12,6 +12,7 @@ test "a ridge is within the finger's reach, so none of it is cut off" (x: i8, y:
 test "a dip replaces the load, and is thinner in the fingerprint's grooves" {
   var tip = Finger.new(4)
   tip.load.fill(Wet { blue: 7 })
+  tip.spare.push(Dab { spot: 40, blue: 90_000 })
   tip.dip(Wet { red: 100, yellow: 40 })
   expect tip.load[spot_at(4, 0, 0)] == Wet { red: 100, yellow: 40 }
   expect tip.load[spot_at(4, 4, 0)] == Wet { red: 50, yellow: 20 }
