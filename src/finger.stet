@@ -1,5 +1,7 @@
 // A fingertip, and what it does to the paint under it.
 
+part stretch
+
 import ./grid { Grid, Heading, Line, Point, Region, comes_before, passes_near_point, rim }
 import ./paint {
   Dry, Primary, Share, Wet, dries_as_needed, dry_total, lacks, stays_put, wet_total, whole,
