@@ -4,9 +4,9 @@ part stretch
 
 import ./grid { Grid, Heading, Line, Point, Region, comes_before, passes_near_point, rim }
 import ./paint {
-  Dry, Primary, Share, Wet, dries_as_needed, dry_total, lacks, stays_put, wet_total, whole,
+  Amounts, Dry, Primary, Share, Wet, dries_as_needed, dry_total, lacks, stays_put, wet_total, whole,
 }
-import ./spare { Dab }
+import ./spare { Dab, stow }
 
 // A finger's load is a square of spots, 2 * radius + 1 on a side, stored row by row. Each spot
 // has paint of its own, which is why a smear has streaks. Only the circle inside the square touches
@@ -114,6 +114,71 @@ fn spot_at(radius: u8, across: Int, down: Int) -> Int {
   claim result % span(radius) == across + radius and result / span(radius) == down + radius
 
   (down + radius) * span(radius) + across + radius
+}
+
+// Returns the finger at another size, with the same paint stretched or shrunk to cover it.
+pub fn Finger.resized(self, radius: u8) -> Finger {
+  picture = @stretched_picture(radius)
+  var total = Weights {}
+  for weights in picture { total = total.plus(weights) }
+
+  held = @held()
+  var red = Ration(held.red, total.red), yellow = Ration(held.yellow, total.yellow)
+  var blue = Ration(held.blue, total.blue)
+  var load = List.filled(picture.size, Wet {}), spare = List<Dab>()
+  sources = overlaps(radius, @radius)
+  for y, rows in sources {
+    for x, columns in sources {
+      at = spot_at(radius, x - radius, y - radius)
+      weights = picture[at]
+      share = Amounts {
+        red: red.draw(weights.red),
+        yellow: yellow.draw(weights.yellow),
+        blue: blue.draw(weights.blue),
+      }
+
+      if share == Amounts {} { continue }
+
+      stow(share, @load[middle_spot(@radius, columns, rows)], u32(at), edit load[at], edit spare)
+    }
+  }
+
+  // The weights are floats, so nothing is left to their rounding: the center takes what remains.
+  rest = Amounts { red: red.left, yellow: yellow.left, blue: blue.left }
+  center = spot_at(radius, 0, 0)
+  stow(rest, Wet {}, u32(center), edit load[center], edit spare)
+  Finger { radius, load, spare }
+}
+
+// Returns all the paint that's on the finger.
+fn Finger.held(self) -> Amounts {
+  var held = Amounts {}
+  for spot in @load { held.add(spot) }
+  for dab in @spare {
+    held = held.plus(Amounts { red: dab.red, yellow: dab.yellow, blue: dab.blue })
+  }
+
+  held
+}
+
+// Shares out one primary in proportion to some weights. What one share loses in the rounding is
+// owed to the next.
+data Ration { left: i128, per_weight: F64, owed: F64 } where left >= 0
+
+fn Ration.new(amount: i128, total_weight: F64) -> Ration {
+  proved require amount >= 0
+
+  per_weight = if total_weight > 0.0 { F64(amount) / total_weight } else { 0.0 }
+  Ration { left: amount, per_weight, owed: 0.5 }
+}
+
+inline fn Ration.draw(edit self, weight: F64) -> i128 {
+  @owed += weight * @per_weight
+  due = @owed.to_int_clamped(low: 0)
+  @owed -= F64(due)
+  share = min(i128(due), @left)
+  @left -= share
+  share
 }
 
 // Drags the finger along a line, or taps it if the line has no length. Returns a region that has

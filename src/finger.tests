@@ -1,3 +1,5 @@
+import random
+
 test "a ridge is within the finger's reach, so none of it is cut off" (x: i8, y: i8) {
   if x == 0 and y == 0 { return }
 
@@ -74,4 +76,120 @@ test "streaks that shrink into one spot mix, unless that would make mud" {
 
   middle = streaked(1, [red, yellow, blue]).stretched_picture(0)[0]
   expect middle.yellow == 900.0 and 0.0 < middle.red < 1e-20 and 0.0 < middle.blue < 1e-20
+}
+
+// Counts the red, yellow and blue, without the library's help.
+fn Finger.totals(self) -> (Int, Int, Int) {
+  (
+    @load.sum(spot => Int(spot.red)) + @spare.sum(dab => Int(dab.red)),
+    @load.sum(spot => Int(spot.yellow)) + @spare.sum(dab => Int(dab.yellow)),
+    @load.sum(spot => Int(spot.blue)) + @spare.sum(dab => Int(dab.blue)),
+  )
+}
+
+test "an even coat stays even, and keeps its color, whether it's resized at once or step by step" {
+  (from, to) = each((0, 20), (5, 30), (30, 5), (20, 21), (20, 0), (255, 0), (255, 2))
+  start = streaked(u8(from), [Wet { red: 60_000, yellow: 20_000 }])
+  var tip = start.resized(u8(to))
+  if from < 255 and each(false, true) {
+    tip = start
+    while tip.radius != to { tip = tip.resized(u8(tip.radius + (to - tip.radius).sign())) }
+  }
+
+  expect tip.totals() == start.totals()
+  spots = List.filled_by(tip.load.size, at => at).count(at => is_touching(u8(to), at))
+  red = min(start.totals().0 / spots, 65_535)
+  for at, spot in tip.load {
+    if not is_touching(u8(to), at) {
+      expect spot == Wet {}
+      continue
+    }
+
+    // Each step can round by one.
+    expect (spot.red - red).abs() <= 10 and (spot.yellow - red / 3).abs() <= 10
+  }
+}
+
+fn primaries(spot: Wet) -> (Bool, Bool, Bool) { (spot.red > 0, spot.yellow > 0, spot.blue > 0) }
+
+// Each streak is unmixed, and in its place, but for `blur` spots on each side of its edges.
+fn expect_streaks(tip: Finger, streaks: [Wet], is_upright: Bool, blur: Int) {
+  size = span(tip.radius)
+  for at, spot in tip.load {
+    if not is_touching(tip.radius, at) { continue }
+
+    place = if is_upright { at % size } else { at / size }
+    (low, high) = (max(place - blur, 0), min(place + blur, size - 1))
+    streak = low * streaks.size / size
+    expect spot != Wet {}
+    if streak == high * streaks.size / size { expect primaries(spot) == primaries(streaks[streak]) }
+  }
+}
+
+fn streak_sets() -> List<List<Wet>> {
+  (red, yellow, blue) = (Wet { red: 50_000 }, Wet { yellow: 50_000 }, Wet { blue: 9000 })
+  (orange, green) = (Wet { red: 3000, yellow: 1000 }, Wet { yellow: 40_000, blue: 40_000 })
+  [[red, yellow, blue], [orange, blue], [green, red, green], [orange, green]]
+}
+
+test "streaks keep their colors and their order at a new size" {
+  (streaks, is_upright) = (streak_sets()[each(0..4)], each(false, true))
+  (from, to) = each((20, 21), (21, 20), (10, 40), (40, 10), (25, 15), (15, 25), (255, 20))
+  start = streaked(u8(from), streaks, is_upright)
+  tip = start.resized(u8(to))
+  expect tip.totals() == start.totals()
+  expect_streaks(tip, streaks, is_upright, blur: (2 * to).ceil_div(min(from, to)))
+}
+
+test "streaks don't blur or drift, however often the size changes" {
+  (streaks, is_upright) = (streak_sets()[each(0..4)], each(false, true))
+  start = streaked(25, streaks, is_upright)
+  var tip = copy start, rng = random.new(1)
+  for _ in 0..300 { tip = tip.resized(u8(15 + rng.below(11))) }
+  tip = tip.resized(25)
+  expect tip.totals() == start.totals()
+  expect_streaks(tip, streaks, is_upright, blur: 3)
+}
+
+test "a streak that has no spot of its own waits under the one where it was" {
+  orange = Wet { red: 300, yellow: 300 }
+  var start = streaked(20, [orange])
+  start.load[spot_at(20, 0, -20)] = Wet { blue: 500 }
+  tip = start.resized(2)
+  expect tip.spare == [Dab { spot: u32(spot_at(2, 0, -2)), blue: 500 }]
+  expect tip.load.all(spot => spot.blue == 0)
+}
+
+test "three primaries on a finger of one spot stay apart, with the middle color on top" {
+  (side, middle) = each(
+    (Wet { red: 90, yellow: 30 }, Wet { blue: 60 }),
+    (Wet { blue: 60 }, Wet { red: 90, yellow: 30 }),
+    (Wet { yellow: 60 }, Wet { red: 90, blue: 30 }),
+    (Wet { yellow: 90, blue: 30 }, Wet { red: 60 }),
+  )
+  tip = streaked(1, [side, middle, side]).resized(0)
+  expect tip.load == [Wet { red: 3 * middle.red, yellow: 3 * middle.yellow, blue: 3 * middle.blue }]
+  expect tip.spare
+    == [Dab { spot: 0, red: 6 * side.red, yellow: 6 * side.yellow, blue: 6 * side.blue }]
+}
+
+type Narrow = u8 where it <= 8
+
+test "any load keeps its paint at any sizes, and none is left in a corner" (
+  spots: List<Wet>,
+  first: Narrow,
+  radii: List<Narrow>,
+) {
+  var tip = Finger.new(first)
+  if not spots.is_empty() {
+    for at, edit spot in tip.load { spot = spots[at % spots.size] }
+  }
+
+  totals = tip.totals()
+  for radius in radii {
+    tip = tip.resized(radius)
+    expect tip.radius == radius and tip.totals() == totals
+    for at, spot in tip.load { expect is_touching(radius, at) or spot == Wet {} }
+    expect tip.spare.all(dab => is_touching(radius, Int(dab.spot)))
+  }
 }

@@ -1,6 +1,6 @@
 // Paint that a finger holds, but that its spots have no room for since it shrank.
 
-import ./paint { Primary, Wet }
+import ./paint { Amounts, Primary, Wet }
 
 // Spare paint under one spot. `spot` is an index into the finger's load. As in a Wet, at least one
 // of the three amounts has to be 0.
@@ -45,4 +45,45 @@ fn part(amount: u32, most: u32, room: u16) -> u16 {
   claim result <= amount and result <= room
 
   if most <= room { u16(amount) } else { u16(u64(amount) * room / most) }
+}
+
+// Puts paint on a spot, and keeps what doesn't fit as spare. If it has all three primaries, it goes
+// as two colors, and the one that's like `top` goes first.
+pub fn stow(amounts: Amounts, top: Wet, at: u32, edit spot: Wet, edit dabs: List<Dab>) {
+  Amounts { red, yellow, blue } = amounts
+  if red == 0 or yellow == 0 or blue == 0 { return stow_color(amounts, at, edit spot, edit dabs) }
+
+  // One primary goes by itself: the only one that `top` has, or the only one that it lacks.
+  (has_red, has_yellow, has_blue) = (top.red > 0, top.yellow > 0, top.blue > 0)
+  (lone, pair, is_on_top) = if has_red == has_yellow {
+    (Amounts { blue }, Amounts { red, yellow }, has_blue)
+  } else if has_red == has_blue {
+    (Amounts { yellow }, Amounts { red, blue }, has_yellow)
+  } else {
+    (Amounts { red }, Amounts { yellow, blue }, has_red)
+  }
+
+  (first, second) = if is_on_top { (lone, pair) } else { (pair, lone) }
+  stow_color(first, at, edit spot, edit dabs)
+  stow_color(second, at, edit spot, edit dabs)
+}
+
+// It takes several dabs if a very wide finger has shrunk to a very narrow one.
+inline fn stow_color(color: Amounts, at: u32, edit spot: Wet, edit dabs: List<Dab>) {
+  var left = copy color
+  while left != Amounts {} {
+    most = max(left.red, max(left.yellow, left.blue))
+    (red, yellow, blue) =
+      (dab_part(left.red, most), dab_part(left.yellow, most), dab_part(left.blue, most))
+    left = Amounts { red: left.red - red, yellow: left.yellow - yellow, blue: left.blue - blue }
+
+    var dab = Dab { spot: at, red, yellow, blue }
+    dab.feed(edit spot)
+    if not dab.is_empty() { dabs.push(dab) }
+  }
+}
+
+// Scales an amount down, if that's needed for `most` to fit in a dab.
+fn dab_part(amount: i128, most: i128) -> u32 {
+  if most <= u32.max_value() { u32(amount) } else { u32(amount * u32.max_value() / most) }
 }
