@@ -13,8 +13,9 @@ import ./src/sponge
 import ./src/tube { Canvas, Depths, canvas_total, is_blob }
 
 // A finger's move, from where it was to where it is. `finger` is an index into the fingers. If the
-// two points are the same, it's a tap.
-pub data Stroke { finger: u32, from: Point, to: Point }
+// two points are the same, it's a tap. If it gives a radius, the finger takes that size as the
+// stroke starts, and keeps it.
+pub data Stroke { finger: u32, from: Point, to: Point, radius: u8? = none }
 
 // A tube's move. It acts at both ends, and at every point between them, so a still tube makes a
 // blob and a moving one a rope. At least one of its three primaries has to be 0.
@@ -174,7 +175,9 @@ export fn smear(
     spec wet_before = wet
     spec dry_before = dry
     line = Line { from: stroke.from, to: stroke.to }
-    changed = fingers[Int(stroke.finger)].drag(line, grid, edit wet, edit dry)
+    edit tip = fingers[Int(stroke.finger)]
+    if stroke.radius is some(radius) and radius != tip.radius { tip = tip.resized(radius) }
+    changed = tip.drag(line, grid, edit wet, edit dry)
     stale = grid.widened(changed, light_reach)
     proof looks_change_nearby(changed, stale, grid, wet_before, dry_before, wet, dry)
     shading.shade(grid, wet, dry, stale, edit pixels)

@@ -525,6 +525,94 @@ test "a frame that's refused changes nothing" {
   expect easel.wet == before.wet
 }
 
+fn Stroke.at_radius(self, radius: u8) -> Stroke { Stroke { ..self, radius } }
+
+fn tap_at(x: i32, y: i32, finger: u32 = 0) -> Stroke { move(x, y, x, y, finger) }
+
+const red_page = Wet { red: 4000 }
+
+// Returns a shaded canvas of 101 by 101, with clean fingers of these radii.
+fn page(ground: Wet, radii: [u8]) -> Easel {
+  Easel { ..Easel.shaded(101, 101, ground), fingers: radii.map(radius => Finger.new(radius)) }
+}
+
+// Smears, and checks that the rules were kept.
+fn Easel.play(edit self, strokes: [Stroke]) -> Region {
+  before = copy self
+  shaded = @smear(strokes)
+  expect_rules_kept(before, self, shaded)
+  shaded
+}
+
+test "a tap that gives a larger radius is the tap of a finger that was made at that size" {
+  var easel = page(red_page, [5]), made = page(red_page, [20])
+  expect easel.play([tap_at(50, 50).at_radius(20)]) == made.play([tap_at(50, 50)])
+  expect easel == made
+  expect easel.wet.count(cell => cell != red_page) == 1313
+  expect [50, 70, 71].map(x => easel.wet_at(x, 50).red) == [2125, 3606, 4000]
+}
+
+test "a radius of 0 is a size like any other" {
+  var easel = page(red_page, [20])
+  _ = easel.play([tap_at(50, 50).at_radius(0)])
+  expect easel.wet.count(cell => cell != red_page) == 1 and easel.wet_at(50, 50).red == 2125
+}
+
+test "a finger keeps its size for later frames, even if it took it off the canvas" {
+  var easel = page(red_page, [5]), made = page(red_page, [12])
+  _ = easel.play([tap_at(-500, -500).at_radius(12)])
+  expect easel == made
+
+  expect easel.play([move(20, 50, 80, 50)]) == made.play([move(20, 50, 80, 50)])
+  expect easel == made and easel.wet_at(50, 50).red == 1791
+  for y in 0..101 {
+    expect easel.wet[y * 101..(y + 1) * 101].any(cell => cell != red_page) == (35 <= y <= 65)
+  }
+}
+
+test "a dip coats a finger at the size that it has then" {
+  var easel = page(Wet {}, [30])
+  _ = easel.play([tap_at(-500, -500).at_radius(12)])
+  easel.fingers[0].dip(Wet { blue: 50_000 })
+  _ = easel.play([tap_at(50, 50)])
+  expect easel.wet.count(cell => cell != Wet {}) == 489
+  expect easel.wet_at(50, 50) == Wet { blue: 3125 }
+}
+
+test "giving the radius that a finger already has makes no difference" {
+  var easel = page(Wet {}, [20])
+  easel.fingers[0].dip(Wet { red: 50_000 })
+  var plain = copy easel
+  expect easel.play([move(30, 50, 70, 50).at_radius(20)]) == plain.play([move(30, 50, 70, 50)])
+  expect easel == plain
+  expect easel.wet.sum(cell => Int(cell.red)) == 7_160_324 and easel.wet_at(50, 50).red == 3085
+}
+
+test "a stroke's radius is for its own finger alone" {
+  var easel = page(red_page, [5, 5])
+  _ = easel.play([tap_at(25, 50).at_radius(10), tap_at(75, 50, finger: 1)])
+  changed = List.filled_by(easel.wet.size, at => at).filter(at => easel.wet[at] != red_page)
+  expect changed.count(at => at % 101 < 50) == 349 and changed.count(at => at % 101 >= 50) == 97
+}
+
+test "a frame that's refused changes no finger's size" {
+  var easel = page(red_page, [5])
+  before = copy easel
+  expect easel.smear([tap_at(50, 50).at_radius(30), tap_at(9, 9, finger: 1)]) fails :unknown_finger
+  expect easel == before
+
+  _ = easel.play([tap_at(50, 50)])
+  expect easel.wet.count(cell => cell != red_page) == 97
+}
+
+test "the narrowest finger can become the widest, on the longest stroke" {
+  var easel = page(red_page, [0]), made = page(red_page, [255])
+  stroke = move(i32.min_value(), 50, i32.max_value(), 50)
+  expect easel.play([stroke.at_radius(255)]) == made.play([stroke])
+  expect easel == made
+  expect easel.wet.all(cell => cell != red_page) and easel.wet_at(50, 50).red == 1592
+}
+
 // Play on a small canvas, so that fingers keep crossing each other's trails and the edges.
 type Near = i32 where -6 <= it <= 18
 type Hand = u32 where it < 3
