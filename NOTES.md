@@ -45,7 +45,7 @@ None.
 - A streak's edge can be up to two spots of the narrower finger from its exact place, and then that streak is a little thinner or thicker.
 - Streaks that shrink into one spot mix. If that would make mud, the spot takes the color at its middle, and the rest goes to the other spots that have those primaries. Paint that has no other place waits as spare paint.
 - Streaks blur no further than they would at the smallest size that the finger has had, however often its size changes.
-- What doesn't fit on a spot stays on the finger as *spare paint*, under that spot. It tops the spot up after each press, unless that would make mud, and it stretches with the rest. A dip wipes it off.
+- A change of size fills a spot no further than 57,000 of a primary. The rest stays on the finger as *spare paint*, under that spot. It tops the spot up to that line after each press, unless that would make mud, and it stretches with the rest. A dip wipes it off.
 
 ### Squirting and wiping
 - A tube's or a sponge's stroke acts at its start, and then at each cell that a finger's center would pass, up to its end. It skips none, whatever its radius. If its ends are the same, it acts once.

@@ -1,3 +1,4 @@
+import random
 import ./src/spare { Dab }
 
 const unshaded = Pixel { red: 0, green: 0, blue: 0, alpha: 0 }
@@ -145,14 +146,14 @@ test "even the rim of a wide finger comes clean" {
 
 test "spare paint tops its spot up after each press, until the finger comes clean" {
   var easel = Easel(400, 1, 0)
-  easel.fingers[0].dip(Wet { red: 65_535 })
+  easel.fingers[0].dip(Wet { red: 57_000 })
   easel.fingers[0].spare = [Dab { spot: 0, red: 500_000 }]
   _ = easel.smear([move(0, 0, 0, 0)])
-  expect easel.fingers[0].load[0].red == 65_535
+  expect easel.fingers[0].load[0].red == 57_000
 
   _ = easel.smear([move(0, 0, 399, 0)])
   expect easel.wet_at(1, 0).red == easel.wet_at(50, 0).red > easel.wet_at(100, 0).red
-  expect easel.fingers[0] == Finger.new(0) and easel.totals() == [565_535, 0, 0]
+  expect easel.fingers[0] == Finger.new(0) and easel.totals() == [557_000, 0, 0]
 }
 
 test "spare paint that would make mud waits for its spot to run out" {
@@ -613,13 +614,100 @@ test "the narrowest finger can become the widest, on the longest stroke" {
   expect easel.wet.all(cell => cell != red_page) and easel.wet_at(50, 50).red == 1592
 }
 
+// Returns a checksum of the canvas and the loads after three fingers have scribbled.
+fn scribbled(gives_radius: Bool) -> Int {
+  var easel = Easel.shaded(90, 70, Wet { yellow: 900 }), rng = random.new(17)
+  easel.fingers = [Finger.new(0), Finger.new(7), Finger.new(23)]
+  for frame in 0..120 {
+    hand = frame % 3
+    if frame % 7 == 0 { easel.fingers[hand].dip(paints(50_000)[rng.below(6)]) }
+
+    (x, y) = (i32(rng.below(130) - 20), i32(rng.below(110) - 20))
+    stroke = move(x, y, x + i32(rng.below(41) - 20), y + i32(rng.below(41) - 20), u32(hand))
+    radius = easel.fingers[hand].radius
+    strokes = [tap_at(x, y, u32(hand)), stroke]
+    _ = easel.smear(strokes.map(s => if gives_radius { s.at_radius(radius) } else { s }))
+  }
+
+  numbers = (easel.wet + easel.fingers.flat_map(tip => tip.load)).flat_map(
+    cell => Primary.all.map(primary => cell.amount(primary))
+  )
+    + easel.dry.flat_map(cell => Primary.all.map(primary => cell.amount(primary)))
+    + easel.pixels.map(pixel => Int(pixel.red) * 65_536 + Int(pixel.green) * 256 + pixel.blue)
+  var sum = 0
+  for number in numbers { sum = (sum * 31 + number) % 1_000_000_007 }
+  sum
+}
+
+// The number is from the library as it was before a stroke could give a radius.
+test "a game that never changes a finger's size paints what it always did" {
+  expect scribbled(gives_radius: each(false, true)) == 827_579_506
+}
+
+test "a trail carries on in the same colors across its new width, in the same order" {
+  (from, to) = each((10, 30), (30, 10), (20, 21), (25, 15))
+  var easel = Easel.shaded(240, 101)
+  easel.fingers = [Finger.new(u8(from))]
+
+  // The finger picks its streaks up from the canvas.
+  for y in 0..101 {
+    streak = paints(9000)[if y < 50 - from / 3 { 0 } else if y <= 50 + from / 3 { 1 } else { 2 }]
+    easel.wet[y * 240..y * 240 + 60].fill(streak)
+  }
+
+  easel.pixels = easel.shaded_afresh()
+  _ = easel.play([move(0, 50, 120, 50)])
+  _ = easel.play([move(120, 50, 239, 50).at_radius(u8(to))])
+  for down in -to..=to {
+    cell = easel.wet_at(170, 50 + down)
+    expect cell != Wet {}
+    if down.abs() <= to / 10 { expect cell.yellow == cell.thickness() }
+
+    // As with any finger, some of the middle streak is squeezed out to the ridges.
+    if down < -to * 2 / 3 { expect cell.red > 0 and cell.blue == 0 }
+    if down > to * 2 / 3 { expect cell.blue > 0 and cell.red == 0 }
+  }
+}
+
+test "a full finger that shrinks spills nothing, and lays all of its paint in the end" {
+  to = each(0, 1, 4)
+  var easel = Easel.shaded(12_000, 21)
+  easel.fingers = [Finger.new(20)]
+  easel.fingers[0].dip(Wet { red: 60_000, yellow: 20_000 })
+  _ = easel.play([move(0, 10, 11_999, 10).at_radius(u8(to))])
+  expect easel.fingers[0] == Finger.new(u8(to))
+  expect easel.dry.all(cell => cell == Dry {})
+  for at, cell in easel.wet {
+    expect cell == Wet {} or (at / 12_000 - 10).abs() <= to + to / 4 + 2
+  }
+
+  // It's still the same orange, although its red alone is more than a spot can hold.
+  for x in [20, 200] {
+    expect (easel.wet_at(x, 10).red / 3 - Int(easel.wet_at(x, 10).yellow)).abs() <= 20
+  }
+}
+
+test "a change of size dries nothing, and leaves the canvas alone" (radii: List<Small>) {
+  var easel = Easel.shaded(13, 10, Wet { red: 900 })
+  easel.fingers = [Finger.new(6)]
+  for at, edit spot in easel.fingers[0].load { spot = paints(65_535)[at % 6] }
+  before = copy easel
+  for radius in radii {
+    expect easel.play([tap_at(-7, 5).at_radius(radius)]).is_empty()
+  }
+
+  expect easel == Easel { ..before, fingers: easel.fingers }
+}
+
 // Play on a small canvas, so that fingers keep crossing each other's trails and the edges.
 type Near = i32 where -6 <= it <= 18
 type Hand = u32 where it < 3
-data Move { finger: Hand, x0: Near, y0: Near, x1: Near, y1: Near }
+data Move { finger: Hand, x0: Near, y0: Near, x1: Near, y1: Near, radius: Small? }
 type Play = dip(Hand, Wet) | frame(List<Move>)
 
-fn Move.stroke(self) -> Stroke { move(@x0, @y0, @x1, @y1, @finger) }
+fn Move.stroke(self) -> Stroke {
+  Stroke { ..move(@x0, @y0, @x1, @y1, @finger), radius: @radius.map(radius => u8(radius)) }
+}
 
 fn Easel.with_three_fingers(ground: Wet, crust: Dry = Dry {}) -> Easel {
   var easel = Easel(13, 10, 0, ground)
@@ -651,7 +739,7 @@ test "a frame is its strokes in order, each made by its own finger alone" (moves
   var model = copy easel, fingers = copy easel.fingers
   for m in moves {
     model.fingers = [fingers[Int(m.finger)]]
-    _ = model.smear([move(m.x0, m.y0, m.x1, m.y1)])
+    _ = model.smear([Stroke { ..m.stroke(), finger: 0 }])
     fingers[Int(m.finger)] = model.fingers[0]
   }
 

@@ -98,7 +98,7 @@ test "an even coat stays even, and keeps its color, whether it's resized at once
 
   expect tip.totals() == start.totals()
   spots = List.filled_by(tip.load.size, at => at).count(at => is_touching(u8(to), at))
-  red = min(start.totals().0 / spots, 65_535)
+  red = min(start.totals().0 / spots, 57_000)
   for at, spot in tip.load {
     if not is_touching(u8(to), at) {
       expect spot == Wet {}

@@ -7,6 +7,10 @@ import ./paint { Amounts, Primary, Wet }
 pub data Dab { spot: u32, red: u32 = 0, yellow: u32 = 0, blue: u32 = 0 }
   where red == 0 or yellow == 0 or blue == 0
 
+// Spare paint fills a spot only this far. A moving spot picks some of its own trail back up, and if
+// it had no room for its main primary, it would take only the other, and change the trail's color.
+const fill_line = 57_000
+
 pub spec fn Dab.amount(self, primary: Primary) -> Int {
   match primary {
     :red => @red
@@ -30,7 +34,10 @@ pub inline fn Dab.feed(edit self, edit spot: Wet) {
 
   if (@red | spot.red) != 0 and (@yellow | spot.yellow) != 0 and (@blue | spot.blue) != 0 { return }
 
-  room = u16.max_value() - max(spot.red, max(spot.yellow, spot.blue))
+  level = max(spot.red, max(spot.yellow, spot.blue))
+  if level >= fill_line { return }
+
+  room = fill_line - level
   most = max(@red, max(@yellow, @blue))
   (red, yellow, blue) = (part(@red, most, room), part(@yellow, most, room), part(@blue, most, room))
   @red -= red
