@@ -57,10 +57,19 @@ static void count_wet(Totals *totals, const fingerpaint_Wet *cells, size_t count
   }
 }
 
+static void count_finger(Totals *totals, const fingerpaint_Finger *finger) {
+  count_wet(totals, finger->load.data, finger->load.size);
+  for (size_t i = 0; i < finger->spare.size; i++) {
+    fingerpaint_Dab dab = finger->spare.data[i];
+    EXPECT(!(dab.red && dab.yellow && dab.blue));
+    totals->red += dab.red, totals->yellow += dab.yellow, totals->blue += dab.blue;
+  }
+}
+
 static Totals count_paint(void) {
   Totals totals = {0};
   count_wet(&totals, wet, CELLS);
-  for (int i = 0; i < FINGERS; i++) count_wet(&totals, fingers[i].load.data, fingers[i].load.size);
+  for (int i = 0; i < FINGERS; i++) count_finger(&totals, &fingers[i]);
   for (int i = 0; i < CELLS; i++) totals.red += dry[i].red, totals.yellow += dry[i].yellow, totals.blue += dry[i].blue;
   return totals;
 }
@@ -135,6 +144,72 @@ static void test_widest_finger_on_longest_stroke(void) {
   printf("the widest finger on the longest stroke: %.0f ms\n", milliseconds_since(start));
   EXPECT(shaded.kind == fingerpaint_RegionOrProblem_ok && shaded.ok.top == 0 && shaded.ok.bottom == HEIGHT);
   EXPECT(wet[500 * WIDTH + 500].blue > 0);
+  expect_rules_kept(before);
+}
+
+static fingerpaint_U8OrNone radius_of(int radius) { return (fingerpaint_U8OrNone){.is_some = true, .value = radius}; }
+
+// Gives a finger a new size, with a tap that's off the canvas.
+static void resize(int finger, int radius) {
+  fingerpaint_Stroke tap = {.finger = finger, .from = {-500, -500}, .to = {-500, -500}, .radius = radius_of(radius)};
+  EXPECT(smear(&tap, 1).kind == fingerpaint_RegionOrProblem_ok && fingers[finger].radius == radius);
+}
+
+// Half of the fingers stay at 25, and the others take a size from 15 to 25 in every frame. They take turns on
+// the same strokes, so a busy machine slows both alike.
+static void test_changing_sizes_keep_up_with_steady_ones(int pace) {
+  enum { ROUNDS = 6, FRAMES = 30, HAND = FINGERS / 2 };
+  double steady = 0, changing = 0;
+  for (int round = 0; round < ROUNDS; round++) {
+    fingerpaint_Stroke strokes[FINGERS];
+    for (int i = 0; i < FINGERS; i++) {
+      resize(i, 25);
+      fingerpaint_Finger_dip(&fingers[i], &pots[(round + i) % 3]);
+      strokes[i] = (fingerpaint_Stroke){.finger = i, .to = {random_between(200, WIDTH - 200), random_between(200, HEIGHT - 200)}};
+    }
+
+    Totals before = remember_paint();
+    for (int frame = 0; frame < FRAMES; frame++) {
+      for (int i = 0; i < HAND; i++) {
+        int across = random_between(-pace, pace), down = random_between(-pace, pace);
+        for (fingerpaint_Stroke *stroke = &strokes[i]; stroke < strokes + FINGERS; stroke += HAND) {
+          stroke->from = stroke->to;
+          stroke->to.x += across, stroke->to.y += down;
+        }
+        strokes[HAND + i].radius = radius_of(random_between(15, 25));
+      }
+
+      clock_t start = clock();
+      EXPECT(smear(strokes, HAND).kind == fingerpaint_RegionOrProblem_ok);
+      steady += milliseconds_since(start), start = clock();
+      EXPECT(smear(strokes + HAND, HAND).kind == fingerpaint_RegionOrProblem_ok);
+      changing += milliseconds_since(start);
+    }
+    expect_rules_kept(before);
+  }
+
+  printf("five fingers that move up to %d cells: %.2f ms a frame at 25, and %.2f from 15 to 25\n",
+    pace, steady / (ROUNDS * FRAMES), changing / (ROUNDS * FRAMES));
+  EXPECT(changing <= 1.5 * steady);
+  for (int i = 0; i < FINGERS; i++) resize(i, 20);
+}
+
+// The fullest finger goes back and forth between the extremes.
+static void test_largest_changes_of_size(void) {
+  resize(0, UINT8_MAX);
+  fingerpaint_Finger_dip(&fingers[0], &(fingerpaint_Wet){.red = UINT16_MAX, .yellow = UINT16_MAX});
+
+  Totals before = remember_paint();
+  const int radii[] = {254, 0, UINT8_MAX, 180, UINT8_MAX};
+  for (int i = 0; i < 5; i++) {
+    clock_t start = clock();
+    resize(0, radii[i]);
+    double resizing = milliseconds_since(start);
+    start = clock();
+    fingerpaint_Stroke stroke = {.from = {INT32_MIN, 500}, .to = {INT32_MAX, 500}};
+    EXPECT(smear(&stroke, 1).kind == fingerpaint_RegionOrProblem_ok);
+    printf("to radius %d: %.0f ms, and %.0f more to cross the canvas\n", radii[i], resizing, milliseconds_since(start));
+  }
   expect_rules_kept(before);
 }
 
@@ -247,6 +322,12 @@ static void test_bad_data(void) {
   fingers[2].radius--;
   EXPECT(fingerpaint_TRY(NULL, smear(NULL, 0)) == fingerpaint_RETURNED);
 
+  resize(2, 3);
+  fingers[2].spare.data[0].spot += 49;
+  EXPECT(fingerpaint_TRY(NULL, smear(NULL, 0)) != fingerpaint_RETURNED);
+  fingers[2].spare.data[0].spot -= 49;
+  EXPECT(fingerpaint_TRY(NULL, smear(NULL, 0)) == fingerpaint_RETURNED);
+
   fingerpaint_Grid negative = {.width = -WIDTH, .height = -HEIGHT};
   fingerpaint_Region corner = {.right = 1, .bottom = 1};
   EXPECT(fingerpaint_TRY(NULL, shade_part(&grid, &corner)) == fingerpaint_RETURNED);
@@ -260,6 +341,9 @@ int main(void) {
   test_scribbling(1);
   test_scribbling(FINGERS);
   test_tubes_and_sponges_keep_up_with_fingers();
+  test_changing_sizes_keep_up_with_steady_ones(30);
+  test_changing_sizes_keep_up_with_steady_ones(5);
+  test_largest_changes_of_size();
   test_widest_finger_on_longest_stroke();
   test_widest_tube_and_sponge_on_longest_stroke();
   test_clearing_the_page();
