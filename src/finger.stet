@@ -6,7 +6,7 @@ import ./grid { Grid, Heading, Line, Point, Region, comes_before, passes_near_po
 import ./paint {
   Amounts, Dry, Primary, Share, Wet, dries_as_needed, dry_total, lacks, stays_put, wet_total, whole,
 }
-import ./spare { Dab, stow }
+import ./spare { Dab, stow, stow_apart }
 
 // A finger's load is a square of spots, 2 * radius + 1 on a side, stored row by row. Each spot
 // has paint of its own, which is why a smear has streaks. Only the circle inside the square touches
@@ -131,22 +131,27 @@ pub fn Finger.resized(self, radius: u8) -> Finger {
     for x, columns in sources {
       at = spot_at(radius, x - radius, y - radius)
       weights = picture[at]
+      if weights == Weights {} { continue }
+
       share = Amounts {
         red: red.draw(weights.red),
         yellow: yellow.draw(weights.yellow),
         blue: blue.draw(weights.blue),
       }
 
-      if share == Amounts {} { continue }
-
-      stow(share, @load[middle_spot(@radius, columns, rows)], u32(at), edit load[at], edit spare)
+      if share.is_mud() {
+        top = @load[middle_spot(@radius, columns, rows)]
+        stow_apart(share, top, u32(at), edit load[at], edit spare)
+      } else {
+        stow(share, u32(at), edit load[at], edit spare)
+      }
     }
   }
 
   // The weights are floats, so nothing is left to their rounding: the center takes what remains.
   rest = Amounts { red: red.left, yellow: yellow.left, blue: blue.left }
   center = spot_at(radius, 0, 0)
-  stow(rest, Wet {}, u32(center), edit load[center], edit spare)
+  stow_apart(rest, Wet {}, u32(center), edit load[center], edit spare)
   Finger { radius, load, spare }
 }
 

@@ -73,6 +73,8 @@ pub spec fn Amounts.amount(self, primary: Primary) -> Int {
   }
 }
 
+pub fn Amounts.is_mud(self) -> Bool { @red != 0 and @yellow != 0 and @blue != 0 }
+
 pub inline fn Amounts.add(edit self, more: Wet) {
   @red += more.red
   @yellow += more.yellow

@@ -54,13 +54,28 @@ fn part(amount: u32, most: u32, room: u16) -> u16 {
   if most <= room { u16(amount) } else { u16(u64(amount) * room / most) }
 }
 
-// Puts paint on a spot, and keeps what doesn't fit as spare. If it has all three primaries, it goes
-// as two colors, and the one that's like `top` goes first.
-pub fn stow(amounts: Amounts, top: Wet, at: u32, edit spot: Wet, edit dabs: List<Dab>) {
-  Amounts { red, yellow, blue } = amounts
-  if red == 0 or yellow == 0 or blue == 0 { return stow_color(amounts, at, edit spot, edit dabs) }
+// Puts one color on a spot, and keeps what doesn't fit as spare.
+pub inline fn stow(color: Amounts, at: u32, edit spot: Wet, edit dabs: List<Dab>) {
+  // It takes several dabs if a very wide finger has shrunk to a very narrow one.
+  var left = copy color
+  loop {
+    most = max(left.red, max(left.yellow, left.blue))
+    (red, yellow, blue) =
+      (dab_part(left.red, most), dab_part(left.yellow, most), dab_part(left.blue, most))
+    var dab = Dab { spot: at, red, yellow, blue }
+    dab.feed(edit spot)
+    if not dab.is_empty() { dabs.push(dab) }
+    if most <= u32.max_value() { return }
 
+    left = Amounts { red: left.red - red, yellow: left.yellow - yellow, blue: left.blue - blue }
+  }
+}
+
+// Stows paint that may have all three primaries as two colors. The one that's like `top` goes
+// first.
+pub fn stow_apart(amounts: Amounts, top: Wet, at: u32, edit spot: Wet, edit dabs: List<Dab>) {
   // One primary goes by itself: the only one that `top` has, or the only one that it lacks.
+  Amounts { red, yellow, blue } = amounts
   (has_red, has_yellow, has_blue) = (top.red > 0, top.yellow > 0, top.blue > 0)
   (lone, pair, is_on_top) = if has_red == has_yellow {
     (Amounts { blue }, Amounts { red, yellow }, has_blue)
@@ -71,23 +86,8 @@ pub fn stow(amounts: Amounts, top: Wet, at: u32, edit spot: Wet, edit dabs: List
   }
 
   (first, second) = if is_on_top { (lone, pair) } else { (pair, lone) }
-  stow_color(first, at, edit spot, edit dabs)
-  stow_color(second, at, edit spot, edit dabs)
-}
-
-// It takes several dabs if a very wide finger has shrunk to a very narrow one.
-inline fn stow_color(color: Amounts, at: u32, edit spot: Wet, edit dabs: List<Dab>) {
-  var left = copy color
-  while left != Amounts {} {
-    most = max(left.red, max(left.yellow, left.blue))
-    (red, yellow, blue) =
-      (dab_part(left.red, most), dab_part(left.yellow, most), dab_part(left.blue, most))
-    left = Amounts { red: left.red - red, yellow: left.yellow - yellow, blue: left.blue - blue }
-
-    var dab = Dab { spot: at, red, yellow, blue }
-    dab.feed(edit spot)
-    if not dab.is_empty() { dabs.push(dab) }
-  }
+  stow(first, at, edit spot, edit dabs)
+  stow(second, at, edit spot, edit dabs)
 }
 
 // Scales an amount down, if that's needed for `most` to fit in a dab.
