@@ -9,7 +9,7 @@ stet release fingerpaint.stet --lib c -o dist/c
 cc -O2 -iquote dist/c hosts/c/demo.c dist/c/fingerpaint_rt.c dist/c/libfingerpaint.a -pthread -lm -o dist/demo
 dist/demo > dist/demo.ppm
 ```
-[hosts/c/demo.c](hosts/c/demo.c) stands in for the game, and paints blobs, swirls, waves and ropes, and wipes across the ropes. Of its three straight strokes, only the yellow one ends without a tap. [test/hosts.sh](test/hosts.sh) runs it, and the tests in C.
+[hosts/c/demo.c](hosts/c/demo.c) stands in for the game. It paints blobs, swirls, waves and ropes, wipes across the ropes, and ends with two trails that swell and thin. Of its three straight strokes across the swirls, only the yellow one ends without a tap. [test/hosts.sh](test/hosts.sh) runs it, and the tests in C.
 
 ## Call it
 ```c
@@ -45,17 +45,19 @@ int main(void) {
   fingerpaint_Finger_dip(&finger, &(fingerpaint_Wet){.red = 50000});
 
   // In each frame, pass the latest strokes. Tap as a finger touches down, and again as it lifts.
+  // A stroke that gives a radius changes the finger's size, so this trail widens halfway along.
   fingerpaint_Stroke strokes[] = {
     {.finger = 0, .from = {100, 100}, .to = {100, 100}},
-    {.finger = 0, .from = {100, 100}, .to = {250, 100}},
+    {.finger = 0, .from = {100, 100}, .to = {175, 100}},
+    {.finger = 0, .from = {175, 100}, .to = {250, 100}, .radius = {.is_some = true, .value = 24}},
     {.finger = 0, .from = {250, 100}, .to = {250, 100}},
   };
   fingerpaint_RegionOrProblem shaded = fingerpaint_smear(
     &grid, (fingerpaint_MutableWetSlice){wet, CELLS}, (fingerpaint_MutableDrySlice){dry, CELLS},
-    (fingerpaint_MutableFingerSlice){&finger, 1}, (fingerpaint_StrokeSlice){strokes, 3}, screen);
+    (fingerpaint_MutableFingerSlice){&finger, 1}, (fingerpaint_StrokeSlice){strokes, 4}, screen);
   if (shaded.kind != fingerpaint_RegionOrProblem_ok) return 1;
 
-  printf("Redraw columns %d to %d.\n", shaded.ok.left, shaded.ok.right - 1);  // 73 to 278
+  printf("Redraw columns %d to %d.\n", shaded.ok.left, shaded.ok.right - 1);  // 73 to 283
 
   // Wipe across the trail, and off the edges.
   fingerpaint_SpongeStroke rub = {.from = {200, -50}, .to = {200, 250}, .radius = 15};
@@ -71,12 +73,16 @@ int main(void) {
 - **Grids** are stored row by row, with one pixel for each cell. A wet cell holds up to 65,535 of each primary, and 1,024 in all hides what's under it.
 - **A finger** has a radius of 0 to 255 cells, and a `load` with one spot of paint for each cell under it. `dip` replaces the load, so it's how a finger gets fresh paint. The load is allocated, so make each finger by `Finger_new`, and not by copying another, and drop it once.
 - **Strokes** are made in order. Send a tap, whose `from` and `to` are the same, when a finger touches down, and then start each stroke where the last one ended. Send another tap as the finger lifts, or its trail ends in a pale, square fade.
+- **For a trail that swells and thins,** give each stroke the touch's `radius`, with `is_some` set. The finger takes that size as the stroke starts, and keeps it until another stroke changes it. A stroke doesn't taper, so short ones make a smoother edge. An initializer that leaves `radius` out gives none, but if you fill a stroke in field by field, zero it first.
+- **A finger's paint** stretches or shrinks with it, so a wider trail is thinner. What a smaller finger has no room for waits in its `spare`, and feeds the trail, so count that too if you add up its paint. A change of size moves the `load`, so don't keep a pointer into it. To dip at a new size, first send a tap that gives the radius, off the canvas.
 - **A tube or a sponge** needs no state and no taps. Each stroke has its own radius, from 0 to 255, and acts at both of its ends and all the way between. A tube's `paint` is the depth of one or two primaries at its center. It tops cells up to that, so a tube that's held still adds no more. A sponge leaves dry paint.
 - **A `Report`** from `squirt` or `wipe` has the `region` to redraw, and the `paint` that the call added or took. Each amount has 128 bits, and its `low` half is all of it unless the canvas has over four billion cells.
 - **You can write to the grids yourself,** to load a picture or clear the page. Then `shade` that region, with a margin of one cell, which can hang over the edge. Dry paint is drawn from its `surface`, and not from its amounts.
 - **Mistakes.** A grid of the wrong size, a stroke by a finger that you didn't pass, or a tube with all three primaries is returned as a `Problem`, and the call changes nothing. Data that breaks a rule in the header, such as a wet cell with all three primaries, is checked on every call, and aborts the process unless the call is inside `fingerpaint_TRY`.
 
 On one core and a 1920 × 1080 canvas, a frame took 1.4 ms with one scribbling finger of radius 20, and 11 ms with ten. About 0.9 ms of that is the check of the wet grid, so skip frames that have no strokes. The work for each cell that a finger moves grows with its radius, and at 255 a stroke across the whole canvas took 1 s.
+
+A change of size takes about 0.06 ms at radii from 15 to 25, and up to 25 ms at 255. With fingers that took a new size from 15 to 25 in every frame, a frame took up to a tenth longer than with steady ones of 25.
 
 At radius 20, ten tubes take about half as long as ten fingers, and ten sponges about a third. They skip no points, so their work grows with the square of the radius. At 255, a tube took 3 s to cross the canvas, and a sponge 1 s.
 

@@ -11,7 +11,7 @@ compile() {
 
 compile demo
 dist/demo > dist/demo.ppm
-test "$(wc -c < dist/demo.ppm)" -eq $((15 + 800 * 640 * 3))
+test "$(wc -c < dist/demo.ppm)" -eq $((15 + 800 * 860 * 3))
 
 compile test
 dist/test

@@ -5,7 +5,7 @@
 #include <stdlib.h>
 #include "fingerpaint.h"
 
-enum { WIDTH = 800, HEIGHT = 640, CELLS = WIDTH * HEIGHT, RADIUS = 20, COAT = 50000, DEPTH = 20000 };
+enum { WIDTH = 800, HEIGHT = 860, CELLS = WIDTH * HEIGHT, RADIUS = 20, COAT = 50000, DEPTH = 20000 };
 
 static const fingerpaint_Grid grid = {.width = WIDTH, .height = HEIGHT};
 static const fingerpaint_Wet red = {.red = COAT}, yellow = {.yellow = COAT}, blue = {.blue = COAT}, clean = {0};
@@ -21,8 +21,7 @@ static uint64_t squirted, wiped;
 
 // One frame. A real game passes the strokes of all its fingers at once, and then copies the region
 // in `shaded.ok` to the screen.
-static void move_to(int x, int y) {
-  fingerpaint_Stroke stroke = {.finger = 0, .from = touch, .to = {.x = x, .y = y}};
+static void smear(fingerpaint_Stroke stroke) {
   touch = stroke.to;
 
   fingerpaint_RegionOrProblem shaded = fingerpaint_smear(
@@ -33,6 +32,14 @@ static void move_to(int x, int y) {
     fprintf(stderr, "The frame was refused, with problem %d.\n", shaded.failed);
     exit(1);
   }
+}
+
+// The finger keeps the size that it has.
+static void move_to(int x, int y) { smear((fingerpaint_Stroke){.finger = 0, .from = touch, .to = {x, y}}); }
+
+// A real game gets the radius from the touch screen.
+static void press_to(int x, int y, uint8_t radius) {
+  smear((fingerpaint_Stroke){.finger = 0, .from = touch, .to = {x, y}, .radius = {.is_some = true, .value = radius}});
 }
 
 // A stroke that goes nowhere is a tap.
@@ -88,6 +95,13 @@ static void swirl(int center_x, int center_y) {
   lift();
 }
 
+// The finger presses harder and more lightly in turn, and ends at its usual size.
+static void swell_and_thin(fingerpaint_Wet paint, int y) {
+  touch_down(paint, 50, y);
+  for (int step = 1; step <= 140; step++) press_to(50 + step * 5, y, lround(RADIUS + 13 * sin(step * M_PI / 28)));
+  lift();
+}
+
 int main(void) {
   finger = fingerpaint_Finger_new(RADIUS);
   shade_everything();
@@ -123,6 +137,11 @@ int main(void) {
   squirt(tubes[2], 14, 350, 560, 850, 580);
   wipe(RADIUS, 520, 520, 480, 630);
   wipe(RADIUS, 660, 570, 660, 570);
+
+  // Trails that swell and thin. The second finger is clean, and takes its streaks from three ropes.
+  swell_and_thin(blue, 690);
+  for (int i = 0; i < 3; i++) squirt(tubes[i], 7, 30, 776 + i * 14, 90, 776 + i * 14);
+  swell_and_thin(clean, 790);
   fprintf(stderr, "The tubes gave %" PRIu64 " of paint, and the sponge took %" PRIu64 ".\n", squirted, wiped);
 
   printf("P6\n%d %d\n255\n", WIDTH, HEIGHT);
