@@ -5,7 +5,7 @@ must not panic
 
 import ./src/finger { Finger, can_reach, is_dried_by_press }
 import ./src/grid { Grid, Line, Point, Region }
-import ./src/paint { Amounts, Dry, Primary, Wet, dry_total, lacks, stays_put, wet_total }
+import ./src/paint { Amounts, Dry, Primary, Wet, dry_total, stays_put, wet_total }
 import ./src/shading {
   Pixel, is_shaded, light_reach, look, looks_change_nearby, looks_muddy, looks_white,
 }
@@ -30,20 +30,34 @@ pub data Report { region: Region = Region {}, paint: Amounts = Amounts {} }
 pub type Problem = wrong_grid_size | unknown_finger | muddy_tube
 
 spec fn total(wet: [Wet], dry: [Dry], fingers: [Finger], primary: Primary) -> Int {
-  wet_total(wet, primary)
-    + dry_total(dry, primary)
-    + fingers.sum(tip => wet_total(tip.load, primary))
+  wet_total(wet, primary) + dry_total(dry, primary) + fingers.sum(tip => tip.amount(primary))
 }
 
 spec fn is_named(finger: Int, strokes: [Stroke]) -> Bool {
   any stroke in strokes { stroke.finger == finger }
 }
 
+// A finger's radius after the first `count` strokes: the last that one of its own gave, if any did.
+spec fn radius_after(count: Int, finger: Int, start: u8, strokes: [Stroke]) -> u8 {
+  decreases count
+
+  stroke = strokes.get(count - 1) else return start
+  if stroke.finger == finger and stroke.radius is some(radius) { return radius }
+
+  radius_after(count - 1, finger, start, strokes)
+}
+
+// The finger as it is once the stroke has started.
+spec fn sized_for(stroke: Stroke, tip: Finger) -> Finger {
+  if stroke.radius is some(radius) and radius != tip.radius { tip.resized(radius) } else { tip }
+}
+
+// A stroke reaches this cell, going by the size that its finger has for that stroke.
 spec fn is_reached(at: Int, grid: Grid, fingers: [Finger], strokes: [Stroke]) -> Bool {
-  any stroke in strokes {
+  any i, stroke in strokes {
     stroke.finger < fingers.size
       and can_reach(
-        fingers[stroke.finger].radius,
+        radius_after(i + 1, stroke.finger, fingers[stroke.finger].radius, strokes),
         Line { from: stroke.from, to: stroke.to },
         grid,
         at,
@@ -59,7 +73,7 @@ spec fn is_absent(
   fingers: [Finger],
   strokes: [Stroke],
 ) -> Bool {
-  every i, tip in fingers { lacks(tip.load, primary) or not is_named(i, strokes) }
+  every i, tip in fingers { tip.lacks(primary) or not is_named(i, strokes) }
     and every at, cell in wet {
       cell.amount(primary) == 0 or not is_reached(at, grid, fingers, strokes)
     }
@@ -89,6 +103,9 @@ export fn smear(
     every spot in tip.load {
       any primary: Primary { spot.amount(primary) == 0 }
     }
+      and every dab in tip.spare {
+        any primary: Primary { dab.amount(primary) == 0 }
+      }
   }
 
   // Dry paint never moves, and its surface changes only where more dries on top.
@@ -102,12 +119,25 @@ export fn smear(
   // A tap dries paint in just the cells where all three primaries meet: the least trace if there is
   // one, and otherwise the older paint.
   claim if succeeds and strokes is [tap] and tap.from == tap.to {
-    is_dried_by_press((old fingers)[tap.finger], tap.to, grid, old wet, old dry, dry)
+    tip = sized_for(tap, (old fingers)[tap.finger])
+    is_dried_by_press(tip, tap.to, grid, old wet, old dry, dry)
   }
 
-  // A finger that has no stroke keeps its load, and no finger changes its size.
+  // A finger that has no stroke keeps its load.
+  claim every i, tip in fingers { tip == (old fingers)[i] or is_named(i, strokes) }
+
+  // Each finger ends at the last size that one of its strokes gave, or else at the one that it had.
+  claim if succeeds {
+    every i, tip in fingers {
+      tip.radius == radius_after(strokes.size, i, (old fingers)[i].radius, strokes)
+    }
+  }
+
+  // Only a change of size makes spare paint, so a game that makes none can still count by `load`.
   claim every i, tip in fingers {
-    tip.radius == (old fingers)[i].radius and (tip == (old fingers)[i] or is_named(i, strokes))
+    tip.spare.size <= (old fingers)[i].spare.size or any stroke in strokes {
+      stroke.finger == i and stroke.radius is some(radius) and radius != (old fingers)[i].radius
+    }
   }
 
   // Paint that's far from every stroke stays as it is.
@@ -161,11 +191,29 @@ export fn smear(
 
   // Each stroke is shaded by itself, so the canvas between two hands costs nothing.
   var shaded = Region {}
-  for stroke in strokes {
+  for done, stroke in strokes {
+    invariant every i, tip in fingers {
+      tip.radius == radius_after(done, i, (old fingers)[i].radius, strokes)
+    }
+
+    invariant every i, tip in fingers {
+      before = (old fingers)[i]
+      (tip.radius == before.radius and tip.spare.size <= before.spare.size)
+        or any other in strokes {
+          other.finger == i and other.radius is some(radius) and radius != before.radius
+        }
+    }
+
+    invariant if done == 0 { wet == old wet and dry == old dry and fingers == old fingers }
+    invariant if done > 0 and strokes is [tap] and tap.from == tap.to {
+      sized = sized_for(tap, (old fingers)[tap.finger])
+      is_dried_by_press(sized, tap.to, grid, old wet, old dry, dry)
+    }
+
     invariant every primary: Primary {
       if old is_absent(primary, grid, wet, fingers, strokes) {
         dry == old dry
-          and every i, tip in fingers { lacks(tip.load, primary) or not is_named(i, strokes) }
+          and every i, tip in fingers { tip.lacks(primary) or not is_named(i, strokes) }
           and every at, cell in wet {
             cell.amount(primary) == 0 or not is_reached(at, grid, old fingers, strokes)
           }

@@ -6,7 +6,7 @@ import ./grid { Grid, Heading, Line, Point, Region, comes_before, passes_near_po
 import ./paint {
   Amounts, Dry, Primary, Share, Wet, dries_as_needed, dry_total, lacks, stays_put, wet_total, whole,
 }
-import ./spare { Dab, stow, stow_apart }
+import ./spare { Dab, is_stowable, spare_total, stow, stow_apart }
 
 // A finger's load is a square of spots, 2 * radius + 1 on a side, stored row by row. Each spot
 // has paint of its own, which is why a smear has streaks. Only the circle inside the square touches
@@ -15,6 +15,19 @@ pub data Finger { radius: u8, load: List<Wet>, spare: List<Dab> = [] }
   where load.size == span(radius) * span(radius) and every dab in spare { dab.spot < load.size }
 
 fn span(radius: u8) -> Int { 2 * Int(radius) + 1 }
+
+// How much of a primary is on the finger, with its spare paint.
+pub spec fn Finger.amount(self, primary: Primary) -> Int {
+  wet_total(@load, primary) + spare_total(@spare, primary)
+}
+
+pub spec fn Finger.lacks(self, primary: Primary) -> Bool {
+  lacks(@load, primary) and every dab in @spare { dab.amount(primary) == 0 }
+}
+
+proof fn Finger.lacks_if_it_has_none(self) {
+  claim every primary: Primary { @lacks(primary) == (@amount(primary) == 0) }
+}
 
 spec fn total(load: [Wet], wet: [Wet], dry: [Dry], primary: Primary) -> Int {
   wet_total(load, primary) + wet_total(wet, primary) + dry_total(dry, primary)
@@ -27,7 +40,7 @@ pub spec fn can_reach(radius: Int, line: Line, grid: Grid, at: Int) -> Bool {
 
 // None of this primary is on the finger, or wet in a cell that it can reach from the line.
 spec fn is_absent_along(primary: Primary, tip: Finger, wet: [Wet], grid: Grid, line: Line) -> Bool {
-  lacks(tip.load, primary) and every at, cell in wet {
+  tip.lacks(primary) and every at, cell in wet {
     cell.amount(primary) == 0 or not can_reach(tip.radius, line, grid, at)
   }
 }
@@ -118,6 +131,14 @@ fn spot_at(radius: u8, across: Int, down: Int) -> Int {
 
 // Returns the finger at another size, with the same paint stretched or shrunk to cover it.
 pub fn Finger.resized(self, radius: u8) -> Finger {
+  claim result.radius == radius
+  claim every primary: Primary { result.amount(primary) == @amount(primary) }
+
+  claim every primary: Primary { result.lacks(primary) == @lacks(primary) }
+
+  // A clean finger becomes just like one that was made at that size.
+  claim if every primary: Primary { @lacks(primary) } { result == Finger.new(radius) }
+
   picture = @stretched_picture(radius)
   var total = Weights {}
   for weights in picture { total = total.plus(weights) }
@@ -128,7 +149,11 @@ pub fn Finger.resized(self, radius: u8) -> Finger {
   var load = List.filled(picture.size, Wet {}), spare = List<Dab>()
   sources = overlaps(radius, @radius)
   for y, rows in sources {
+    invariant is_shared_out(held, red, yellow, blue, load, spare)
+
     for x, columns in sources {
+      invariant is_shared_out(held, red, yellow, blue, load, spare)
+
       at = spot_at(radius, x - radius, y - radius)
       weights = picture[at]
       if weights == Weights {} { continue }
@@ -152,14 +177,52 @@ pub fn Finger.resized(self, radius: u8) -> Finger {
   rest = Amounts { red: red.left, yellow: yellow.left, blue: blue.left }
   center = spot_at(radius, 0, 0)
   stow_apart(rest, Wet {}, u32(center), edit load[center], edit spare)
-  Finger { radius, load, spare }
+
+  // allow(slow-guard): One more pass over the spare paint is little beside making it.
+  tip = Finger { radius, load, spare }
+  proof @lacks_if_it_has_none()
+  proof tip.lacks_if_it_has_none()
+  tip
+}
+
+// All of the paint that was held is on the new spots, under them, or still to be drawn.
+spec fn is_shared_out(
+  held: Amounts,
+  red: Ration,
+  yellow: Ration,
+  blue: Ration,
+  load: [Wet],
+  spare: [Dab],
+) -> Bool {
+  left = Amounts { red: red.left, yellow: yellow.left, blue: blue.left }
+  every primary: Primary {
+    wet_total(load, primary) + spare_total(spare, primary) + left.amount(primary)
+      == held.amount(primary)
+  }
+    and every dab in spare { dab.spot < load.size }
+    and (held != Amounts {} or spare.size == 0)
 }
 
 // Returns all the paint that's on the finger.
 fn Finger.held(self) -> Amounts {
+  claim is_stowable(result)
+  claim every primary: Primary { result.amount(primary) == @amount(primary) }
+
   var held = Amounts {}
-  for spot in @load { held.add(spot) }
-  for dab in @spare {
+  for at, spot in @load {
+    invariant every primary: Primary {
+      held.amount(primary) == wet_total(@load[..at], primary) and held.amount(primary) <= at << 16
+    }
+
+    held.add(spot)
+  }
+
+  for at, dab in @spare {
+    invariant every primary: Primary {
+      held.amount(primary) == wet_total(@load, primary) + spare_total(@spare[..at], primary)
+        and 0 <= held.amount(primary) <= (@load.size + at) << 32
+    }
+
     held = held.plus(Amounts { red: dab.red, yellow: dab.yellow, blue: dab.blue })
   }
 
@@ -191,9 +254,11 @@ inline fn Ration.draw(edit self, weight: F64) -> i128 {
 pub fn Finger.drag(edit self, line: Line, grid: Grid, edit wet: [Wet], edit dry: [Dry]) -> Region {
   proved require wet.size == grid.cell_count(), dry.size == wet.size
   claim every primary: Primary {
-    total(@load, wet, dry, primary) == old total(@load, wet, dry, primary)
+    total(@load, wet, dry, primary) + spare_total(@spare, primary)
+      == old (total(@load, wet, dry, primary) + spare_total(@spare, primary))
   }
 
+  claim @spare.size <= old @spare.size
   claim stays_put(old dry, dry)
   claim every at in 0..wet.size {
     (wet[at] == (old wet)[at] and dry[at] == (old dry)[at])
@@ -250,6 +315,14 @@ pub fn Finger.drag(edit self, line: Line, grid: Grid, edit wet: [Wet], edit dry:
 
 // Tops the spots up from the spare paint under them.
 fn Finger.refill(edit self) {
+  claim every primary: Primary { @amount(primary) == old @amount(primary) }
+  claim every primary: Primary {
+    if old @lacks(primary) { @lacks(primary) }
+  }
+
+  claim @spare.size <= old @spare.size
+  claim if (old @spare).is_empty() { self == old self }
+
   for edit dab in @spare { dab.feed(edit @load[Int(dab.spot)]) }
   @spare.retain(dab => not dab.is_empty())
 }
@@ -384,6 +457,12 @@ fn Finger.squeeze(
 
       at = grid.index(x, y)
       edit spot = @load[spot_at(@radius, across, down)]
+      prove every primary: Primary {
+        if old is_absent_at(primary, self, wet, grid, center) {
+          spot.amount(primary) == 0 and wet[at].amount(primary) == 0
+        }
+      }
+
       paint.lay(edit spot, edit wet[at], edit dry[at], grip / ridge_divisor)
     }
   }

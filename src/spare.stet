@@ -23,6 +23,11 @@ pub spec fn spare_total(dabs: [Dab], primary: Primary) -> Int {
   dabs.sum(dab => dab.amount(primary))
 }
 
+// The amounts aren't negative, and are no more than a list of dabs could hold.
+pub spec fn is_stowable(amounts: Amounts) -> Bool {
+  every primary: Primary { 0 <= amounts.amount(primary) <= 1 << 90 }
+}
+
 pub fn Dab.is_empty(self) -> Bool { @red == 0 and @yellow == 0 and @blue == 0 }
 
 // Moves as much of a dab onto a spot as fits, or none if that would make mud. It takes the same
@@ -56,9 +61,26 @@ fn part(amount: u32, most: u32, room: u16) -> u16 {
 
 // Puts one color on a spot, and keeps what doesn't fit as spare.
 pub inline fn stow(color: Amounts, at: u32, edit spot: Wet, edit dabs: List<Dab>) {
+  proved require is_stowable(color), not color.is_mud()
+  claim every primary: Primary {
+    spot.amount(primary) + spare_total(dabs, primary)
+      == old (spot.amount(primary) + spare_total(dabs, primary)) + color.amount(primary)
+  }
+
+  claim every dab in dabs { dab.spot == at or (old dabs).has(dab) }
+  claim color != Amounts {} or dabs == old dabs
+
   // It takes several dabs if a very wide finger has shrunk to a very narrow one.
   var left = copy color
   loop {
+    invariant is_stowable(left) and not left.is_mud()
+    invariant every primary: Primary {
+      spot.amount(primary) + spare_total(dabs, primary) + left.amount(primary)
+        == old (spot.amount(primary) + spare_total(dabs, primary)) + color.amount(primary)
+    }
+
+    decreases left.red + left.yellow + left.blue
+
     most = max(left.red, max(left.yellow, left.blue))
     (red, yellow, blue) =
       (dab_part(left.red, most), dab_part(left.yellow, most), dab_part(left.blue, most))
@@ -74,6 +96,15 @@ pub inline fn stow(color: Amounts, at: u32, edit spot: Wet, edit dabs: List<Dab>
 // Stows paint that may have all three primaries as two colors. The one that's like `top` goes
 // first.
 pub fn stow_apart(amounts: Amounts, top: Wet, at: u32, edit spot: Wet, edit dabs: List<Dab>) {
+  proved require is_stowable(amounts)
+  claim every primary: Primary {
+    spot.amount(primary) + spare_total(dabs, primary)
+      == old (spot.amount(primary) + spare_total(dabs, primary)) + amounts.amount(primary)
+  }
+
+  claim every dab in dabs { dab.spot == at or (old dabs).has(dab) }
+  claim amounts != Amounts {} or dabs == old dabs
+
   // One primary goes by itself: the only one that `top` has, or the only one that it lacks.
   Amounts { red, yellow, blue } = amounts
   (has_red, has_yellow, has_blue) = (top.red > 0, top.yellow > 0, top.blue > 0)
@@ -92,5 +123,9 @@ pub fn stow_apart(amounts: Amounts, top: Wet, at: u32, edit spot: Wet, edit dabs
 
 // Scales an amount down, if that's needed for `most` to fit in a dab.
 fn dab_part(amount: i128, most: i128) -> u32 {
+  proved require 0 <= amount <= most <= 1 << 90
+  claim result <= amount and (result == amount or most > u32.max_value())
+  claim amount < most or result == min(most, u32.max_value())
+
   if most <= u32.max_value() { u32(amount) } else { u32(amount * u32.max_value() / most) }
 }
