@@ -443,7 +443,21 @@ fn Finger.squeeze(
   under = grid.around(center, @radius)
   region = grid.around(center, reach(@radius))
   for down in Int(under.top) - center.y..Int(under.bottom) - center.y {
+    // The prover can find this invariant by itself, but only after a long search.
+    invariant every primary: Primary {
+      if old is_absent_at(primary, self, wet, grid, center) {
+        dry == old dry and is_absent_at(primary, self, wet, grid, center)
+      }
+    }
+
     for across in Int(under.left) - center.x..Int(under.right) - center.x {
+      // It holds within a row too.
+      invariant every primary: Primary {
+        if old is_absent_at(primary, self, wet, grid, center) {
+          dry == old dry and is_absent_at(primary, self, wet, grid, center)
+        }
+      }
+
       if across * across + down * down >= rim(@radius) { continue }
 
       // A spot in the very middle has no side to go to.
@@ -457,12 +471,6 @@ fn Finger.squeeze(
 
       at = grid.index(x, y)
       edit spot = @load[spot_at(@radius, across, down)]
-      prove every primary: Primary {
-        if old is_absent_at(primary, self, wet, grid, center) {
-          spot.amount(primary) == 0 and wet[at].amount(primary) == 0
-        }
-      }
-
       paint.lay(edit spot, edit wet[at], edit dry[at], grip / ridge_divisor)
     }
   }

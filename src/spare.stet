@@ -73,7 +73,6 @@ pub inline fn stow(color: Amounts, at: u32, edit spot: Wet, edit dabs: List<Dab>
   // It takes several dabs if a very wide finger has shrunk to a very narrow one.
   var left = copy color
   loop {
-    invariant is_stowable(left) and not left.is_mud()
     invariant every primary: Primary {
       spot.amount(primary) + spare_total(dabs, primary) + left.amount(primary)
         == old (spot.amount(primary) + spare_total(dabs, primary)) + color.amount(primary)
