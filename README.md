@@ -88,18 +88,21 @@ At radius 20, ten tubes take about half as long as ten fingers, and ten sponges 
 
 ## What's proved
 For any canvas and fingers that pass the check on the way in, and any strokes, even off the edge:
-- **No paint is made or lost.** A smear leaves the same amount of each primary in the wet grid, the dry grid and the fingers together.
-- **No mud.** After it, no wet cell and no spot of a finger holds all three primaries.
+- **No paint is made or lost.** A smear leaves the same amount of each primary in the wet grid, the dry grid and the fingers together, with their spare paint, however their sizes change.
+- **No mud.** After it, no wet cell, no spot of a finger and no dab of its spare paint holds all three primaries.
 - **Dry paint never moves.** No cell loses any. A cell's `surface` changes only if more paint dries there, and then shows no more paint than it showed before plus what dried. That's so of each primary too, unless the old surface and what dried have all three between them.
 - **Paint dries only for a third primary.** If a primary is on none of the fingers that have strokes, and wet in no cell within their reach, nothing dries.
 - **And then it does dry.** A tap that's alone in its frame dries paint in exactly the cells where it brings all three primaries together, unless the dry layer is full. That's all of the least trace and nothing else, which leaves the `surface` as it was, or with no trace, all of the older paint.
-- **The rest is left alone.** A finger with no stroke keeps its load, and a cell that's out of every stroke's reach keeps its paint. The reach is 1¼ radii and 2½ cells from the stroke's line, across and down.
+- **The rest is left alone.** A finger with no stroke keeps its load, and a cell that's out of every stroke's reach keeps its paint. The reach is 1¼ radii and 2½ cells from the stroke's line, across and down, at the size that the finger has for that stroke.
+- **A finger keeps its size until a stroke changes it.** It ends a frame at the last radius that one of its own strokes gave, if any did. It gains spare paint only if one of them changed its size.
 - **The screen keeps up.** If a pixel was up to date before a smear, or the smear changed how its cell looks, it's now what `shade` would draw. The region that's returned is on the canvas, and has every pixel that changed.
 - **`shade` draws exactly its region,** each pixel from its own cell and the depth of wet paint in the four beside it.
 - **No pixel is drawn brown or gray,** for any paint, surface and slope. Brown means that 200 > red ≥ green ≥ blue. Gray means that the channels differ by less than 50 and are all under 200, or by less than 10 and are all under 230. A faint stain can still be a neutral off-white.
 - **New paint never makes solid dry paint look white.** Solid means that the `surface` covers at least 15/16 of the paper, as 960 of one or two primaries does. It stays solid, whatever dries on it. Under any wet paint and on any slope, its pixel has a channel below 170, and where the paint is flat, its highest and lowest channels differ by at least 100.
 - A smear or a `shade` is refused only for the `Problem`s above, and then it changes nothing.
 - No call overflows a number or reads outside a grid, and every smear, squirt and wipe ends.
+
+Each time that a finger changes its size, it keeps just as much of each primary, and a clean one becomes exactly a new finger of that size.
 
 More is proved each time that a spot lays paint in a cell, in a tap, a drag or a ridge:
 - Paint dries exactly when the two hold all three primaries between them and the dry layer has room. With no room, nothing passes between them.
@@ -120,6 +123,8 @@ And of the slope that each pixel is lit by: whichever way a ridge runs, one of i
 ## What's only tested
 - That paint does move: it's picked up and dragged by a finger of any size, mixed, and piled into ridges. So is which cells a drag lays paint in, and therefore which ones it dries.
 - That a frame's strokes are made in order, and that two fingers that both have strokes aren't mixed up.
+- Where a finger's paint goes when its size changes: that it covers the new width, keeps its colors and the order of its streaks, and doesn't blur as the size keeps changing. So is that spare paint feeds the trail until it's gone.
+- That a stroke uses the whole of its new size, and that a game that never changes a size paints what it did before. That's tested against a checksum from the earlier library.
 - That a stroke's points run from one end to the other with no gaps, and that a rope is a blob at each of them, in order. Ropes, and frames of several tubes, are tested against a slow model.
 - Which `Problem` a refused call returns.
 - That the part of a finger that's off the canvas keeps its paint, and that a finger comes clean.
@@ -128,7 +133,7 @@ And of the slope that each pixel is lit by: whichever way a ridge runs, one of i
 - How much a slope's light changes its pixel, and so that a real stroke's ridges can be seen in every direction. That an even coat and dry paint look flat.
 - That the region that's returned is no larger than the strokes need.
 - What `Finger_new` and `Finger_dip` put on a finger.
-- The calls from C, and that tubes and sponges of radius 20 are no slower than fingers.
+- The calls from C, that tubes and sponges of radius 20 are no slower than fingers, and that fingers that keep changing from 15 to 25 take at most half as long again as steady ones.
 
 ## What's checked at run time
-Each call checks the data that the game passes in: that no wet cell or spot holds all three primaries, that a finger's load is the right size for its radius, and that the canvas's width and height aren't negative.
+Each call checks the data that the game passes in: that no wet cell, spot or dab holds all three primaries, that a finger's load is the right size for its radius, that each dab is under one of its spots, and that the canvas's width and height aren't negative.
