@@ -87,43 +87,41 @@ A change of size takes about 0.06 ms at radii from 15 to 25, and up to 25 ms at 
 At radius 20, ten tubes take about half as long as ten fingers, and ten sponges about a third. They skip no points, so their work grows with the square of the radius. At 255, a tube took 3 s to cross the canvas, and a sponge 1 s.
 
 ## What's proved
-For any canvas and fingers that pass the check on the way in, and any strokes, even off the edge:
-- **No paint is made or lost.** A smear leaves the same amount of each primary in the wet grid, the dry grid and the fingers together, with their spare paint, however their sizes change.
-- **No mud.** After it, no wet cell, no spot of a finger and no dab of its spare paint holds all three primaries.
-- **Dry paint never moves.** No cell loses any. A cell's `surface` changes only if more paint dries there, and then shows no more paint than it showed before plus what dried. That's so of each primary too, unless the old surface and what dried have all three between them.
-- **Paint dries only for a third primary.** If a primary is on none of the fingers that have strokes, and wet in no cell within their reach, nothing dries.
-- **And then it does dry.** A tap that's alone in its frame dries paint in exactly the cells where it brings all three primaries together, unless the dry layer is full. That's all of the least trace and nothing else, which leaves the `surface` as it was, or with no trace, all of the older paint.
-- **The rest is left alone.** A finger with no stroke keeps its load, and a cell that's out of every stroke's reach keeps its paint. The reach is 1¼ radii and 2½ cells from the stroke's line, across and down, at the size that the finger has for that stroke.
-- **A finger keeps its size until a stroke changes it.** It ends a frame at the last radius that one of its own strokes gave, if any did. It gains spare paint only if one of them changed its size.
-- **The screen keeps up.** If a pixel was up to date before a smear, or the smear changed how its cell looks, it's now what `shade` would draw. The region that's returned is on the canvas, and has every pixel that changed.
-- **`shade` draws exactly its region,** each pixel from its own cell and the depth of wet paint in the four beside it.
-- **No pixel is drawn brown or gray,** for any paint, surface and slope. Brown means that 200 > red ≥ green ≥ blue. Gray means that the channels differ by less than 50 and are all under 200, or by less than 10 and are all under 230. A faint stain can still be a neutral off-white.
-- **New paint never makes solid dry paint look white.** Solid means that the `surface` covers at least 15/16 of the paper, as 960 of one or two primaries does. It stays solid, whatever dries on it. Under any wet paint and on any slope, its pixel has a channel below 170, and where the paint is flat, its highest and lowest channels differ by at least 100.
-- A smear or a `shade` is refused only for the `Problem`s above, and then it changes nothing.
-- No call overflows a number or reads outside a grid, and every smear, squirt and wipe ends.
+These hold for any strokes, even off the edge, and for any canvas and fingers that pass the checks at run time. They're mostly about what can't go wrong. That a finger moves paint at all, and where it goes, is only tested.
 
-Each time that a finger changes its size, it keeps just as much of each primary, and a clean one becomes exactly a new finger of that size.
+### Every call
+- **Nothing overflows or reads outside a grid,** and every smear, squirt and wipe ends.
+- **Only the game's mistakes are refused:** a grid of the wrong size, a finger that wasn't passed, or a tube with all three primaries. A refused call changes nothing.
+- **No mud.** No wet cell holds all three primaries, and nor does any spot of a finger or any dab of its spare paint.
+- **Dry paint never moves.** No cell loses any, and its `surface` changes only when more dries there. The surface gains no more paint than dried. That goes for each primary too, unless the old surface and what dried have all three between them.
 
-More is proved each time that a spot lays paint in a cell, in a tap, a drag or a ridge:
-- Paint dries exactly when the two hold all three primaries between them and the dry layer has room. With no room, nothing passes between them.
-- If there's a trace, all of the least one dries, and no other color does. The surface stays as it was.
-- With no trace, all of the cell's older paint dries. It becomes the surface as it was seen over the old one, so a layer of up to 1,024 keeps its color exactly.
+### Fingers
+- **No paint is made or lost.** After a smear, the canvas and the fingers together have as much of each primary as before. That counts wet, dry and spare paint.
+- **The rest is left alone.** A finger with no stroke doesn't change, and nor does a cell that no stroke reaches. A stroke reaches 1¼ radii plus 2½ cells from its line, across and down, at the size that its finger has for that stroke.
+- **A finger keeps its size until one of its own strokes changes it,** and ends the frame at the last radius that they gave. A finger that has no spare paint gets none unless its size changes.
+- **A change of size keeps all of the finger's paint,** and a clean finger becomes exactly a new one of that size.
+- **Nothing dries if a primary is missing** from the fingers that have strokes, and from the wet paint within their reach.
+- **Where a spot lays paint in a cell, something dries exactly when the two hold all three primaries.** If one is only a trace, all of it dries by itself, and the `surface` stays as it was. Of several traces, the least dries. With no trace, all of the cell's wet paint dries, and a layer of up to 1,024 keeps its color exactly. If the dry layer has no room, the spot and the cell stay as they are.
+- **A tap dries paint by that rule in every cell under the finger,** and nowhere else. That's proved for a tap that's alone in its frame.
 
-Of squirts and wipes, again for any canvas and strokes:
+### Tubes and sponges
+Each acts at a row of points, which lie within half a cell of its stroke's line, across and down.
 - **The report is exact.** The canvas's paint, wet and dry together, changes by just what the call reports, in each primary.
-- **Holding a tube still adds nothing.** The same blob in the next call changes no paint, and reports none. A frame that only repeats one blob leaves the paint that one would.
-- **A blob follows the rule for drops,** in every cell: how deep the drop is, what's topped up, which trace or older paint dries, and that nothing changes if the dry layer has no room. So does each point of a rope.
-- **A sponge empties exactly the cells that it covers,** and a tube changes no cell that it doesn't cover. That's measured from the points that the library takes along each stroke, which are within half a cell of its line.
-- **No mud, and dry paint never moves,** just as in a smear. A wipe only reads the dry grid, and neither call is given the fingers.
-- **The screen keeps up,** and the region that's returned has every pixel that changed, just as in a smear.
-- Either is refused only for grids of the wrong size or a tube with all three primaries, and then it changes nothing.
+- **At each point, a tube follows the rules in NOTES.md** for how deep its paint is, what's topped up and what dries. It changes no cell that it doesn't cover.
+- **Holding one tube still adds nothing.** The same blob twice in a row, in one call or in two, leaves the paint that one would, and the second call reports none. That needs nothing else to touch those cells in between: two overlapping tubes with all three primaries between them dry each other, and add paint in every frame.
+- **A sponge empties exactly the cells that it covers,** and leaves dry paint alone.
 
-And of the slope that each pixel is lit by: whichever way a ridge runs, one of its two faces gets light in proportion to its steepness, up to a limit. No face gets more than it would if it were turned toward the top left.
+### The picture
+- **The screen keeps up.** After a smear, a squirt or a wipe, a pixel is what `shade` would draw, unless it was already out of date and the call didn't change how its cell looks. The region that's returned is on the canvas, and has every pixel that changed.
+- **`shade` draws exactly its region.** Each pixel depends only on its own cell and the depth of wet paint in the four beside it.
+- **No pixel is drawn brown or gray.** Brown means that 200 > red ≥ green ≥ blue. Gray means that the channels differ by less than 50 and are all under 200, or by less than 10 and are all under 230. A faint stain can still be a neutral off-white.
+- **New paint never makes solid dry paint look white.** Dry paint is solid if its `surface` hides at least 15/16 of the paper, as 960 of one or two primaries does. It stays solid whatever dries on it, and its pixel always has a channel below 170. Where any wet paint on it is flat, the highest and lowest channels differ by at least 100.
+- **A ridge catches the light whichever way it runs.** One of its two faces gets light in proportion to its steepness, up to a limit, and no face gets more than if it were turned toward the top left.
 
 ## What's only tested
 - That paint does move: it's picked up and dragged by a finger of any size, mixed, and piled into ridges. So is which cells a drag lays paint in, and therefore which ones it dries.
 - That a frame's strokes are made in order, and that two fingers that both have strokes aren't mixed up.
-- Where a finger's paint goes when its size changes: that it covers the new width, keeps its colors and the order of its streaks, and doesn't blur as the size keeps changing. So is that spare paint feeds the trail until it's gone.
+- Where a finger's paint goes when its size changes: that it covers the new width, keeps its colors and the order of its streaks, and doesn't blur as the size keeps changing. So is that spare paint feeds the trail until it's gone. The tests of order and color use broad streaks. One that's only a few spots wide can vanish, shift in hue or jump across the trail, as [REVIEWS.md](REVIEWS.md) shows.
 - That a stroke uses the whole of its new size, and that a game that never changes a size paints what it did before. That's tested against a checksum from the earlier library.
 - That a stroke's points run from one end to the other with no gaps, and that a rope is a blob at each of them, in order. Ropes, and frames of several tubes, are tested against a slow model.
 - Which `Problem` a refused call returns.
