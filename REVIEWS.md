@@ -31,3 +31,25 @@ All of this was tried from C, against a release build. Amounts are (red, yellow,
 - **Should a streak vanish when the finger shrinks?** Without the stain in bug 1, going from radius 20 to 19 takes the blue streak out of the trail altogether. It waits on the finger as spare paint, as NOTES.md says.
 - **Should two tubes that are held still keep adding paint?** An orange tube (7000, 7000, 0) at (45, 50) and a blue one (0, 0, 7000) at (55, 50), both of radius 20, dry each other in every frame. Each frame after the first reports another 3,740,107 of each primary. That follows the rule for drops, but a game that counts what's left in its tubes would see them drain.
 - **Is compiling an old game again enough?** The ticket says so, but one that fills in a `Stroke` field by field, without zeroing it, passes whatever was in memory as the radius. With bytes of 1 there, a finger of radius 5 became 1, with no error. README.md warns of it.
+
+## 2027-01-07, second review, at 1fb6895
+This looks where the review above didn't. The code hasn't changed since, so its bugs are still open. It was all tried from C, against a release build, and amounts and points are written as above.
+
+- Fingers that grow, and paint at the rim: 136,000 taps among random blobs, each followed by a change of size between 15 and 25.
+- 20,000 random calls with no change of size, on this library and on the one from before the ticket (da645eb). The canvas, loads, pixels, regions and reports were identical.
+- Pictures of ridges on slow diagonals and circles, and of streaks under a size that jitters or swells. They looked right, though a slow drag's ridges are softer.
+- Very thick mixtures, a full dry layer, and the time that slow fingers take to change size.
+- README.md's example, a finger that's passed from thread to thread, a load in the game's own memory, and changes of size inside `fingerpaint_TRY`.
+
+### Bugs
+**4. When a finger grows, a streak at its rim can jump to the other side of the trail.** It looks like bug 1, but here the finger grows, and there are only two primaries, so no mud is being avoided.
+- Input: the canvas is 201 × 201. In columns 30 to 70 of rows 130 to 170, the cells where x + y ≥ 207 are wet (0, 0, 60000), and the others are (0, 20000, 0). But those where x + y = 197 have a stain too faint to see, (0, 20000, 10). A clean finger of radius 5 taps at (50, 150), so its lower right rim touches the blue. Then it drags from (110, 90) to (160, 40), giving radius 8.
+- Right answer: a green edge on the trail's lower right side, and plain yellow on its upper left. The ticket says that the trail "carries on in the same colors across its new width, and its streaks keep their order", and NOTES.md lets a streak's edge move by two spots. With no radius, the drag lays 35,909 of blue on the lower right (x + y > 200) and 24 on the upper left, and (118, 91) is (0, 886, 517).
+- What it did: it lays no blue on the lower right, and 30,782 on the upper left, where two green lines appear. (118, 76) is (0, 221, 121).
+- The same happens from radius 15 to 25, with the blue at x + y ≥ 221. With no radius that lays 9,434 and 78, and with the radius, 0 and 11,152.
+- It takes a thin streak on a slanting part of the rim, and the same primary somewhere else on the finger. Among the random taps, only 3 moved a primary's center by over half a radius.
+
+### For the owner to decide
+- **Should smearing one thick mixture change its color?** On a blank 900 × 101 canvas, squirt a red-orange rope of (30000, 10000, 0) and radius 35 from (40, 50) to (500, 50). Tap a clean finger of 20 at (50, 50), and drag it to (850, 50). The trail is a plain orange, (4436, 3239, 0) at (600, 50), and the rope is left redder, (29749, 6324, 0) at (300, 50). That follows NOTES.md's rule for a full spot. A rope of (12000, 4000, 0) keeps its color.
+- **Is half as long again "little longer"?** On a 1920 × 1080 canvas, ten fingers that each moved one cell a frame took 1.5 ms a frame at a steady 25, and 2.3 ms with a new size from 15 to 25 in every frame. On 320 × 200 it was about twice as long, 0.9 ms against 1.8. README.md says "up to a tenth longer", which was about right for one finger on the large canvas, or for fast ones.
+- **Should README.md say which heap to give `fingerpaint_TRY`?** A game that calls `Finger_new` plainly, and `smear` inside `fingerpaint_TRY(&heap, …)`, worked before the ticket, and still does until a stroke changes a size. Then it dies of a segmentation fault. That breaks a rule in fingerpaint_rt.h, so it's the game's mistake, but README.md suggests `fingerpaint_TRY` without a word on heaps. It works with NULL for the heap, or with the same heap for both calls.
