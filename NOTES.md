@@ -16,7 +16,7 @@ None.
 10. The canvas's paint, wet and dry together, changes by exactly what a squirt or a wipe reports, in each primary.
 11. Holding a tube still adds nothing: the same blob twice in a row is the same as once.
 12. A stroke leaves no mark beyond the reach of a finger of its own size.
-13. A game that never changes a finger's size paints exactly what it did before strokes could give one.
+13. Fingers of radius 20 or less that never change size paint exactly as they always have, so long as no spot or cell fills up.
 
 ## Other rules
 ### Drying

@@ -122,7 +122,7 @@ Each acts at a row of points, which lie within half a cell of its stroke's line,
 - That paint does move: it's picked up and dragged by a finger of any size, mixed, and piled into ridges. So is which cells a drag lays paint in, and therefore which ones it dries.
 - That a frame's strokes are made in order, and that two fingers that both have strokes aren't mixed up.
 - Where a finger's paint goes when its size changes: that it covers the new width, keeps its colors and the order of its streaks, and doesn't blur as the size keeps changing. So is that spare paint feeds the trail until it's gone. The tests of order and color use broad streaks. One that's only a few spots wide can vanish, shift in hue or jump across the trail, as [REVIEWS.md](REVIEWS.md) shows.
-- That a stroke uses the whole of its new size, and that a game that never changes a size paints what it did before. That's tested against a checksum from the earlier library.
+- That a stroke uses the whole of its new size, and that fingers of radius 20 or less that never change size paint what they always did, unless a spot or a cell fills up. That's tested against checksums from an earlier library.
 - That a stroke's points run from one end to the other with no gaps, and that a rope is a blob at each of them, in order. Ropes, and frames of several tubes, are tested against a slow model.
 - Which `Problem` a refused call returns.
 - That the part of a finger that's off the canvas keeps its paint, and that a finger comes clean.

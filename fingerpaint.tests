@@ -615,9 +615,9 @@ test "the narrowest finger can become the widest, on the longest stroke" {
 }
 
 // Returns a checksum of the canvas and the loads after three fingers have scribbled.
-fn scribbled(gives_radius: Bool) -> Int {
+fn scribbled(radii: [u8], gives_radius: Bool) -> Int {
   var easel = Easel.shaded(90, 70, Wet { yellow: 900 }), rng = random.new(17)
-  easel.fingers = [Finger.new(0), Finger.new(7), Finger.new(23)]
+  easel.fingers = radii.map(radius => Finger.new(radius))
   for frame in 0..120 {
     hand = frame % 3
     if frame % 7 == 0 { easel.fingers[hand].dip(paints(50_000)[rng.below(6)]) }
@@ -639,9 +639,15 @@ fn scribbled(gives_radius: Bool) -> Int {
   sum
 }
 
-// The number is from the library as it was before a stroke could give a radius.
-test "a game that never changes a finger's size paints what it always did" {
-  expect scribbled(gives_radius: each(false, true)) == 827_579_506
+// The numbers are from the library as it was at 59dd30e. No spot or cell fills up in these
+// paintings.
+test "fingers of up to 20 that never change size paint what they always did" {
+  (radii, checksum) = each(
+    ([u8(0), 7, 20], 868_061_810),
+    ([u8(1), 12, 19], 232_670_557),
+    ([u8(20), 20, 20], 459_633_407),
+  )
+  expect scribbled(radii, gives_radius: each(false, true)) == checksum
 }
 
 test "a trail carries on in the same colors across its new width, in the same order" {
