@@ -675,6 +675,70 @@ test "a trail carries on in the same colors across its new width, in the same or
   }
 }
 
+// Returns a shaded canvas with this wet paint at each (x, y), and one clean finger.
+fn painted(width: u16, height: u16, radius: u8, paint_at: fn(Int, Int) -> Wet) -> Easel {
+  var easel = Easel(width, height, radius)
+  for at, edit cell in easel.wet { cell = paint_at(at % width, at / width) }
+  easel.pixels = easel.shaded_afresh()
+  easel
+}
+
+// Adds up a primary, wet or dry, in some of the cells.
+fn Easel.laid(self, primary: Primary, is_counted: fn(Int, Int) -> Bool) -> Int {
+  var sum = 0
+  for at, cell in @wet {
+    if is_counted(at % @grid.width, at / @grid.width) {
+      sum += cell.amount(primary) + @dry[at].amount(primary)
+    }
+  }
+
+  sum
+}
+
+// A finger of 20 picks streaks up from rows of paint, and lays them on blank paper at a new size.
+fn streaks_laid_at(radius: u8, paint_in_row: fn(Int) -> Wet) -> Easel {
+  var easel = painted(301, 101, 20, (x, y) => if x <= 80 { paint_in_row(y) } else { Wet {} })
+  _ = easel.play([tap_at(50, 50), move(150, 50, 250, 50).at_radius(radius)])
+  easel
+}
+
+test "a blue line doesn't jump to a faint blue stain when the finger shrinks" {
+  easel = streaks_laid_at(each(u8(19), 15, 10), y => match y {
+    37 => Wet { blue: 20_000 }
+    64 => Wet { yellow: 20_000, blue: 10 }
+    0..=59 => Wet { red: 10_000, yellow: 10_000 }
+    else => Wet { yellow: 20_000 }
+  })
+
+  expect easel.laid(:blue, (x, y) => x > 100 and y >= 50) <= 500
+}
+
+test "a red line in green doesn't jump to the reddish blue below it" {
+  var easel = painted(260, 101, 20, (x, y) => match y {
+    _ if x >= 80 => Wet {}
+    40 => Wet { red: 60_000 }
+    0..=64 => Wet { yellow: 10_000, blue: 10_000 }
+    else => Wet { red: 100, blue: 20_000 }
+  })
+
+  _ = easel.play([tap_at(40, 50), move(130, 50, 220, 50).at_radius(each(u8(15), 10))])
+  expect easel.laid(:red, (x, y) => x >= 90 and y >= 50) <= 10_000
+}
+
+test "a green edge stays on its own side when the finger grows" {
+  (from, to, edge) = each((5, 8, 207), (15, 25, 221))
+  var easel = painted(201, 201, u8(from), (x, y) => match x + y {
+    _ if not (30 <= x <= 70 and 130 <= y <= 170) => Wet {}
+    _ if x + y >= edge => Wet { blue: 60_000 }
+    197 => Wet { yellow: 20_000, blue: 10 }
+    else => Wet { yellow: 20_000 }
+  })
+
+  _ = easel.play([tap_at(50, 150), move(110, 90, 160, 40).at_radius(u8(to))])
+  expect easel.laid(:blue, (x, y) => y < 125 and x + y > 200) >= 2000
+  expect easel.laid(:blue, (x, y) => y < 125 and x + y <= 200) <= 500
+}
+
 test "a full finger that shrinks spills nothing, and lays all of its paint in the end" {
   to = each(0, 1, 4)
   var easel = Easel.shaded(12_000, 21)
