@@ -193,3 +193,98 @@ test "any load keeps its paint at any sizes, and none is left in a corner" (
     expect tip.spare.all(dab => is_touching(radius, Int(dab.spot)))
   }
 }
+
+// Returns one or two primaries, each of which may be anything from the faintest stain to thick.
+fn any_color(edit rng: random.Rng) -> Wet {
+  amounts: [u16; 7] = [0, 10, 100, 3000, 10_000, 20_000, 60_000]
+  (a, b) = (amounts[rng.below(7)], amounts[rng.below(7)])
+  [Wet { red: a, yellow: b }, Wet { yellow: a, blue: b }, Wet { blue: a, red: b }][rng.below(3)]
+}
+
+// Returns a finger with a few streaks of any color, width, length and slant, which may be just a
+// dot or graze the rim. Some fade along their length, and some are hidden as spare paint.
+fn any_finger(edit rng: random.Rng) -> Finger {
+  radius = u8(rng.below(31))
+  var tip = streaked(radius, [any_color(edit rng)])
+  for _ in 0..rng.below(7) {
+    (color, fade, is_hidden) = (any_color(edit rng), rng.below(3), rng.below(6) == 0)
+    (x, y) = (rng.below(span(radius)), rng.below(span(radius)))
+    (dx, dy) = [(1, 0), (0, 1), (1, 1), (1, -1), (2, 1)][rng.below(5)]
+    (width, length) = ([1, 1, 2, 3, 12][rng.below(5)], [0, 3, 99, 99][rng.below(4)])
+    for at, edit spot in tip.load {
+      (across, down) = (at % span(radius) - x, at / span(radius) - y)
+      far = max(across.abs(), down.abs())
+      if not (is_touching(radius, at) and far <= length and 0 <= across * dx + down * dy < width) {
+        continue
+      }
+
+      (red, yellow, blue) = (color.red, u16(Int(color.yellow) * 9 / (9 + fade * far)), color.blue)
+      if is_hidden {
+        tip.spare.push(Dab { spot: u32(at), red, yellow, blue })
+      } else {
+        spot = Wet { red, yellow, blue }
+      }
+    }
+  }
+
+  tip
+}
+
+// Returns the red, yellow and blue of each spot's own color, and then of each dab that's under it.
+fn Finger.colors(self) -> List<List<[Int; 3]>> {
+  var colors = List.filled(@load.size, List<[Int; 3]>())
+  for at, spot in @load { colors[at].push([spot.red, spot.yellow, spot.blue]) }
+  for dab in @spare { colors[Int(dab.spot)].push([dab.red, dab.yellow, dab.blue]) }
+  colors
+}
+
+// Returns the spots of another finger that are in the same place as this one, give or take two
+// spots of the narrower finger, across and down.
+fn same_place(radius: u8, at: Int, other: u8) -> List<Int> {
+  (own, others) = (span(radius), span(other))
+  [columns, rows] = [at % own, at / own].map(row => {
+    List.filled_by(others, i => i).filter(i => {
+      ((row - radius) * others - (i - other) * own).abs() <= 2 * max(own, others)
+    })
+  }) else panic("there are two")
+
+  rows.flat_map(y => columns.map(x => y * others + x))
+}
+
+// The paint on each spot of one finger is in the same place on the other. It can be spread more
+// thinly, since a finger's rows aren't all stretched alike, and a drop can be rounded off.
+fn expect_found_nearby(tip: Finger, other: Finger) {
+  others = other.colors()
+  for at, colors in tip.colors() {
+    nearby = same_place(tip.radius, at, other.radius).flat_map(i => others[i])
+    for primary in 0..3 {
+      expect colors.sum(color => color[primary]) <= 4 * nearby.sum(color => color[primary]) + 1
+    }
+  }
+}
+
+test "a change of size leaves each color where it was, and puts none where it wasn't" {
+  var rng = random.new(u64(each(0..300)))
+  before = any_finger(edit rng)
+  after = before.resized(u8(rng.below(31)))
+  expect_found_nearby(before, after)
+  expect_found_nearby(after, before)
+}
+
+test "a streak keeps all of its own paint, wherever it is, and however narrow" {
+  (from, to) = each((20, 19), (20, 10), (19, 20), (5, 8), (15, 25), (25, 15))
+  ground = each(Wet {}, Wet { yellow: 9000 }, Wet { red: 9000, yellow: 9000 })
+  plain = streaked(u8(from), [ground])
+
+  // One blue dot is near the top, and another is anywhere in the lower half.
+  for at in plain.load.size / 2 + span(u8(from))..plain.load.size {
+    if not is_touching(u8(from), at) { continue }
+
+    var start = copy plain
+    start.load[spot_at(u8(from), 1, 1 - from)] = Wet { blue: 5000 }
+    start.load[at] = Wet { blue: 7000 }
+    colors = start.resized(u8(to)).colors()
+    upper = colors[..(to - 1) * span(u8(to))].flat_map(layers => layers)
+    expect upper.sum(color => color[2]) == 5000
+  }
+}
