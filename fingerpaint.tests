@@ -739,6 +739,25 @@ test "a green edge stays on its own side when the finger grows" {
   expect easel.laid(:blue, (x, y) => y < 125 and x + y <= 200) <= 500
 }
 
+fn orange_in_red(is_streak: Bool) -> Wet {
+  Wet { red: 20_000, yellow: if is_streak { 20_000 } else { 0 } }
+}
+
+test "an orange streak in red gets no yellower when the finger shrinks" {
+  easel = streaks_laid_at(19, y => orange_in_red(37 <= y <= 38))
+  for at, cell in easel.wet {
+    expect at % 301 <= 100 or cell.red < 100 or 100 * Int(cell.yellow) <= 105 * Int(cell.red)
+  }
+
+  column = List.filled_by(101, y => easel.wet_at(170, y))
+  expect column.any(cell => cell.red >= 100 and 100 * Int(cell.yellow) >= 75 * Int(cell.red))
+}
+
+test "an orange streak in red gets no redder when the finger grows" {
+  cell = streaks_laid_at(30, y => orange_in_red(49 <= y <= 51)).wet_at(170, 50)
+  expect 0 < 95 * Int(cell.red) <= 100 * Int(cell.yellow) <= 105 * Int(cell.red)
+}
+
 test "a full finger that shrinks spills nothing, and lays all of its paint in the end" {
   to = each(0, 1, 4)
   var easel = Easel.shaded(12_000, 21)
