@@ -288,3 +288,34 @@ test "a streak keeps all of its own paint, wherever it is, and however narrow" {
     expect upper.sum(color => color[2]) == 5000
   }
 }
+
+// A blend can't have more of one primary, for its amount of another, than all of its parts do. Each
+// amount may be out by a drop or two.
+fn could_be_blend(color: [Int; 3], parts: [[Int; 3]]) -> Bool {
+  [(0, 1), (1, 0), (1, 2), (2, 1), (2, 0), (0, 2)].all(((a, b)) => {
+    color[a] <= 2 or parts.any(part => {
+      part[a] > 0 and (color[a] - 2) * (part[b] - 1) <= (color[b] + 2) * (part[a] + 1)
+    })
+  })
+}
+
+test "a change of size makes no color but a blend of those that were in that place" {
+  var rng = random.new(u64(each(0..300)))
+  before = any_finger(edit rng)
+  after = before.resized(u8(rng.below(31)))
+  old_colors = before.colors()
+  for at, colors in after.colors() {
+    nearby = same_place(after.radius, at, before.radius).flat_map(i => old_colors[i])
+    for color in colors { expect could_be_blend(color, nearby) }
+  }
+}
+
+test "mixtures that would make mud together each keep their own color" {
+  (orange, green) = (Wet { red: 3000, yellow: 1000 }, Wet { yellow: 4000, blue: 2000 })
+  start = streaked(20, List.filled_by(41, row => if row % 2 == 0 { orange } else { green }))
+  for colors in start.resized(u8(each(0..=30))).colors() {
+    for [red, yellow, blue] in colors {
+      expect (if blue == 0 { red - 3 * yellow } else { yellow - 2 * blue }).abs() <= 6
+    }
+  }
+}
