@@ -17,6 +17,7 @@ None.
 11. Holding a tube still adds nothing: the same blob twice in a row is the same as once.
 12. A stroke leaves no mark beyond the reach of a finger of its own size.
 13. Fingers of radius 20 or less that never change size paint exactly as they always have, so long as no spot or cell fills up.
+14. A change of size leaves each color where it was on the finger, give or take two spots.
 
 ## Other rules
 ### Drying
@@ -42,8 +43,9 @@ None.
 - A stroke that gives a radius changes its finger's size as it starts, with no tapering, even if it's off the canvas. The finger keeps that size until another stroke changes it.
 - The stroke goes by the new size in everything. A clean finger paints exactly as one that was made at that size would.
 - The finger's paint stretches or shrinks with it, and its streaks keep their order. It has as much as before, so it's thinner on a wider finger and thicker on a narrower one. None of it dries, and none goes to the canvas.
-- A streak's edge can be up to two spots of the narrower finger from its exact place, and then that streak is a little thinner or thicker. Each primary is shared out by itself, so a mixture beside a streak of one of its own primaries can shift in hue: an even orange between red streaks can come out with anything from about three quarters to one and a half times as much yellow as red.
-- Streaks that shrink into one spot mix. If that would make mud, the spot takes the color at its middle, and the rest goes to the other spots that have those primaries. Paint that has no other place waits as spare paint.
+- Each streak keeps its own paint, however narrow it is. A *streak* is a patch of spots in which none has over twice as much of a primary as the one beside it. It can come out thicker or thinner than the rest, and so can one part of it, but an even coat stays even.
+- The two spots that a color can move by are the narrower finger's. They're counted across and down, between the spot that it's on and its exact place.
+- Streaks that shrink into one spot mix. If that would make mud, the spot takes the color at its middle, and the rest waits under it as spare paint.
 - Streaks blur no further than they would at the smallest size that the finger has had, however often its size changes.
 - A change of size fills a spot no further than 57,000 of a primary. The rest stays on the finger as *spare paint*, under that spot. It tops the spot up to that line after each press, unless that would make mud, and it stretches with the rest. A dip wipes it off.
 

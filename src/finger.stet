@@ -1,6 +1,6 @@
 // A fingertip, and what it does to the paint under it.
 
-part stretch
+part stretch, streaks
 
 import ./grid { Grid, Heading, Line, Point, Region, comes_before, passes_near_point, rim }
 import ./paint {
@@ -140,12 +140,9 @@ pub fn Finger.resized(self, radius: u8) -> Finger {
   claim if every primary: Primary { @lacks(primary) } { result == Finger.new(radius) }
 
   picture = @stretched_picture(radius)
-  var total = Weights {}
-  for weights in picture { total = total.plus(weights) }
-
   held = @held()
-  var red = Ration(held.red, total.red), yellow = Ration(held.yellow, total.yellow)
-  var blue = Ration(held.blue, total.blue)
+  var red = Ration { left: held.red }, yellow = Ration { left: held.yellow }
+  var blue = Ration { left: held.blue }
   var load = List.filled(picture.size, Wet {}), spare = List<Dab>()
   sources = overlaps(radius, @radius)
   for y, rows in sources {
@@ -229,19 +226,11 @@ fn Finger.held(self) -> Amounts {
   held
 }
 
-// Shares out one primary in proportion to some weights. What one share loses in the rounding is
-// owed to the next.
-data Ration { left: i128, per_weight: F64, owed: F64 } where left >= 0
+// Deals out one primary in whole drops. What one share loses in the rounding is owed to the next.
+data Ration { left: i128, owed: F64 = 0.5 } where left >= 0
 
-fn Ration.new(amount: i128, total_weight: F64) -> Ration {
-  proved require amount >= 0
-
-  per_weight = if total_weight > 0.0 { F64(amount) / total_weight } else { 0.0 }
-  Ration { left: amount, per_weight, owed: 0.5 }
-}
-
-inline fn Ration.draw(edit self, weight: F64) -> i128 {
-  @owed += weight * @per_weight
+inline fn Ration.draw(edit self, amount: F64) -> i128 {
+  @owed += amount
   due = @owed.to_int_clamped(low: 0)
   @owed -= F64(due)
   share = min(i128(due), @left)

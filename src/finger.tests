@@ -51,6 +51,10 @@ fn is_touching(radius: u8, at: Int) -> Bool {
   (at % span(radius) - radius).pow(2) + (at / span(radius) - radius).pow(2) < rim(radius)
 }
 
+fn touching_count(radius: u8) -> Int {
+  List.filled_by(span(radius) * span(radius), at => at).count(at => is_touching(radius, at))
+}
+
 // Returns a finger with these streaks from its top to its bottom, or from its left to its right.
 fn streaked(radius: u8, streaks: [Wet], is_upright: Bool = false) -> Finger {
   var tip = Finger.new(radius)
@@ -64,18 +68,20 @@ fn streaked(radius: u8, streaks: [Wet], is_upright: Bool = false) -> Finger {
 
 test "an even coat's picture is even at any size, and leaves the corners blank" {
   (from, to) = (each(u8(0), 1, 2, 7, 20, 90), each(u8(0), 1, 3, 19, 21, 100))
+  red = 600.0 * F64(touching_count(from)) / F64(touching_count(to))
   for at, weights in streaked(from, [Wet { red: 600 }]).stretched_picture(to) {
-    expect weights.red.round() == if is_touching(to, at) { 600.0 } else { 0.0 }
+    expect if is_touching(to, at) {
+      (weights.red / red - 1.0).abs() < 1e-9
+    } else {
+      weights.red == 0.0
+    }
   }
 }
 
 test "streaks that shrink into one spot mix, unless that would make mud" {
   (red, yellow, blue) = (Wet { red: 900 }, Wet { yellow: 900 }, Wet { blue: 900 })
-  orange = streaked(1, [red, yellow, red]).stretched_picture(0)[0]
-  expect (orange.red.round(), orange.yellow.round(), orange.blue) == (600.0, 300.0, 0.0)
-
-  middle = streaked(1, [red, yellow, blue]).stretched_picture(0)[0]
-  expect middle.yellow == 900.0 and 0.0 < middle.red < 1e-20 and 0.0 < middle.blue < 1e-20
+  expect streaked(1, [red, yellow, red]).resized(0).load == [Wet { red: 5400, yellow: 2700 }]
+  expect streaked(1, [red, yellow, blue]).resized(0).load == [Wet { yellow: 2700 }]
 }
 
 // Counts the red, yellow and blue, without the library's help.
@@ -97,8 +103,7 @@ test "an even coat stays even, and keeps its color, whether it's resized at once
   }
 
   expect tip.totals() == start.totals()
-  spots = List.filled_by(tip.load.size, at => at).count(at => is_touching(u8(to), at))
-  red = min(start.totals().0 / spots, 57_000)
+  red = min(start.totals().0 / touching_count(u8(to)), 57_000)
   for at, spot in tip.load {
     if not is_touching(u8(to), at) {
       expect spot == Wet {}

@@ -1,9 +1,9 @@
-// The picture that a finger's paint makes once it's stretched or shrunk to another size. This only
-// says where each primary should be thick or thin. It's `resized` that shares the paint out.
+// The picture that a finger's paint makes once it's stretched or shrunk to another size. Its
+// amounts have fractions, and it's `resized` that deals them out in whole drops.
 
 part of finger
 
-// How much of each primary a spot should get, compared with the other spots.
+// How much of each primary a spot should get.
 data Weights { red: F64 = 0.0, yellow: F64 = 0.0, blue: F64 = 0.0 }
 
 fn Weights.plus(self, other: Weights) -> Weights {
@@ -14,16 +14,22 @@ fn Weights.times(self, factor: F64) -> Weights {
   Weights { red: @red * factor, yellow: @yellow * factor, blue: @blue * factor }
 }
 
-// Returns the paint on each spot, with the spare paint that's under it.
+// Returns the paint on each spot, with the spare paint that's under it. Any that the game has put
+// in a corner of the square counts as being on the rim.
 fn Finger.picture(self) -> List<Weights> {
   claim result.size == @load.size
 
-  var picture = @load.map(spot => {
-    Weights { red: F64(spot.red), yellow: F64(spot.yellow), blue: F64(spot.blue) }
-  })
+  var picture = List.filled(@load.size, Weights {})
+  for at, spot in @load {
+    if spot == Wet {} { continue }
+
+    edit weights = picture[touching_spot(@radius, at)]
+    weights =
+      weights.plus(Weights { red: F64(spot.red), yellow: F64(spot.yellow), blue: F64(spot.blue) })
+  }
 
   for dab in @spare {
-    edit weights = picture[Int(dab.spot)]
+    edit weights = picture[touching_spot(@radius, Int(dab.spot))]
     weights =
       weights.plus(Weights { red: F64(dab.red), yellow: F64(dab.yellow), blue: F64(dab.blue) })
   }
@@ -31,49 +37,52 @@ fn Finger.picture(self) -> List<Weights> {
   picture
 }
 
-// Returns the finger's picture, as it would be at this radius.
+// Returns the finger's picture, as it would be at this radius. It has just as much of each primary.
 fn Finger.stretched_picture(self, radius: u8) -> List<Weights> {
   claim result.size == span(radius) * span(radius)
 
-  before = @picture()
-  var after = List.filled(span(radius) * span(radius), Weights {})
-  sources = overlaps(radius, @radius)
-  for y, rows in sources {
-    for x, columns in sources {
-      (across, down) = (x - radius, y - radius)
-      if across * across + down * down >= rim(radius) { continue }
+  links = links_between(@radius, radius)
 
-      after[spot_at(radius, across, down)] = blend(before, @radius, columns, rows)
-    }
-  }
+  // A new spot has the mean of the old ones that are linked to it. So each old one covers an area,
+  // which is measured in new spots.
+  var counts = List.filled(span(radius) * span(radius), 0.0), areas = List.filled(@load.size, 0.0)
+  for link in links { counts[link.to] += 1.0 }
+  for link in links { areas[link.from] += 1.0 / counts[link.to] }
 
-  // A primary can be left out of every blend. These weights keep it where it was, and are too
-  // slight to count beside any others.
-  homes = overlaps(@radius, radius)
-  for y, rows in homes {
-    for x, columns in homes {
-      edit home = after[middle_spot(radius, columns, rows)]
-      home = home.plus(before[spot_at(@radius, x - @radius, y - @radius)].times(1e-30))
-    }
+  var before = @picture(), after = List.filled(counts.size, Weights {})
+  spread_streaks(edit before, areas, @radius)
+  for link in links {
+    after[link.to] = after[link.to].plus(before[link.from].times(1.0 / counts[link.to]))
   }
 
   after
 }
 
-// Returns the mean of a block of spots, or if that would be mud, just its middle one.
-fn blend(picture: [Weights], radius: u8, columns: Band, rows: Band) -> Weights {
-  proved require picture.size == span(radius) * span(radius)
+// An old spot, and a new one that's in the same place.
+data Link { from: Size, to: Size }
 
-  var sum = Weights {}, count = 0.0
-  for down in rows.first..=rows.last {
-    for across in columns.first..=columns.last {
-      sum = sum.plus(picture[nearest_spot(radius, across, down)])
-      count += 1.0
+// Returns at least one link for each spot that touches the canvas, at either size.
+fn links_between(from: u8, to: u8) -> List<Link> {
+  claim every link in result {
+    link.from < span(from) * span(from) and link.to < span(to) * span(to)
+  }
+
+  var rows = List<(Offset, Offset)>()
+  for row, band in overlaps(to, from) {
+    for source in band.first..=band.last { rows.push((source, row - to)) }
+  }
+
+  var links = List<Link>()
+  links.reserve(rows.size * rows.size)
+  for (old_y, y) in rows {
+    for (old_x, x) in rows {
+      if old_x * old_x + old_y * old_y < rim(from) or x * x + y * y < rim(to) {
+        links.push(Link { from: nearest_spot(from, old_x, old_y), to: nearest_spot(to, x, y) })
+      }
     }
   }
 
-  is_mud = sum.red > 0.0 and sum.yellow > 0.0 and sum.blue > 0.0
-  if is_mud { picture[middle_spot(radius, columns, rows)] } else { sum.times(1.0 / count) }
+  links
 }
 
 // Some neighboring rows of a finger, or some columns, counted from its center.
@@ -113,6 +122,13 @@ fn middle_spot(radius: u8, columns: Band, rows: Band) -> Int {
   claim 0 <= result < span(radius) * span(radius)
 
   nearest_spot(radius, (columns.first + columns.last) / 2, (rows.first + rows.last) / 2)
+}
+
+fn touching_spot(radius: u8, at: Int) -> Int {
+  proved require 0 <= at < span(radius) * span(radius)
+  claim 0 <= result < span(radius) * span(radius)
+
+  nearest_spot(radius, at % span(radius) - radius, at / span(radius) - radius)
 }
 
 // Returns this spot, or if it's in a corner of the square, one near it that touches the canvas.
