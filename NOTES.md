@@ -45,7 +45,7 @@ None.
 - The finger's paint stretches or shrinks with it, and its streaks keep their order. It has as much as before, so it's thinner on a wider finger and thicker on a narrower one. None of it dries, and none goes to the canvas.
 - Each streak keeps its own paint, however narrow it is. A *streak* is a patch of spots in which none has over twice as much of a primary as the one beside it. It can come out thicker or thinner than the rest, and so can one part of it, but an even coat stays even.
 - The two spots that a color can move by are the narrower finger's. They're counted across and down, between the spot that it's on and its exact place.
-- Streaks that shrink into one spot mix. If that would make mud, the spot takes the color at its middle, and the rest waits under it as spare paint.
+- Streaks that shrink into one spot mix, starting with the one at its middle. A color that would make mud there waits under that spot as spare paint, whole.
 - Streaks blur no further than they would at the smallest size that the finger has had, however often its size changes.
 - A change of size fills a spot no further than 57,000 of a primary. The rest stays on the finger as *spare paint*, under that spot. It tops the spot up to that line after each press, unless that would make mud, and it stretches with the rest. A dip wipes it off.
 

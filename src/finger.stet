@@ -6,7 +6,7 @@ import ./grid { Grid, Heading, Line, Point, Region, comes_before, passes_near_po
 import ./paint {
   Amounts, Dry, Primary, Share, Wet, dries_as_needed, dry_total, lacks, stays_put, wet_total, whole,
 }
-import ./spare { Dab, is_stowable, spare_total, stow, stow_apart }
+import ./spare { Dab, is_stowable, spare_total, stow }
 
 // A finger's load is a square of spots, 2 * radius + 1 on a side, stored row by row. Each spot
 // has paint of its own, which is why a smear has streaks. Only the circle inside the square touches
@@ -143,16 +143,13 @@ pub fn Finger.resized(self, radius: u8) -> Finger {
   held = @held()
   var red = Ration { left: held.red }, yellow = Ration { left: held.yellow }
   var blue = Ration { left: held.blue }
-  var load = List.filled(picture.size, Wet {}), spare = List<Dab>()
-  sources = overlaps(radius, @radius)
-  for y, rows in sources {
+  var load = List.filled(picture.spots, Wet {}), spare = List<Dab>()
+  for layer in picture.layers {
     invariant is_shared_out(held, red, yellow, blue, load, spare)
 
-    for x, columns in sources {
+    for at, weights in layer {
       invariant is_shared_out(held, red, yellow, blue, load, spare)
 
-      at = spot_at(radius, x - radius, y - radius)
-      weights = picture[at]
       if weights == Weights {} { continue }
 
       share = Amounts {
@@ -161,19 +158,14 @@ pub fn Finger.resized(self, radius: u8) -> Finger {
         blue: blue.draw(weights.blue),
       }
 
-      if share.is_mud() {
-        top = @load[middle_spot(@radius, columns, rows)]
-        stow_apart(share, top, u32(at), edit load[at], edit spare)
-      } else {
-        stow(share, u32(at), edit load[at], edit spare)
-      }
+      stow(share, u32(at), edit load[at], edit spare)
     }
   }
 
   // The weights are floats, so nothing is left to their rounding: the center takes what remains.
   rest = Amounts { red: red.left, yellow: yellow.left, blue: blue.left }
   center = spot_at(radius, 0, 0)
-  stow_apart(rest, Wet {}, u32(center), edit load[center], edit spare)
+  stow(rest, u32(center), edit load[center], edit spare)
 
   // allow(slow-guard): One more pass over the spare paint is little beside making it.
   tip = Finger { radius, load, spare }

@@ -69,7 +69,7 @@ fn streaked(radius: u8, streaks: [Wet], is_upright: Bool = false) -> Finger {
 test "an even coat's picture is even at any size, and leaves the corners blank" {
   (from, to) = (each(u8(0), 1, 2, 7, 20, 90), each(u8(0), 1, 3, 19, 21, 100))
   red = 600.0 * F64(touching_count(from)) / F64(touching_count(to))
-  for at, weights in streaked(from, [Wet { red: 600 }]).stretched_picture(to) {
+  for at, weights in streaked(from, [Wet { red: 600 }]).stretched_picture(to).layers[0] {
     expect if is_touching(to, at) {
       (weights.red / red - 1.0).abs() < 1e-9
     } else {
@@ -81,7 +81,10 @@ test "an even coat's picture is even at any size, and leaves the corners blank" 
 test "streaks that shrink into one spot mix, unless that would make mud" {
   (red, yellow, blue) = (Wet { red: 900 }, Wet { yellow: 900 }, Wet { blue: 900 })
   expect streaked(1, [red, yellow, red]).resized(0).load == [Wet { red: 5400, yellow: 2700 }]
-  expect streaked(1, [red, yellow, blue]).resized(0).load == [Wet { yellow: 2700 }]
+
+  tip = streaked(1, [red, yellow, blue]).resized(0)
+  expect tip.load == [Wet { red: 2700, yellow: 2700 }]
+    and tip.spare == [Dab { spot: 0, blue: 2700 }]
 }
 
 // Counts the red, yellow and blue, without the library's help.

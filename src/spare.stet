@@ -59,8 +59,26 @@ fn part(amount: u32, most: u32, room: u16) -> u16 {
   if most <= room { u16(amount) } else { u16(u64(amount) * room / most) }
 }
 
-// Puts one color on a spot, and keeps what doesn't fit as spare.
-pub inline fn stow(color: Amounts, at: u32, edit spot: Wet, edit dabs: List<Dab>) {
+// Puts paint on a spot, and keeps what doesn't fit as spare. If it's mud, the blue goes separately.
+pub inline fn stow(amounts: Amounts, at: u32, edit spot: Wet, edit dabs: List<Dab>) {
+  proved require is_stowable(amounts)
+  claim every primary: Primary {
+    spot.amount(primary) + spare_total(dabs, primary)
+      == old (spot.amount(primary) + spare_total(dabs, primary)) + amounts.amount(primary)
+  }
+
+  claim every dab in dabs { dab.spot == at or (old dabs).has(dab) }
+  claim amounts != Amounts {} or dabs == old dabs
+
+  if amounts.is_mud() {
+    stow_color(Amounts { ..amounts, blue: 0 }, at, edit spot, edit dabs)
+    stow_color(Amounts { blue: amounts.blue }, at, edit spot, edit dabs)
+  } else {
+    stow_color(amounts, at, edit spot, edit dabs)
+  }
+}
+
+inline fn stow_color(color: Amounts, at: u32, edit spot: Wet, edit dabs: List<Dab>) {
   proved require is_stowable(color), not color.is_mud()
   claim every primary: Primary {
     spot.amount(primary) + spare_total(dabs, primary)
@@ -90,34 +108,6 @@ pub inline fn stow(color: Amounts, at: u32, edit spot: Wet, edit dabs: List<Dab>
 
     left = Amounts { red: left.red - red, yellow: left.yellow - yellow, blue: left.blue - blue }
   }
-}
-
-// Stows paint that may have all three primaries as two colors. The one that's like `top` goes
-// first.
-pub fn stow_apart(amounts: Amounts, top: Wet, at: u32, edit spot: Wet, edit dabs: List<Dab>) {
-  proved require is_stowable(amounts)
-  claim every primary: Primary {
-    spot.amount(primary) + spare_total(dabs, primary)
-      == old (spot.amount(primary) + spare_total(dabs, primary)) + amounts.amount(primary)
-  }
-
-  claim every dab in dabs { dab.spot == at or (old dabs).has(dab) }
-  claim amounts != Amounts {} or dabs == old dabs
-
-  // One primary goes by itself: the only one that `top` has, or the only one that it lacks.
-  Amounts { red, yellow, blue } = amounts
-  (has_red, has_yellow, has_blue) = (top.red > 0, top.yellow > 0, top.blue > 0)
-  (lone, pair, is_on_top) = if has_red == has_yellow {
-    (Amounts { blue }, Amounts { red, yellow }, has_blue)
-  } else if has_red == has_blue {
-    (Amounts { yellow }, Amounts { red, blue }, has_yellow)
-  } else {
-    (Amounts { red }, Amounts { yellow, blue }, has_red)
-  }
-
-  (first, second) = if is_on_top { (lone, pair) } else { (pair, lone) }
-  stow(first, at, edit spot, edit dabs)
-  stow(second, at, edit spot, edit dabs)
 }
 
 // Scales an amount down, if that's needed for `most` to fit in a dab.

@@ -6,29 +6,32 @@
 
 part of finger
 
-// Turns each spot's amount of paint into the thickness that it will have over its new area.
-fn spread_streaks(edit picture: [Weights], areas: [F64], radius: u8) {
-  proved require picture.size == span(radius) * span(radius), areas.size == picture.size
+// Returns how thick each spot's paint will be over its new area.
+fn spread_streaks(take layer: List<Weights>, areas: [F64], radius: u8) -> List<Weights> {
+  proved require layer.size == span(radius) * span(radius), areas.size == layer.size
+  claim result.size == areas.size
 
-  var is_found = List.filled(picture.size, false), streak = List<Int>()
-  for start in 0..picture.size {
-    if is_found[start] or picture[start] == Weights {} { continue }
+  var is_found = List.filled(layer.size, false), streak = List<Int>()
+  for start in 0..areas.size {
+    if is_found[start] or layer[start] == Weights {} { continue }
 
-    find_streak(start, picture, span(radius), edit is_found, edit streak)
-    spread(streak, edit picture, areas)
+    find_streak(start, layer, span(radius), edit is_found, edit streak)
+    spread(streak, edit layer, areas)
   }
+
+  layer
 }
 
 // Sets `streak` to the spots that can be reached from `start` with no sudden change of paint.
 fn find_streak(
   start: Int,
-  picture: [Weights],
+  layer: [Weights],
   side: Int,
   edit is_found: [Bool],
   edit streak: List<Int>,
 ) {
-  proved require 0 <= start < picture.size, is_found.size == picture.size, 1 <= side <= 511
-  claim every at in streak { 0 <= at < picture.size }
+  proved require 0 <= start < layer.size, is_found.size == layer.size, 1 <= side <= 511
+  claim every at in streak { 0 <= at < layer.size }
 
   streak.clear()
   streak.push(start)
@@ -43,7 +46,7 @@ fn find_streak(
     (left, right) =
       (if column > 0 { at - 1 } else { at }, if column < side - 1 { at + 1 } else { at })
     for next in [left, right, at - side, at + side] {
-      if 0 <= next < picture.size and not is_found[next] and picture[next].is_like(picture[at]) {
+      if 0 <= next < layer.size and not is_found[next] and layer[next].is_like(layer[at]) {
         is_found[next] = true
         streak.push(next)
       }
@@ -58,21 +61,21 @@ fn Weights.is_like(self, other: Weights) -> Bool {
 
 fn is_close(a: F64, b: F64) -> Bool { a <= 2.0 * b and b <= 2.0 * a }
 
-fn spread(streak: [Int], edit picture: [Weights], areas: [F64]) {
-  proved require areas.size == picture.size, every at in streak { 0 <= at < picture.size }
+fn spread(streak: [Int], edit layer: [Weights], areas: [F64]) {
+  proved require areas.size == layer.size, every at in streak { 0 <= at < layer.size }
 
   // At its old thickness, the streak would need this much paint.
   var held = Weights {}, needed = Weights {}
   for at in streak {
-    held = held.plus(picture[at])
-    needed = needed.plus(picture[at].times(areas[at]))
+    held = held.plus(layer[at])
+    needed = needed.plus(layer[at].times(areas[at]))
   }
 
   red = ratio(held.red, needed.red)
   yellow = ratio(held.yellow, needed.yellow)
   blue = ratio(held.blue, needed.blue)
   for at in streak {
-    edit paint = picture[at]
+    edit paint = layer[at]
     paint = Weights { red: paint.red * red, yellow: paint.yellow * yellow, blue: paint.blue * blue }
   }
 }

@@ -14,48 +14,72 @@ fn Weights.times(self, factor: F64) -> Weights {
   Weights { red: @red * factor, yellow: @yellow * factor, blue: @blue * factor }
 }
 
+fn Weights.is_mud(self) -> Bool { @red > 0.0 and @yellow > 0.0 and @blue > 0.0 }
+
+// A color for each of a finger's spots. Colors that would make mud are in different layers, and the
+// top one comes first.
+type Picture { spots: Size, layers: List<List<Weights>> = [] }
+  where every layer in layers { layer.size == spots }
+
+// Mixes a color into the highest layer where it doesn't make mud.
+inline fn Picture.add(edit self, at: Int, color: Weights) {
+  proved require 0 <= at < @spots
+
+  for edit layer in @layers {
+    mixture = layer[at].plus(color)
+    if not mixture.is_mud() {
+      layer[at] = mixture
+      return
+    }
+  }
+
+  var layer = List.filled(@spots, Weights {})
+  layer[at] = color
+  @layers.push(layer)
+}
+
 // Returns the paint on each spot, with the spare paint that's under it. Any that the game has put
 // in a corner of the square counts as being on the rim.
-fn Finger.picture(self) -> List<Weights> {
-  claim result.size == @load.size
+fn Finger.picture(self) -> Picture {
+  claim result.spots == @load.size
 
-  var picture = List.filled(@load.size, Weights {})
+  var picture = Picture { spots: @load.size }
   for at, spot in @load {
     if spot == Wet {} { continue }
 
-    edit weights = picture[touching_spot(@radius, at)]
-    weights =
-      weights.plus(Weights { red: F64(spot.red), yellow: F64(spot.yellow), blue: F64(spot.blue) })
+    color = Weights { red: F64(spot.red), yellow: F64(spot.yellow), blue: F64(spot.blue) }
+    picture.add(touching_spot(@radius, at), color)
   }
 
   for dab in @spare {
-    edit weights = picture[touching_spot(@radius, Int(dab.spot))]
-    weights =
-      weights.plus(Weights { red: F64(dab.red), yellow: F64(dab.yellow), blue: F64(dab.blue) })
+    color = Weights { red: F64(dab.red), yellow: F64(dab.yellow), blue: F64(dab.blue) }
+    picture.add(touching_spot(@radius, Int(dab.spot)), color)
   }
 
   picture
 }
 
 // Returns the finger's picture, as it would be at this radius. It has just as much of each primary.
-fn Finger.stretched_picture(self, radius: u8) -> List<Weights> {
-  claim result.size == span(radius) * span(radius)
+fn Finger.stretched_picture(self, radius: u8) -> Picture {
+  claim result.spots == span(radius) * span(radius)
 
+  var picture = Picture { spots: span(radius) * span(radius) }
   links = links_between(@radius, radius)
 
   // A new spot has the mean of the old ones that are linked to it. So each old one covers an area,
   // which is measured in new spots.
-  var counts = List.filled(span(radius) * span(radius), 0.0), areas = List.filled(@load.size, 0.0)
+  var counts = List.filled(picture.spots, 0.0), areas = List.filled(@load.size, 0.0)
   for link in links { counts[link.to] += 1.0 }
   for link in links { areas[link.from] += 1.0 / counts[link.to] }
 
-  var before = @picture(), after = List.filled(counts.size, Weights {})
-  spread_streaks(edit before, areas, @radius)
-  for link in links {
-    after[link.to] = after[link.to].plus(before[link.from].times(1.0 / counts[link.to]))
+  for layer in @picture().layers {
+    thickness = spread_streaks(layer, areas, @radius)
+    for link in links {
+      picture.add(link.to, thickness[link.from].times(1.0 / counts[link.to]))
+    }
   }
 
-  after
+  picture
 }
 
 // An old spot, and a new one that's in the same place.
@@ -67,9 +91,14 @@ fn links_between(from: u8, to: u8) -> List<Link> {
     link.from < span(from) * span(from) and link.to < span(to) * span(to)
   }
 
+  // The middle of each band comes first, so that its color ends up on top.
   var rows = List<(Offset, Offset)>()
   for row, band in overlaps(to, from) {
-    for source in band.first..=band.last { rows.push((source, row - to)) }
+    middle = (band.first + band.last) / 2
+    rows.push((middle, row - to))
+    for source in band.first..=band.last {
+      if source != middle { rows.push((source, row - to)) }
+    }
   }
 
   var links = List<Link>()
@@ -116,12 +145,6 @@ fn seams(radius: u8) -> List<Int> {
       if i % 2 == 0 { distance } else { -distance }
     })
     .sorted()
-}
-
-fn middle_spot(radius: u8, columns: Band, rows: Band) -> Int {
-  claim 0 <= result < span(radius) * span(radius)
-
-  nearest_spot(radius, (columns.first + columns.last) / 2, (rows.first + rows.last) / 2)
 }
 
 fn touching_spot(radius: u8, at: Int) -> Int {
