@@ -43,10 +43,11 @@ None.
 - A stroke that gives a radius changes its finger's size as it starts, with no tapering, even if it's off the canvas. The finger keeps that size until another stroke changes it.
 - The stroke goes by the new size in everything. A clean finger paints exactly as one that was made at that size would.
 - The finger's paint stretches or shrinks with it, and its streaks keep their order. It has as much as before, so it's thinner on a wider finger and thicker on a narrower one. None of it dries, and none goes to the canvas.
-- Each streak keeps its own paint, however narrow it is. A *streak* is a patch of spots in which none has over twice as much of a primary as the one beside it. It can come out thicker or thinner than the rest, and so can one part of it, but an even coat stays even.
+- Each streak keeps its own paint, however narrow it is. A *streak* is a patch of spots in which none has over 2½ times as much of a primary as the one beside it. It can come out thicker or thinner than the rest, and so can one part of it, but an even coat stays even.
+- A streak keeps its color, apart from rounding, and from blending with the paint right beside it. Differences of under 1% in a streak's mixture count as rounding, and can shift it by a small part of that.
 - The two spots that a color can move by are the narrower finger's. They're counted across and down, between the spot that it's on and its exact place.
 - Streaks that shrink into one spot mix, starting with the one at its middle. A color that would make mud there waits under that spot as spare paint, whole.
-- Streaks blur no further than they would at the smallest size that the finger has had, however often its size changes.
+- Streaks blur no further than they would at the smallest size that the finger has had, however often its size changes. But thousands of changes with no painting in between can make a streak's thickness uneven.
 - A change of size fills a spot no further than 57,000 of a primary. The rest stays on the finger as *spare paint*, under that spot. It tops the spot up to that line after each press, unless that would make mud, and it stretches with the rest. A dip wipes it off.
 
 ### Squirting and wiping

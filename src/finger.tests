@@ -159,6 +159,20 @@ test "streaks don't blur or drift, however often the size changes" {
   expect_streaks(tip, streaks, is_upright, blur: 3)
 }
 
+test "paint doesn't gather in lumps, however often the size changes" {
+  // One finger has a single mixture, and the other shades from red-orange to yellow-orange.
+  step = each(u16(0), 200)
+  streaks =
+    List.filled_by(51, row => Wet { red: 14_000 - step * u16(row), yellow: 2000 + step * u16(row) })
+  start = streaked(25, streaks).resized(15)
+  var tip = copy start, rng = random.new(1)
+  for _ in 0..2000 { tip = tip.resized(u8(15 + rng.below(11))) }
+  for at, spot in tip.resized(15).load {
+    was = start.load[at].thickness()
+    expect (spot.thickness() - was).abs() <= was / 10
+  }
+}
+
 test "a streak that has no spot of its own waits under the one where it was" {
   orange = Wet { red: 300, yellow: 300 }
   var start = streaked(20, [orange])

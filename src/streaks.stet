@@ -54,30 +54,85 @@ fn find_streak(
   }
 }
 
-// Neither has over twice as much of any primary as the other, as in a fingerprint's grooves.
 fn Weights.is_like(self, other: Weights) -> Bool {
   is_close(@red, other.red) and is_close(@yellow, other.yellow) and is_close(@blue, other.blue)
 }
 
-fn is_close(a: F64, b: F64) -> Bool { a <= 2.0 * b and b <= 2.0 * a }
+// A fingerprint's grooves have half of its paint, and they're well within this.
+fn is_close(a: F64, b: F64) -> Bool { a <= 2.5 * b and b <= 2.5 * a }
 
+// Makes a streak thicker or thinner, so that it has just as much of each primary over its new area.
 fn spread(streak: [Int], edit layer: [Weights], areas: [F64]) {
   proved require areas.size == layer.size, every at in streak { 0 <= at < layer.size }
 
-  // At its old thickness, the streak would need this much paint.
-  var held = Weights {}, needed = Weights {}
-  for at in streak {
-    held = held.plus(layer[at])
-    needed = needed.plus(layer[at].times(areas[at]))
+  var held = Weights {}
+  for at in streak { held = held.plus(layer[at]) }
+
+  // If the streak's hue varies, and one hue gains more area than another, no one scale suits both
+  // primaries. Newton's method takes a round or two to put that right.
+  var needed = paint_needed(streak, layer, areas)
+  (hue, drop) = (held.hue(), ratio(F64(streak.size), held.thickness()))
+  for round in 0..20 {
+    (mean, is_first) = (needed.hue(), round == 0)
+    if (hue - mean).abs() <= if is_first { drop } else { drop / 100.0 } { break }
+
+    // Rounding makes a single mixture vary a little, and chasing that would make it lumpy.
+    variance = hue_variance(streak, layer, areas, needed)
+    if is_first and variance.sqrt() <= hue * (1.0 - hue) / 100.0 { break }
+
+    tilt(streak, edit layer, mean, slope: ratio(hue - mean, variance))
+    needed = paint_needed(streak, layer, areas)
   }
 
   red = ratio(held.red, needed.red)
   yellow = ratio(held.yellow, needed.yellow)
   blue = ratio(held.blue, needed.blue)
   for at in streak {
-    edit paint = layer[at]
-    paint = Weights { red: paint.red * red, yellow: paint.yellow * yellow, blue: paint.blue * blue }
+    edit color = layer[at]
+    color = Weights { red: color.red * red, yellow: color.yellow * yellow, blue: color.blue * blue }
   }
+}
+
+// Returns the paint that it would take to cover a streak's new area at its present thickness.
+fn paint_needed(streak: [Int], layer: [Weights], areas: [F64]) -> Weights {
+  proved require areas.size == layer.size, every at in streak { 0 <= at < layer.size }
+
+  var needed = Weights {}
+  for at in streak { needed = needed.plus(layer[at].times(areas[at])) }
+  needed
+}
+
+fn hue_variance(streak: [Int], layer: [Weights], areas: [F64], needed: Weights) -> F64 {
+  proved require areas.size == layer.size, every at in streak { 0 <= at < layer.size }
+
+  mean = needed.hue()
+  var squares = 0.0
+  for at in streak {
+    distance = layer[at].hue() - mean
+    squares += layer[at].thickness() * areas[at] * distance * distance
+  }
+
+  ratio(squares, needed.thickness())
+}
+
+// Moves a streak's mean hue without changing any spot's. The spots on one side of the mean get
+// thicker, and the others thinner.
+fn tilt(streak: [Int], edit layer: [Weights], mean: F64, slope: F64) {
+  proved require every at in streak { 0 <= at < layer.size }
+
+  for at in streak {
+    // Unlike 1 + x, this is undone by an opposite tilt, so paint doesn't gather in one hue as the
+    // size keeps changing.
+    x = slope * (layer[at].hue() - mean)
+    layer[at] = layer[at].times(x + (1.0 + x * x).sqrt())
+  }
+}
+
+fn Weights.thickness(self) -> F64 { @red + @yellow + @blue }
+
+// The share of a mixture that's its first primary. All of a streak's spots have the same primaries.
+fn Weights.hue(self) -> F64 {
+  ratio(if @red > 0.0 { @red } else { @yellow }, @thickness())
 }
 
 fn ratio(amount: F64, total: F64) -> F64 {
