@@ -222,6 +222,8 @@ fn Finger.held(self) -> Amounts {
 data Ration { left: i128, owed: F64 = 0.5 } where left >= 0
 
 inline fn Ration.draw(edit self, amount: F64) -> i128 {
+  if amount == 0.0 { return 0 }
+
   @owed += amount
   due = @owed.to_int_clamped(low: 0)
   @owed -= F64(due)

@@ -88,6 +88,12 @@ inline fn stow_color(color: Amounts, at: u32, edit spot: Wet, edit dabs: List<Da
   claim every dab in dabs { dab.spot == at or (old dabs).has(dab) }
   claim color != Amounts {} or dabs == old dabs
 
+  // Most colors go whole onto a blank spot.
+  if spot == Wet {} and max(color.red, max(color.yellow, color.blue)) <= fill_line {
+    spot = Wet { red: u16(color.red), yellow: u16(color.yellow), blue: u16(color.blue) }
+    return
+  }
+
   // It takes several dabs if a very wide finger has shrunk to a very narrow one.
   var left = copy color
   loop {

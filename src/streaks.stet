@@ -12,8 +12,9 @@ fn spread_streaks(take layer: List<Weights>, areas: [F64], radius: u8) -> List<W
   claim result.size == areas.size
 
   var is_found = List.filled(layer.size, false), streak = List<Int>()
+  streak.reserve(layer.size)
   for start in 0..areas.size {
-    if is_found[start] or layer[start] == Weights {} { continue }
+    if is_found[start] or layer[start].thickness() == 0.0 { continue }
 
     find_streak(start, layer, span(radius), edit is_found, edit streak)
     spread(streak, edit layer, areas)
@@ -42,15 +43,25 @@ fn find_streak(
 
     at = streak[done]
     done += 1
-    column = at % side
-    (left, right) =
-      (if column > 0 { at - 1 } else { at }, if column < side - 1 { at + 1 } else { at })
-    for next in [left, right, at - side, at + side] {
-      if 0 <= next < layer.size and not is_found[next] and layer[next].is_like(layer[at]) {
-        is_found[next] = true
-        streak.push(next)
-      }
-    }
+    (color, column) = (layer[at], u32(at) % u32(side))
+    if column > 0 { visit(at - 1, color, layer, edit is_found, edit streak) }
+    if column < side - 1 { visit(at + 1, color, layer, edit is_found, edit streak) }
+    if at >= side { visit(at - side, color, layer, edit is_found, edit streak) }
+    if at + side < layer.size { visit(at + side, color, layer, edit is_found, edit streak) }
+  }
+}
+
+// Adds a spot to the streak, if it's like the color beside it.
+inline fn visit(
+  at: Int,
+  beside: Weights,
+  layer: [Weights],
+  edit is_found: [Bool],
+  edit streak: List<Int>,
+) {
+  if not is_found[at] and layer[at].is_like(beside) {
+    is_found[at] = true
+    streak.push(at)
   }
 }
 
@@ -74,7 +85,7 @@ fn spread(streak: [Int], edit layer: [Weights], areas: [F64]) {
   (hue, drop) = (held.hue(), ratio(F64(streak.size), held.thickness()))
   for round in 0..20 {
     (mean, is_first) = (needed.hue(), round == 0)
-    if (hue - mean).abs() <= if is_first { drop } else { drop / 100.0 } { break }
+    if (hue - mean).abs() <= if is_first { drop } else { drop / 20.0 } { break }
 
     // Rounding makes a single mixture vary a little, and chasing that would make it lumpy.
     variance = hue_variance(streak, layer, areas, needed)

@@ -44,16 +44,20 @@ fn Finger.picture(self) -> Picture {
   claim result.spots == @load.size
 
   var picture = Picture { spots: @load.size }
-  for at, spot in @load {
-    if spot == Wet {} { continue }
+  (radius, side) = (Int(@radius), span(@radius))
+  for down in -radius..=radius {
+    for across in -radius..=radius {
+      spot = @load[spot_at(@radius, across, down)]
+      if spot == Wet {} { continue }
 
-    color = Weights { red: F64(spot.red), yellow: F64(spot.yellow), blue: F64(spot.blue) }
-    picture.add(touching_spot(@radius, at), color)
+      color = Weights { red: F64(spot.red), yellow: F64(spot.yellow), blue: F64(spot.blue) }
+      picture.add(nearest_spot(@radius, across, down), color)
+    }
   }
 
   for dab in @spare {
     color = Weights { red: F64(dab.red), yellow: F64(dab.yellow), blue: F64(dab.blue) }
-    picture.add(touching_spot(@radius, Int(dab.spot)), color)
+    picture.add(nearest_spot(@radius, dab.spot % side - radius, dab.spot / side - radius), color)
   }
 
   picture
@@ -66,16 +70,19 @@ fn Finger.stretched_picture(self, radius: u8) -> Picture {
   var picture = Picture { spots: span(radius) * span(radius) }
   links = links_between(@radius, radius)
 
-  // A new spot has the mean of the old ones that are linked to it. So each old one covers an area,
-  // which is measured in new spots.
-  var counts = List.filled(picture.spots, 0.0), areas = List.filled(@load.size, 0.0)
-  for link in links { counts[link.to] += 1.0 }
-  for link in links { areas[link.from] += 1.0 / counts[link.to] }
+  // Each link to a new spot makes up an equal part of it. So each old spot covers an area, which is
+  // measured in new spots.
+  var parts = List.filled(picture.spots, 0.0), areas = List.filled(@load.size, 0.0)
+  for link in links { parts[Int(link.to)] += 1.0 }
+  for edit part in parts { part = 1.0 / part }
+  for link in links { areas[Int(link.from)] += parts[Int(link.to)] }
 
-  for layer in @picture().layers {
+  before = @picture()
+  for layer in take before.layers {
     thickness = spread_streaks(layer, areas, @radius)
     for link in links {
-      picture.add(link.to, thickness[link.from].times(1.0 / counts[link.to]))
+      color = thickness[Int(link.from)]
+      if color.thickness() > 0.0 { picture.add(link.to, color.times(parts[Int(link.to)])) }
     }
   }
 
@@ -83,7 +90,7 @@ fn Finger.stretched_picture(self, radius: u8) -> Picture {
 }
 
 // An old spot, and a new one that's in the same place.
-data Link { from: Size, to: Size }
+data Link { from: u32, to: u32 }
 
 // Returns at least one link for each spot that touches the canvas, at either size.
 fn links_between(from: u8, to: u8) -> List<Link> {
@@ -106,7 +113,10 @@ fn links_between(from: u8, to: u8) -> List<Link> {
   for (old_y, y) in rows {
     for (old_x, x) in rows {
       if old_x * old_x + old_y * old_y < rim(from) or x * x + y * y < rim(to) {
-        links.push(Link { from: nearest_spot(from, old_x, old_y), to: nearest_spot(to, x, y) })
+        links.push(Link {
+          from: u32(nearest_spot(from, old_x, old_y)),
+          to: u32(nearest_spot(to, x, y)),
+        })
       }
     }
   }
@@ -147,15 +157,8 @@ fn seams(radius: u8) -> List<Int> {
     .sorted()
 }
 
-fn touching_spot(radius: u8, at: Int) -> Int {
-  proved require 0 <= at < span(radius) * span(radius)
-  claim 0 <= result < span(radius) * span(radius)
-
-  nearest_spot(radius, at % span(radius) - radius, at / span(radius) - radius)
-}
-
 // Returns this spot, or if it's in a corner of the square, one near it that touches the canvas.
-fn nearest_spot(radius: u8, across: Offset, down: Offset) -> Int {
+inline fn nearest_spot(radius: u8, across: Offset, down: Offset) -> Int {
   claim 0 <= result < span(radius) * span(radius)
 
   var x: Offset = across, y: Offset = down

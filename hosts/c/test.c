@@ -157,7 +157,7 @@ static void resize(int finger, int radius) {
 
 // Half of the fingers stay at 25, and the others take a size from 15 to 25 in every frame. They take turns on
 // the same strokes, so a busy machine slows both alike.
-static void test_changing_sizes_keep_up_with_steady_ones(int pace) {
+static void test_changing_sizes_keep_up_with_steady_ones(int pace, double most_times_as_long) {
   enum { ROUNDS = 6, FRAMES = 30, HAND = FINGERS / 2 };
   double steady = 0, changing = 0;
   for (int round = 0; round < ROUNDS; round++) {
@@ -190,7 +190,7 @@ static void test_changing_sizes_keep_up_with_steady_ones(int pace) {
 
   printf("five fingers that move up to %d cells: %.2f ms a frame at 25, and %.2f from 15 to 25\n",
     pace, steady / (ROUNDS * FRAMES), changing / (ROUNDS * FRAMES));
-  EXPECT(changing <= 1.5 * steady);
+  EXPECT(changing <= most_times_as_long * steady);
   for (int i = 0; i < FINGERS; i++) resize(i, 20);
 }
 
@@ -341,8 +341,9 @@ int main(void) {
   test_scribbling(1);
   test_scribbling(FINGERS);
   test_tubes_and_sponges_keep_up_with_fingers();
-  test_changing_sizes_keep_up_with_steady_ones(30);
-  test_changing_sizes_keep_up_with_steady_ones(5);
+  test_changing_sizes_keep_up_with_steady_ones(30, 1.5);
+  test_changing_sizes_keep_up_with_steady_ones(5, 1.5);
+  test_changing_sizes_keep_up_with_steady_ones(1, 2);
   test_largest_changes_of_size();
   test_widest_finger_on_longest_stroke();
   test_widest_tube_and_sponge_on_longest_stroke();
