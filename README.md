@@ -75,6 +75,7 @@ int main(void) {
 - **Strokes** are made in order. Send a tap, whose `from` and `to` are the same, when a finger touches down, and then start each stroke where the last one ended. Send another tap as the finger lifts, or its trail ends in a pale, square fade.
 - **For a trail that swells and thins,** give each stroke the touch's `radius`, with `is_some` set. The finger takes that size as the stroke starts, and keeps it until another stroke changes it. A stroke doesn't taper, so short ones make a smoother edge. An initializer that leaves `radius` out gives none, but if you fill a stroke in field by field, zero it first.
 - **A finger's paint** stretches or shrinks with it, so a wider trail is thinner. What a smaller finger has no room for waits in its `spare`, and feeds the trail, so count that too if you add up its paint. A change of size moves the `load`, so don't keep a pointer into it. To dip at a new size, first send a tap that gives the radius, off the canvas.
+- **Streaks** keep their colors through a change of size, and their places to within two spots of the narrower finger. A streak can be hidden only where it would make mud with the paint beside it, as a blue line in orange would, and only if it's under two of those spots wide, or within two of the rim. It waits as spare paint in the same place, and comes out when the color on top runs out, and not just because the finger grows again. A broader streak can lose its edges that way, but not its middle.
 - **A tube or a sponge** needs no state and no taps. Each stroke has its own radius, from 0 to 255, and acts at both of its ends and all the way between. A tube's `paint` is the depth of one or two primaries at its center. It tops cells up to that, so a tube that's held still adds no more. A sponge leaves dry paint.
 - **A `Report`** from `squirt` or `wipe` has the `region` to redraw, and the `paint` that the call added or took. Each amount has 128 bits, and its `low` half is all of it unless the canvas has over four billion cells.
 - **You can write to the grids yourself,** to load a picture or clear the page. Then `shade` that region, with a margin of one cell, which can hang over the edge. Dry paint is drawn from its `surface`, and not from its amounts.

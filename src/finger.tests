@@ -182,6 +182,28 @@ test "a streak that has no spot of its own waits under the one where it was" {
   expect tip.load.all(spot => spot.blue == 0)
 }
 
+test "a streak that's two spots wide on the narrower finger is never hidden" {
+  (from, to) = (each(u8(4), 5, 8, 15, 19, 20, 25, 30), each(u8(3), 5, 10, 15, 19, 20, 25))
+  (orange, blue) = (Wet { red: 9000, yellow: 9000 }, Wet { blue: 9000 })
+  width = (2 * span(from)).ceil_div(min(span(from), span(to)))
+  for top in 0..=span(from) - width {
+    rows = List.filled_by(span(from), row => if top <= row < top + width { blue } else { orange })
+    tip = streaked(from, rows).resized(to)
+    expect List.filled_by(span(to), row => tip.load[row * span(to) + to]).any(spot => spot.blue > 0)
+  }
+}
+
+test "no spot is linked to one that's over two spots from its place, even on the widest fingers" {
+  (from, to) = each((248, 208), (208, 248), (156, 128), (128, 156), (255, 254), (255, 3), (3, 255))
+  (own, other) = (span(u8(from)), span(u8(to)))
+  for link in links_between(u8(from), u8(to)) {
+    for (a, b) in [(link.from % own, link.to % other), (link.from / own, link.to / other)] {
+      gap = max(a * other - (b + 1) * own, b * own - (a + 1) * other)
+      expect gap <= 2 * max(own, other)
+    }
+  }
+}
+
 test "three primaries on a finger of one spot stay apart, with the middle color on top" {
   (side, middle) = each(
     (Wet { red: 90, yellow: 30 }, Wet { blue: 60 }),
