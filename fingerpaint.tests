@@ -469,6 +469,32 @@ test "a wide finger keeps its pace, even if it moves one cell in each frame" {
   expect slow.wet == whole.wet and slow.fingers == whole.fingers
 }
 
+// Returns the canvas after a finger that's dipped in red has gone through these points, with no
+// taps.
+fn dragged_through(points: [(Int, Int)], radius: u8, side: u16) -> Easel {
+  var easel = Easel.shaded(side, side)
+  easel.fingers = [Finger.new(radius)]
+  easel.fingers[0].dip(Wet { red: 50_000 })
+  _ = easel.play(List.filled_by(points.size - 1, i => {
+    move(i32(points[i].0), i32(points[i].1), i32(points[i + 1].0), i32(points[i + 1].1))
+  }))
+
+  easel
+}
+
+fn Easel.wet_red(self) -> Int { @wet.sum(cell => Int(cell.red)) }
+
+test "a wide finger that goes slowly along a diagonal leaves its trail" {
+  (radius, least_cells) = each((u8(50), 52_000), (u8(41), 42_000))
+  points = List.filled_by(201, i => (102 + (3 * i + 1) / 2, 101 + 3 * i / 2))
+  slow = dragged_through(points, radius, side: 600)
+  for i in 0..=300 { expect slow.wet_at(102 + i, 101 + i).red > 0 }
+  expect slow.wet.count(cell => cell.red > 0) >= least_cells
+
+  at_once = dragged_through([(102, 101), (402, 401)], radius, side: 600).wet_red()
+  expect (slow.wet_red() - at_once).abs() <= at_once / 4
+}
+
 test "a wide finger leaves a furrow and ridges with no gaps between its presses" {
   (dx, dy) = each((1, 0), (0, -1), (-1, 1), (2, -1))
 
