@@ -495,6 +495,51 @@ test "a wide finger that goes slowly along a diagonal leaves its trail" {
   expect (slow.wet_red() - at_once).abs() <= at_once / 4
 }
 
+// A slow drag makes short moves, which may turn any way.
+type Wide = u8 where it > 20
+type Nudge = Int where -3 <= it <= 3
+
+test "any drag leaves a mark, wherever it starts" (
+  radius: Wide,
+  start: (Small, Small),
+  nudges: List<(Nudge, Nudge)>,
+) {
+  var points: List<(Int, Int)> = [(start.0, start.1)]
+  for (dx, dy) in nudges.first_items(6).filter(nudge => nudge != (0, 0)) {
+    (x, y) = points[points.size - 1]
+    points.push((x + dx, y + dy))
+  }
+
+  expect points.size == 1 or dragged_through(points, radius, side: 7).wet_red() > 0
+}
+
+test "a drag lays about as much paint, however it's cut into strokes" {
+  var rng = random.new(u64(each(0..60)))
+  radius = u8([21, 41, 50, 62, 100, 255][rng.below(6)])
+  (x0, y0) = (rng.below(13), rng.below(13))
+  (across, down) = [(90, 90), (90, 80), (45, 90), (90, 10)][rng.below(4)]
+
+  // The game sees the cell that the touch is in, as often as every third of a cell.
+  var points: List<(Int, Int)> = [(x0, y0)], time = 0
+  (pace, lead) = ([1, 3, 4, 5, 12][rng.below(5)], rng.below(270))
+  while time < 270 {
+    time = min(time + pace, 270)
+    point = (x0 + (across * time + lead) / 270, y0 + down * time / 270)
+    if points.last() != point { points.push(point) }
+  }
+
+  cut = dragged_through(points, radius, side: 100)
+  at_once = dragged_through([(x0, y0), (x0 + across, y0 + down)], radius, side: 100).wet_red()
+  expect (cut.wet_red() - at_once).abs() <= at_once / 4
+}
+
+test "a wide finger that rubs back and forth keeps laying paint, however short its moves" {
+  (radius, start, reach) = (each(u8(21), 50, 255), each(0..13), each(1, 2, 7))
+  points = List.filled_by(41, i => (start + i % 2 * reach, 10))
+  half = dragged_through(points[..21], radius, side: 20).wet_red()
+  expect 0 < half < dragged_through(points, radius, side: 20).wet_red()
+}
+
 test "a wide finger leaves a furrow and ridges with no gaps between its presses" {
   (dx, dy) = each((1, 0), (0, -1), (-1, 1), (2, -1))
 
