@@ -36,7 +36,8 @@ None.
 - The part of a finger that's off the canvas keeps its paint, and lays it when it comes back.
 - A finger that's dragged far enough over blank paper comes completely clean.
 - A stain can be too faint to drag, and how faint depends on the finger. One of radius 5 drags as little as 23 of a primary, and one of radius 20 needs 83. No finger needs more than that.
-- A finger with a radius over 20 presses every few cells as it moves, from every 2nd up to every 13th at radius 255. So a shorter move than that may leave no mark, and a very wide trail has fine ripples.
+- A drag leaves its trail wherever it starts, and however it's cut into strokes.
+- A finger with a radius over 20 presses at the first cell of a drag, and then every few cells that it moves, from every 2nd up to every 13th at radius 255. So a very wide trail has fine ripples, and can stop that far short of the drag's end. A stroke that starts where the finger's last drag ended carries that drag on, even after a tap, a dip or a change of size, unless the finger was clean when its size changed.
 - A tap leaves a fingerprint and no ridges. A finger of radius 0 never leaves ridges.
 
 ### Changing a finger's size

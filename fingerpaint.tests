@@ -540,6 +540,29 @@ test "a wide finger that rubs back and forth keeps laying paint, however short i
   expect 0 < half < dragged_through(points, radius, side: 20).wet_red()
 }
 
+test "a wide finger keeps its pace, even if it's dipped or changes size in every frame" {
+  is_dipped = each(false, true)
+  var steady = Easel(30, 30, 100)
+  steady.fingers[0].dip(Wet { red: 20_000 })
+  var busy = copy steady
+  _ = steady.smear([move(0, 15, 30, 15)])
+  for x in 0..30 {
+    if is_dipped { busy.fingers[0].dip(Wet { red: 20_000 }) }
+    _ = busy.smear([move(i32(x), 15, i32(x + 1), 15).at_radius(u8(100 + x % 2))])
+  }
+
+  expect (busy.wet_red() - steady.wet_red()).abs() <= steady.wet_red() / 10
+}
+
+test "a wide finger's last drag makes no difference to one that starts elsewhere" {
+  var used = Easel(30, 30, 100), fresh = copy used
+  _ = used.smear([move(3, 3, 3 + each(i32(1), 2, 3, 4, 5), 3)])
+  used.fingers[0].dip(Wet { red: 20_000 })
+  fresh.fingers[0].dip(Wet { red: 20_000 })
+  expect used.smear([move(9, 9, 17, 12)]) == fresh.smear([move(9, 9, 17, 12)])
+  expect used.wet == fresh.wet and used.fingers == fresh.fingers
+}
+
 test "a wide finger leaves a furrow and ridges with no gaps between its presses" {
   (dx, dy) = each((1, 0), (0, -1), (-1, 1), (2, -1))
 
@@ -682,7 +705,7 @@ test "the narrowest finger can become the widest, on the longest stroke" {
   stroke = move(i32.min_value(), 50, i32.max_value(), 50)
   expect easel.play([stroke.at_radius(255)]) == made.play([stroke])
   expect easel == made
-  expect easel.wet.all(cell => cell != red_page) and easel.wet_at(50, 50).red == 1592
+  expect easel.wet.all(cell => cell != red_page) and easel.wet_at(50, 50).red == 1598
 }
 
 // Returns a checksum of the canvas and the loads after three fingers have scribbled.

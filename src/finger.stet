@@ -11,8 +11,13 @@ import ./spare { Dab, is_stowable, spare_total, stow }
 // A finger's load is a square of spots, 2 * radius + 1 on a side, stored row by row. Each spot
 // has paint of its own, which is why a smear has streaks. Only the circle inside the square touches
 // the canvas. `spare` has the rest of the finger's paint, and is empty unless its size has changed.
-pub data Finger { radius: u8, load: List<Wet>, spare: List<Dab> = [] }
+pub data Finger { radius: u8, load: List<Wet>, spare: List<Dab> = [], pace: Pace? = none }
   where load.size == span(radius) * span(radius) and every dab in spare { dab.spot < load.size }
+
+// A finger with a radius over 20 doesn't press at every cell. This is where its drag has got to,
+// and how many cells it has moved across and down since it last pressed. The game can leave it
+// alone.
+pub data Pace { at: Point, across: u8 = 0, down: u8 = 0 }
 
 fn span(radius: u8) -> Int { 2 * Int(radius) + 1 }
 
@@ -167,8 +172,10 @@ pub fn Finger.resized(self, radius: u8) -> Finger {
   center = spot_at(radius, 0, 0)
   stow(rest, u32(center), edit load[center], edit spare)
 
+  pace = if held == Amounts {} { none } else { @pace }
+
   // allow(slow-guard): One more pass over the spare paint is little beside making it.
-  tip = Finger { radius, load, spare }
+  tip = Finger { radius, load, spare, pace }
   proof @lacks_if_it_has_none()
   proof tip.lacks_if_it_has_none()
   tip
@@ -265,8 +272,6 @@ pub fn Finger.drag(edit self, line: Line, grid: Grid, edit wet: [Wet], edit dry:
   }
 
   heading = line.heading()
-  stride = stride_for(@radius)
-  grip = grip_for(@radius, heading)
   (first, last) = line.steps_near(grid, @radius)
   var changed = Region {}
 
@@ -278,8 +283,10 @@ pub fn Finger.drag(edit self, line: Line, grid: Grid, edit wet: [Wet], edit dry:
     }
 
     center = line.point(step)
-    if not line.is_on_stride(center, stride) { continue }
     if grid.around(center, @radius).is_empty() { continue }
+
+    move = Line { from: line.point(step - 1), to: center }
+    grip = advance(edit @pace, move, @radius, heading) else continue
 
     prove every at in 0..wet.size {
       if grid.is_near(center, reach(@radius), at) { can_reach(@radius, line, grid, at) }
@@ -308,6 +315,30 @@ fn Finger.refill(edit self) {
 
   for edit dab in @spare { dab.feed(edit @load[Int(dab.spot)]) }
   @spare.retain(dab => not dab.is_empty())
+}
+
+// Moves a finger on by one cell. Returns its grip if it presses there, which it does at the first
+// step of a drag, and then whenever it has moved a stride across or down.
+fn advance(edit pace: Pace?, move: Line, radius: u8, heading: Heading) -> Grip? {
+  stride = stride_for(radius)
+  before = pace.take()
+  if stride == 1 { return grip_for(radius, heading) }
+
+  pace = Pace { at: move.to }
+  if before is some(last) and last.at == move.from {
+    across = Int(last.across) + if move.to.x == move.from.x { 0 } else { 1 }
+    down = Int(last.down) + if move.to.y == move.from.y { 0 } else { 1 }
+    if max(across, down) < stride {
+      pace = Pace { at: move.to, across: u8(across), down: u8(down) }
+      return none
+    }
+
+    // A slow diagonal comes as moves across and moves down, so the grip goes by the whole stride.
+    whole_stride = Line { from: Point { x: 0, y: 0 }, to: Point { x: i32(across), y: i32(down) } }
+    return grip_for(radius, whole_stride.heading())
+  }
+
+  grip_for(radius, heading)
 }
 
 // Returns how many steps a moving finger takes from one press to the next.

@@ -185,14 +185,6 @@ pub fn Line.point(self, step: Int) -> Point {
   Point { x, y }
 }
 
-// Picks one of the line's points in every `stride`. It goes by their place on the canvas, along the
-// line's longer axis, so that a drag keeps its pace however it's cut into strokes.
-pub fn Line.is_on_stride(self, point: Point, stride: Int) -> Bool {
-  proved require stride >= 1
-
-  Int(if @is_mostly_across() { point.x } else { point.y }) % stride == 0
-}
-
 // Returns the whole number nearest to `step / steps` of the way from one number to the other.
 fn between(from: i32, to: i32, step: Int, steps: Int) -> i32 {
   proved require 1 <= step <= steps < 1 << 32
