@@ -1161,6 +1161,20 @@ fn squirted(depths: Depths, ground: Wet, crust: Dry = Dry {}) -> (Wet, Dry, [Int
   (easel.wet[0], easel.dry[0], report.amounts())
 }
 
+test "smearing a thick red-orange, in a rope or all over, keeps its color" {
+  var easel = Easel.shaded(900, 101, Wet { red: 63_000, yellow: 21_000 })
+  if each(true, false) {
+    easel = Easel.shaded(900, 101)
+    _ = easel.squirt([rope(40, 50, 500, 50, 35, Depths { red: 30_000, yellow: 10_000 })])
+  }
+
+  easel.fingers = [Finger.new(20)]
+  _ = easel.play([tap_at(50, 50), move(50, 50, 850, 50)])
+  for cell in easel.wet {
+    expect cell.red < 1000 or 27 * Int(cell.yellow) <= 10 * Int(cell.red) <= 33 * Int(cell.yellow)
+  }
+}
+
 test "a tube tops a cell up" {
   expect squirted(Depths { red: 5000 }, Wet { red: 2000, yellow: 3000 })
     == (Wet { red: 5000, yellow: 3000 }, Dry {}, [3000, 0, 0])
