@@ -1175,6 +1175,43 @@ test "smearing a thick red-orange, in a rope or all over, keeps its color" {
   }
 }
 
+test "one mixture keeps its color through any smears, however thick it is" (moves: List<Move>) {
+  (first, second) = each((3, 1), (1, 2), (5, 4))
+  (missing, most) = (each(Primary.all), max(first, second))
+  (on_canvas, on_finger) = each((65_535, 0), (65_535, 65_535), (30_000, 60_000))
+  [ground, coat] = [on_canvas, on_finger].map(depth => {
+    mixed(missing, u16(depth / most * first), u16(depth / most * second))
+  }) else panic("there are two")
+
+  var easel = Easel.with_three_fingers(ground)
+  for edit tip in easel.fingers { tip.dip(coat) }
+  _ = easel.smear(moves.first_items(6).map(m => m.stroke()))
+  for cell in easel.wet + easel.fingers.flat_map(tip => tip.load) {
+    for primary in Primary.all {
+      due = cell.thickness() * ground.amount(primary) / ground.thickness()
+      expect (cell.amount(primary) - due).abs() <= 30 + cell.thickness() / 200
+    }
+  }
+}
+
+test "different mixtures still mix, even if the finger and the canvas are both full" {
+  (red, orange) = (Wet { red: 65_535 }, Wet { red: 65_535, yellow: 65_535 })
+  (coat, ground) = each((red, orange), (orange, red))
+  var easel = Easel.shaded(60, 31, ground)
+  easel.fingers = [Finger.new(6)]
+  easel.fingers[0].load.fill(coat)
+  _ = easel.play([move(20, 15, 40, 15)])
+
+  // That's so in the trail, in its ridges and on the finger.
+  for (paint, was) in [
+    (easel.wet_at(24, 15), ground),
+    (easel.wet_at(24, 22), ground),
+    (easel.fingers[0].load[6 * 13 + 6], coat),
+  ] {
+    expect (Int(paint.yellow) - was.yellow).abs() >= 1000
+  }
+}
+
 test "a tube tops a cell up" {
   expect squirted(Depths { red: 5000 }, Wet { red: 2000, yellow: 3000 })
     == (Wet { red: 5000, yellow: 3000 }, Dry {}, [3000, 0, 0])
@@ -1261,9 +1298,10 @@ const levels: [u16; 8] = [0, 30, 80, 81, 200, 640, 3000, 65_535]
 type Level = Int where 0 <= it < 8
 data Mixture { missing: Primary, first: Level, second: Level }
 
-fn Mixture.wet(self) -> Wet {
-  (a, b) = (levels[@first], levels[@second])
-  match @missing {
+fn Mixture.wet(self) -> Wet { mixed(@missing, levels[@first], levels[@second]) }
+
+fn mixed(missing: Primary, a: u16, b: u16) -> Wet {
+  match missing {
     :red => Wet { yellow: a, blue: b }
     :yellow => Wet { blue: a, red: b }
     :blue => Wet { red: a, yellow: b }

@@ -492,9 +492,24 @@ fn Dry.topped_with(self, layer: Wet) -> Dry? {
   }
 }
 
+// Returns how far some paint's color is from a mixture's, in two primaries. It's 0 if they're in
+// the same proportion, and one drop of either changes it by no more than the mixture's thickness.
+spec fn off_color(paint: Wet, mixture: Wet, a: Primary, b: Primary) -> Int {
+  lean = paint.amount(a) * mixture.amount(b) - paint.amount(b) * mixture.amount(a)
+  max(lean, -lean)
+}
+
 // Moves a share of each primary. What doesn't fit stays behind.
 inline fn pour(edit from: Wet, edit to: Wet, share: Share, rounding: Int) {
   proved require not would_be_mud(from, to), 0 <= rounding < whole
+
+  // However thick they are, neither ends further from a mixture's color than the two were between
+  // them, but for the rounding.
+  claim every mixture: Wet, a: Primary, b: Primary {
+    limit =
+      old (off_color(from, mixture, a, b) + off_color(to, mixture, a, b)) + 2 * mixture.thickness()
+    off_color(from, mixture, a, b) <= limit and off_color(to, mixture, a, b) <= limit
+  }
 
   red = portion(from.red, to.red, share, rounding)
   yellow = portion(from.yellow, to.yellow, share, rounding)
