@@ -18,6 +18,7 @@ None.
 12. A stroke leaves no mark beyond the reach of a finger of its own size.
 13. Fingers of radius 20 or less that never change size paint exactly as they always have, so long as no spot or cell fills up.
 14. A change of size leaves each color where it was on the finger, give or take two spots.
+15. Smearing one mixture by itself never changes its color, apart from rounding.
 
 ## Other rules
 ### Drying
@@ -32,7 +33,7 @@ None.
 
 ### Smearing
 - A stroke is made by the finger that it names. It leaves the other fingers alone, and any paint that's beyond its ridges.
-- What doesn't fit in a full cell or on a full spot of a finger stays where it was.
+- Paint that's too much for a cell, or for a spot of a finger, mixes in all the same, and the excess goes back where it came from, in the mixed color. So different mixtures mix however thick they are, and a full ridge can tint the finger.
 - The part of a finger that's off the canvas keeps its paint, and lays it when it comes back.
 - A finger that's dragged far enough over blank paper comes completely clean.
 - A stain can be too faint to drag, and how faint depends on the finger. One of radius 5 drags as little as 23 of a primary, and one of radius 20 needs 83. No finger needs more than that.

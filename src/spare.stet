@@ -7,8 +7,7 @@ import ./paint { Amounts, Primary, Wet }
 pub data Dab { spot: u32, red: u32 = 0, yellow: u32 = 0, blue: u32 = 0 }
   where red == 0 or yellow == 0 or blue == 0
 
-// Spare paint fills a spot only this far. A moving spot picks some of its own trail back up, and if
-// it had no room for its main primary, it would take only the other, and change the trail's color.
+// Spare paint fills a spot only this far, which leaves it room to pick paint up.
 const fill_line = 57_000
 
 pub spec fn Dab.amount(self, primary: Primary) -> Int {
