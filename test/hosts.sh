@@ -5,13 +5,20 @@ set -eu
 stet build --lib c fingerpaint.stet -o dist/c
 
 compile() {
-  cc -O2 -Wall -Wextra -Werror -iquote dist/c "hosts/c/$1.c" \
-    dist/c/fingerpaint_rt.c dist/c/libfingerpaint.a -pthread -lm -o "dist/$1"
+  cc -O2 -Wall -Wextra -Werror -iquote dist/c "$1" \
+    dist/c/fingerpaint_rt.c dist/c/libfingerpaint.a -pthread -lm -o "dist/$(basename "$1" .c)"
 }
 
-compile demo
+compile hosts/c/demo.c
 dist/demo > dist/demo.ppm
 test "$(wc -c < dist/demo.ppm)" -eq $((15 + 800 * 860 * 3))
 
-compile test
+compile hosts/c/test.c
 dist/test
+
+# README.md says how to make a guarded call, in a game that runs as it's shown.
+rm -f dist/readme*
+awk '/^```/ { is_c = $0 == "```c"; n += is_c; next } is_c { print > ("dist/readme" n ".c") }' README.md
+guarded=$(grep -l fingerpaint_TRY dist/readme*.c)
+compile "$guarded"
+"${guarded%.c}"
