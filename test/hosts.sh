@@ -16,9 +16,12 @@ test "$(wc -c < dist/demo.ppm)" -eq $((15 + 800 * 860 * 3))
 compile hosts/c/test.c
 dist/test
 
-# README.md says how to make a guarded call, in a game that runs as it's shown.
+# Each program in README.md runs as it's shown, and one of them makes a guarded call.
 rm -f dist/readme*
 awk '/^```/ { is_c = $0 == "```c"; n += is_c; next } is_c { print > ("dist/readme" n ".c") }' README.md
-guarded=$(grep -l fingerpaint_TRY dist/readme*.c)
-compile "$guarded"
-"${guarded%.c}"
+for example in dist/readme*.c; do
+  compile "$example"
+  "${example%.c}"
+done
+
+grep -q fingerpaint_TRY dist/readme*.c
