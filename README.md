@@ -9,7 +9,7 @@ stet release fingerpaint.stet --lib c -o dist/c
 cc -O2 -iquote dist/c hosts/c/demo.c dist/c/fingerpaint_rt.c dist/c/libfingerpaint.a -pthread -lm -o dist/demo
 dist/demo > dist/demo.ppm
 ```
-[hosts/c/demo.c](hosts/c/demo.c) stands in for the game. It paints blobs, swirls, waves and ropes, wipes across the ropes, and ends with two trails that swell and thin. Of its three straight strokes across the swirls, only the yellow one ends without a tap. [test/hosts.sh](test/hosts.sh) runs it, and the tests in C.
+[hosts/c/demo.c](hosts/c/demo.c) stands in for the game. It paints blobs, swirls, waves and ropes, wipes across the ropes, and ends with two trails that swell and thin. Of its three straight strokes across the swirls, only the yellow one ends without a tap. [test/hosts.sh](test/hosts.sh) runs it, the tests in C and the two programs below.
 
 ## Call it
 ```c
@@ -79,8 +79,47 @@ int main(void) {
 - **A tube or a sponge** needs no state and no taps. Each stroke has its own radius, from 0 to 255, and acts at both of its ends and all the way between. A tube's `paint` is the depth of one or two primaries at its center. It tops cells up to that, so a tube that's held still adds no more. A sponge leaves dry paint.
 - **A `Report`** from `squirt` or `wipe` has the `region` to redraw, and the `paint` that the call added or took. Each amount has 128 bits, and its `low` half is all of it unless the canvas has over four billion cells.
 - **You can write to the grids yourself,** to load a picture or clear the page. Then `shade` that region, with a margin of one cell, which can hang over the edge. Dry paint is drawn from its `surface`, and not from its amounts.
-- **Mistakes.** A grid of the wrong size, a stroke by a finger that you didn't pass, or a tube with all three primaries is returned as a `Problem`, and the call changes nothing. Data that breaks a rule in the header, such as a wet cell with all three primaries, is checked on every call, and aborts the process unless the call is inside `fingerpaint_TRY`.
+- **Mistakes.** A grid of the wrong size, a stroke by a finger that you didn't pass, or a tube with all three primaries is returned as a `Problem`, and the call changes nothing. Data that breaks a rule in the header, such as a wet cell with all three primaries, is checked on every call, and aborts the process unless the call is inside `fingerpaint_TRY`, as below.
 
+### Guard a call
+**Give `fingerpaint_TRY` the heap that the fingers were made with.** That's `NULL` if you call `Finger_new` plainly, as this game does. With any other heap, it crashes when a finger changes size.
+```c
+#include <stdio.h>
+#include "fingerpaint.h"
+
+enum { WIDTH = 320, HEIGHT = 200, CELLS = WIDTH * HEIGHT };
+static fingerpaint_Wet wet[CELLS];
+static fingerpaint_Dry dry[CELLS];
+static fingerpaint_Pixel pixels[CELLS];
+
+int main(void) {
+  fingerpaint_Grid grid = {.width = WIDTH, .height = HEIGHT};
+  fingerpaint_Finger finger = fingerpaint_Finger_new(20);
+  fingerpaint_Finger_dip(&finger, &(fingerpaint_Wet){.red = 50000});
+
+  for (int frame = 0; frame < 20; frame++) {
+    fingerpaint_Stroke stroke = {
+      .from = {50 + 10 * frame, 100}, .to = {60 + 10 * frame, 100},
+      .radius = {.is_some = true, .value = 15 + frame % 11},
+    };
+    fingerpaint_RegionOrProblem shaded;
+    fingerpaint_TryStatus status = fingerpaint_TRY(NULL, shaded = fingerpaint_smear(
+      &grid, (fingerpaint_MutableWetSlice){wet, CELLS}, (fingerpaint_MutableDrySlice){dry, CELLS},
+      (fingerpaint_MutableFingerSlice){&finger, 1}, (fingerpaint_StrokeSlice){&stroke, 1},
+      (fingerpaint_MutablePixelSlice){pixels, CELLS}));
+    if (status != fingerpaint_RETURNED) {
+      puts(fingerpaint_stopped());  // The finger is lost, so don't use it or drop it.
+      return 1;
+    }
+    if (shaded.kind != fingerpaint_RegionOrProblem_ok) return 1;
+  }
+
+  fingerpaint_drop_Finger(&finger);
+}
+```
+To use a heap of your own, put every call that makes, dips, smears or drops a finger inside `fingerpaint_TRY(&heap, …)`, with that same heap. If one of those calls stops, all of the heap's fingers are freed.
+
+### Speed
 On one core and a 1920 × 1080 canvas, a frame took 1.4 ms with one scribbling finger of radius 20, and 11 ms with ten. About 0.9 ms of that is the check of the wet grid, so skip frames that have no strokes. The work for each cell that a finger moves grows with its radius, and at 255 a stroke across the whole canvas took 1 s.
 
 A change of size takes about 0.06 ms at radii from 15 to 25, and up to 25 ms at 255. With fingers that took a new size from 15 to 25 in every frame, a frame took up to a tenth longer than with steady ones of 25.
