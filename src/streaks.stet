@@ -31,7 +31,8 @@ fn find_streak(
   edit is_found: [Bool],
   edit streak: List<Int>,
 ) {
-  proved require 0 <= start < layer.size, is_found.size == layer.size, 1 <= side <= 511
+  proved require 0 <= start < layer.size, is_found.size == layer.size
+  proved require 1 <= side <= 511, layer.size == side * side
   claim every at in streak { 0 <= at < layer.size }
 
   streak.clear()
@@ -39,6 +40,7 @@ fn find_streak(
   is_found[start] = true
   var done = 0
   while done < streak.size {
+    invariant every at in streak { 0 <= at < layer.size }
     decreases is_found.count(found => not found) + streak.size - done
 
     at = streak[done]
