@@ -136,6 +136,10 @@ fn spot_at(radius: u8, across: Int, down: Int) -> Int {
 
 // Returns the finger at another size, with the same paint stretched or shrunk to cover it.
 pub fn Finger.resized(self, radius: u8) -> Finger {
+  // The claim on a tap calls this too, and would otherwise only assume that it returns.
+  claim terminates
+  claim never panics
+
   claim result.radius == radius
   claim every primary: Primary { result.amount(primary) == @amount(primary) }
 
