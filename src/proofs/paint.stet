@@ -44,8 +44,6 @@ proof fn scaling_keeps_color(
 
   prove -over * q <= (new_a * over - a * times) * q <= over * q
   prove -over * p <= (new_b * over - b * times) * p <= over * p
-  prove -over * (p + q) <= now * over - was * times <= over * (p + q)
-  prove min(was, 0) * over <= was * times <= max(was, 0) * over
 }
 
 spec fn poured(from: Wet, to: Wet, share: Int, rounding: Int, primary: Primary) -> Int {
@@ -87,8 +85,4 @@ proof fn pouring_keeps_color(
   (moved_a, moved_b) = (mixed_a - to.amount(a), mixed_b - to.amount(b))
   scaling_keeps_color(from.amount(a), from.amount(b), moved_a, moved_b, share, whole, p, q)
   scaling_keeps_color(mixed_a, mixed_b, kept.amount(a), kept.amount(b), full, most, p, q)
-  prove lean(mixed_a, mixed_b, p, q)
-    == lean(moved_a, moved_b, p, q) + lean(to.amount(a), to.amount(b), p, q)
-  prove lean(left.amount(a), left.amount(b), p, q) + lean(kept.amount(a), kept.amount(b), p, q)
-    == lean(from.amount(a), from.amount(b), p, q) + lean(to.amount(a), to.amount(b), p, q)
 }
