@@ -72,7 +72,7 @@ int main(void) {
 ```
 - **Grids** are stored row by row, with one pixel for each cell. A wet cell holds up to 65,535 of each primary, and 1,024 in all hides what's under it.
 - **A finger** has a radius of 0 to 255 cells, and a `load` with one spot of paint for each cell under it. `dip` replaces the load, so it's how a finger gets fresh paint. The load is allocated, so make each finger by `Finger_new`, and not by copying another, and drop it once.
-- **Strokes** are made in order. Send a tap, whose `from` and `to` are the same, when a finger touches down, and then start each stroke where the last one ended. Send another tap as the finger lifts, or its trail ends in a pale, square fade.
+- **Strokes** are made in order. Send a tap, whose `from` and `to` are the same, when a finger touches down, and then start each stroke where the last one ended. The finger remembers its `pace` from one stroke to the next, so they can be as short as you like. Send another tap as the finger lifts, or its trail ends in a pale, square fade.
 - **For a trail that swells and thins,** give each stroke the touch's `radius`, with `is_some` set. The finger takes that size as the stroke starts, and keeps it until another stroke changes it. A stroke doesn't taper, so short ones make a smoother edge. An initializer that leaves `radius` out gives none, but if you fill a stroke in field by field, zero it first.
 - **A finger's paint** stretches or shrinks with it, so a wider trail is thinner. What a smaller finger has no room for waits in its `spare`, and feeds the trail, so count that too if you add up its paint. A change of size moves the `load`, so don't keep a pointer into it. To dip at a new size, first send a tap that gives the radius, off the canvas.
 - **Streaks** keep their colors through a change of size, and their places to within two spots of the narrower finger. A streak can be hidden only where it would make mud with the paint beside it, as a blue line in orange would, and only if it's under two of those spots wide, or within two of the rim. It waits as spare paint in the same place, and comes out when the color on top runs out, and not just because the finger grows again. A broader streak can lose its edges that way, but not its middle.
@@ -122,7 +122,7 @@ To use a heap of your own, put every call that makes, dips, smears or drops a fi
 ### Speed
 On one core and a 1920 × 1080 canvas, a frame took 1.4 ms with one scribbling finger of radius 20, and 11 ms with ten. About 0.9 ms of that is the check of the wet grid, so skip frames that have no strokes. The work for each cell that a finger moves grows with its radius, and at 255 a stroke across the whole canvas took 1 s.
 
-A change of size takes about 0.06 ms at radii from 15 to 25, and up to 25 ms at 255. With fingers that took a new size from 15 to 25 in every frame, a frame took up to a tenth longer than with steady ones of 25.
+A change of size takes 0.05 to 0.08 ms at radii from 15 to 25, and up to 65 ms at 255. With fast fingers that took a new size from 15 to 25 in every frame, a frame took about as long as with steady ones of 25. With slow ones it took up to twice as long.
 
 At radius 20, ten tubes take about half as long as ten fingers, and ten sponges about a third. They skip no points, so their work grows with the square of the radius. At 255, a tube took 3 s to cross the canvas, and a sponge 1 s.
 
@@ -140,6 +140,7 @@ These hold for any strokes, even off the edge, and for any canvas and fingers th
 - **The rest is left alone.** A finger with no stroke doesn't change, and nor does a cell that no stroke reaches. A stroke reaches 1¼ radii plus 2½ cells from its line, across and down, at the size that its finger has for that stroke.
 - **A finger keeps its size until one of its own strokes changes it,** and ends the frame at the last radius that they gave. A finger that has no spare paint gets none unless its size changes.
 - **A change of size keeps all of the finger's paint,** and a clean finger becomes exactly a new one of that size.
+- **Passing paint keeps a mixture's color, however thick it is.** Each time that wet paint passes from a spot to a cell or back, neither ends further from a mixture's proportions than the two were between them, but for two drops of rounding.
 - **Nothing dries if a primary is missing** from the fingers that have strokes, and from the wet paint within their reach.
 - **Where a spot lays paint in a cell, something dries exactly when the two hold all three primaries.** If one is only a trace, all of it dries by itself, and the `surface` stays as it was. Of several traces, the least dries. With no trace, all of the cell's wet paint dries, and a layer of up to 1,024 keeps its color exactly. If the dry layer has no room, the spot and the cell stay as they are.
 - **A tap dries paint by that rule in every cell under the finger,** and nowhere else. That's proved for a tap that's alone in its frame.
@@ -161,7 +162,9 @@ Each acts at a row of points, which lie within half a cell of its stroke's line,
 ## What's only tested
 - That paint does move: it's picked up and dragged by a finger of any size, mixed, and piled into ridges. So is which cells a drag lays paint in, and therefore which ones it dries.
 - That a frame's strokes are made in order, and that two fingers that both have strokes aren't mixed up.
-- Where a finger's paint goes when its size changes: that it covers the new width, keeps its colors and the order of its streaks, and doesn't blur as the size keeps changing. So is that spare paint feeds the trail until it's gone. The tests of order and color use broad streaks. One that's only a few spots wide can vanish, shift in hue or jump across the trail, as [REVIEWS.md](REVIEWS.md) shows.
+- That a drag leaves its trail wherever it starts, and lays about as much paint however it's cut into strokes.
+- That one mixture keeps its color over a whole smear, where the rounding could add up, and that different ones still mix when a spot and a cell are full.
+- Where a finger's paint goes when its size changes: that it covers the new width, that each streak keeps its color, its place and its own paint however narrow it is, which streaks can be hidden, and that they don't blur as the size keeps changing. So is that spare paint feeds the trail until it's gone.
 - That a stroke uses the whole of its new size, and that fingers of radius 20 or less that never change size paint what they always did, unless a spot or a cell fills up. That's tested against checksums from an earlier library.
 - That a stroke's points run from one end to the other with no gaps, and that a rope is a blob at each of them, in order. Ropes, and frames of several tubes, are tested against a slow model.
 - Which `Problem` a refused call returns.
@@ -171,7 +174,7 @@ Each acts at a row of points, which lie within half a cell of its stroke's line,
 - How much a slope's light changes its pixel, and so that a real stroke's ridges can be seen in every direction. That an even coat and dry paint look flat.
 - That the region that's returned is no larger than the strokes need.
 - What `Finger_new` and `Finger_dip` put on a finger.
-- The calls from C, that tubes and sponges of radius 20 are no slower than fingers, and that fingers that keep changing from 15 to 25 take at most half as long again as steady ones.
+- The calls from C, the programs on this page, that tubes and sponges of radius 20 are no slower than fingers, and that fingers that keep changing from 15 to 25 take at most half as long again as steady ones, or twice as long if they move one cell a frame.
 
 ## What's checked at run time
 Each call checks the data that the game passes in: that no wet cell, spot or dab holds all three primaries, that a finger's load is the right size for its radius, that each dab is under one of its spots, and that the canvas's width and height aren't negative.

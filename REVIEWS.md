@@ -1,4 +1,5 @@
 # Reviews
+Bugs 1 to 4 below have been fixed, and the owner has answered each question, in the ticket at 59dd30e.
 
 ## 2027-01-07, at 76ee233
 All of this was tried from C, against a release build. Amounts are (red, yellow, blue), and points are (x, y).
