@@ -34,6 +34,7 @@ None.
 ### Smearing
 - A stroke is made by the finger that it names. It leaves the other fingers alone, and any paint that's beyond its ridges.
 - Paint that's too much for a cell, or for a spot of a finger, mixes in all the same, and the excess goes back where it came from, in the mixed color. So different mixtures mix however thick they are, and a full ridge can tint the finger.
+- Each primary is rounded by itself at each press. So hundreds of rubs over one place can shift a mixture's hue where it has worn thin.
 - The part of a finger that's off the canvas keeps its paint, and lays it when it comes back.
 - A finger that's dragged far enough over blank paper comes completely clean.
 - A stain can be too faint to drag, and how faint depends on the finger. One of radius 5 drags as little as 23 of a primary, and one of radius 20 needs 83. No finger needs more than that.

@@ -122,7 +122,7 @@ To use a heap of your own, put every call that makes, dips, smears or drops a fi
 ### Speed
 On one core and a 1920 × 1080 canvas, a frame took 1.4 ms with one scribbling finger of radius 20, and 11 ms with ten. About 0.9 ms of that is the check of the wet grid, so skip frames that have no strokes. The work for each cell that a finger moves grows with its radius, and at 255 a stroke across the whole canvas took 1 s.
 
-A change of size takes 0.05 to 0.08 ms at radii from 15 to 25, and up to 65 ms at 255. With fast fingers that took a new size from 15 to 25 in every frame, a frame took about as long as with steady ones of 25. With slow ones it took up to twice as long.
+A change of size takes 0.05 to 0.08 ms at radii from 15 to 25, and up to 65 ms at 255. With fast fingers that took a new size from 15 to 25 in every frame, a frame took about as long as with steady ones of 25. With slow ones on a small canvas, it took about twice as long.
 
 At radius 20, ten tubes take about half as long as ten fingers, and ten sponges about a third. They skip no points, so their work grows with the square of the radius. At 255, a tube took 3 s to cross the canvas, and a sponge 1 s.
 
