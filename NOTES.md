@@ -4,21 +4,21 @@
 None.
 
 ## Rules that must always hold
-1. Smearing never makes or loses paint. The red on the canvas and the fingers adds up to the same whole number afterward, and so do the yellow and the blue. That's so when a finger changes its size, too.
+1. Smearing never makes or loses paint, and never crashes, even if a finger changes its size, or a stroke runs off the edge, however far. The red on the canvas and the fingers adds up to the same whole number afterward, and so do the yellow and the blue.
 2. No wet paint holds all three primaries, on the canvas or on a finger. Fingers count as wet cells, so a finger never picks up the primary that would be its third.
 3. Dry paint never moves, and nor does the color that it shows.
-4. Nothing dries unless all three primaries meet, where a spot of a finger or a tube's drop lands on a cell. Otherwise paint stays wet, and mixes.
-5. A trace never dries another color.
-6. A stroke can run off the edge, however far, and no paint is lost and nothing crashes.
-7. The screen keeps up: after a smear, a squirt or a wipe, every pixel shows the paint that's there now.
-8. The picture never turns brown or gray, by the limits in README.md.
-9. New paint never makes solid dry paint look white. On dry paint that hides the paper, a flat coat of any color and thickness has highest and lowest channels that differ by at least 100.
-10. The canvas's paint, wet and dry together, changes by exactly what a squirt or a wipe reports, in each primary.
-11. Holding a tube still adds nothing: the same blob twice in a row is the same as once.
-12. A stroke leaves no mark beyond the reach of a finger of its own size.
-13. Fingers of radius 20 or less that never change size paint exactly as they always have, so long as no spot or cell fills up.
-14. A change of size leaves each color where it was on the finger, give or take two spots.
-15. Smearing one mixture by itself never changes its color, apart from rounding.
+4. Nothing dries unless all three primaries meet, where a spot of a finger or a tube's drop lands on a cell, and even then a trace never dries another color. Otherwise paint stays wet, and mixes.
+5. The screen keeps up: after a smear, a squirt or a wipe, every pixel shows the paint that's there now.
+6. The picture never turns brown or gray, by the limits in README.md.
+7. New paint never makes solid dry paint look white. On dry paint that hides the paper, a flat coat of any color and thickness has highest and lowest channels that differ by at least 100.
+8. The canvas's paint, wet and dry together, changes by exactly what a squirt or a wipe reports, in each primary.
+9. Holding a tube still adds nothing: the same blob twice in a row is the same as once, so long as nothing else touches those cells in between.
+10. A stroke leaves no mark beyond the reach of a finger of its own size.
+11. A change of size keeps a finger's streaks. A *streak* is a patch of spots in which none has over 2½ times as much of a primary as the one beside it. However narrow it is, each keeps:
+    - **Its own paint.** It can come out thicker or thinner than the rest, and so can one part of it, but an even coat stays even.
+    - **Its order and its place,** give or take two spots of the narrower finger. They're counted across and down, between the spot that a color is on and its exact place. However often the size changes, it blurs no further than it would at the smallest size that the finger has had.
+    - **Its color,** apart from rounding, and from blending with the paint right beside it. Differences of under 1% in its mixture count as rounding, and can shift it by a small part of that.
+12. Smearing one mixture by itself never changes its color, apart from rounding.
 
 ## Other rules
 ### Drying
@@ -45,12 +45,9 @@ None.
 ### Changing a finger's size
 - A stroke that gives a radius changes its finger's size as it starts, with no tapering, even if it's off the canvas. The finger keeps that size until another stroke changes it.
 - The stroke goes by the new size in everything. A clean finger paints exactly as one that was made at that size would.
-- The finger's paint stretches or shrinks with it, and its streaks keep their order. It has as much as before, so it's thinner on a wider finger and thicker on a narrower one. None of it dries, and none goes to the canvas.
-- Each streak keeps its own paint, however narrow it is. A *streak* is a patch of spots in which none has over 2½ times as much of a primary as the one beside it. It can come out thicker or thinner than the rest, and so can one part of it, but an even coat stays even.
-- A streak keeps its color, apart from rounding, and from blending with the paint right beside it. Differences of under 1% in a streak's mixture count as rounding, and can shift it by a small part of that.
-- The two spots that a color can move by are the narrower finger's. They're counted across and down, between the spot that it's on and its exact place.
+- The finger's paint stretches or shrinks with it. It has as much as before, so it's thinner on a wider finger and thicker on a narrower one. None of it dries, and none goes to the canvas.
 - Streaks that shrink into one spot mix, starting with the one at its middle. A color that would make mud there waits under that spot as spare paint, whole.
-- Streaks blur no further than they would at the smallest size that the finger has had, however often its size changes. But thousands of changes with no painting in between can make a streak's thickness uneven.
+- Thousands of changes of size with no painting in between can make a streak's thickness uneven.
 - A change of size fills a spot no further than 57,000 of a primary. The rest stays on the finger as *spare paint*, under that spot. It tops the spot up to that line after each press, unless that would make mud, and it stretches with the rest. A dip wipes it off.
 
 ### Squirting and wiping
