@@ -495,6 +495,13 @@ test "a wide finger that goes slowly along a diagonal leaves its trail" {
   expect (slow.wet_red() - at_once).abs() <= at_once / 4
 }
 
+test "a diagonal that comes as stairs lays about what one stroke does" {
+  expect dragged_through([(100, 100), (250, 250)], radius: 50, side: 400).wet_red() == 85_527_910
+
+  stairs = List.filled_by(301, i => (100 + (i + 1) / 2, 100 + i / 2))
+  expect dragged_through(stairs, radius: 50, side: 400).wet_red() == 81_647_818
+}
+
 // A slow drag makes short moves, which may turn any way.
 type Wide = u8 where it > 20
 type Nudge = Int where -3 <= it <= 3
@@ -552,6 +559,36 @@ test "a wide finger keeps its pace, even if it's dipped or changes size in every
   }
 
   expect (busy.wet_red() - steady.wet_red()).abs() <= steady.wet_red() / 10
+}
+
+// Makes one stroke, and returns how much red it laid.
+fn Easel.red_laid_by(edit self, stroke: Stroke) -> Int {
+  before = @wet_red()
+  _ = @play([stroke])
+  @wet_red() - before
+}
+
+test "a tap doesn't restart a wide finger's pace" {
+  var easel = dragged_through([(100, 150), (101, 150)], radius: 100, side: 301)
+  expect easel.wet_red() == 5_705_141
+
+  _ = easel.play([tap_at(101, 150)])
+  expect easel.red_laid_by(move(101, 150, 105, 150)) == 0
+  expect easel.red_laid_by(move(105, 150, 106, 150)) == 3_701_009
+}
+
+test "a finger of 20 presses at every cell, one of 21 at every 2nd, and the widest at every 13th" {
+  (radius, end, laid) = each(
+    (20, 301, 227_064),
+    (20, 302, 451_368),
+    (21, 301, 480_759),
+    (21, 302, 480_759),
+    (21, 303, 944_570),
+    (255, 301, 37_799_405),
+    (255, 313, 37_799_405),
+    (255, 314, 74_806_379),
+  )
+  expect dragged_through([(300, 300), (end, 300)], u8(radius), side: 601).wet_red() == laid
 }
 
 test "a wide finger's last drag makes no difference to one that starts elsewhere" {
@@ -618,6 +655,14 @@ test "a frame that's refused changes nothing" {
   easel.grid.height = 8
   expect easel.smear([move(1, 1, 7, 7)]) fails :wrong_grid_size
   expect easel.wet == before.wet
+}
+
+test "a smear with a wrong grid and an unknown finger is refused for the grid" {
+  var easel = Easel(9, 9, 2, Wet { yellow: 2000 })
+  easel.grid.height = 8
+  before = copy easel
+  expect easel.smear([move(1, 1, 7, 7), move(1, 1, 7, 7, finger: 1)]) fails :wrong_grid_size
+  expect easel == before
 }
 
 fn Stroke.at_radius(self, radius: u8) -> Stroke { Stroke { ..self, radius } }
@@ -850,6 +895,72 @@ test "an orange streak in red gets no yellower when the finger shrinks" {
 test "an orange streak in red gets no redder when the finger grows" {
   cell = streaks_laid_at(30, y => orange_in_red(49 <= y <= 51)).wet_at(170, 50)
   expect 0 < 95 * Int(cell.red) <= 100 * Int(cell.yellow) <= 105 * Int(cell.red)
+}
+
+test "a streak ends where a primary changes by over 2½ times" {
+  (lower, thin_total) = each((u16(2501), 355_000), (u16(2500), 348_604))
+  var easel = page(Wet {}, [20])
+  for at, edit spot in easel.fingers[0].load {
+    (across, down) = (at % 41 - 20, at / 41 - 20)
+    if across * across + down * down <= 420 {
+      spot = Wet { red: if at / 41 < 13 { 1000 } else { lower } }
+    }
+  }
+
+  expect easel.fingers[0].load[..13 * 41].sum(spot => Int(spot.red)) == 355_000
+  _ = easel.play([tap_at(-900, -900).at_radius(30)])
+  expect easel.fingers[0].load.filter(spot => spot.red < 800).sum(spot => Int(spot.red))
+    == thin_total
+}
+
+// Returns how much of a primary is on a finger's spots, and how much is spare.
+fn held(tip: Finger, primary: Primary) -> (Int, Int) {
+  spare = tip.spare.sum(dab => Int([dab.red, dab.yellow, dab.blue][Int(primary)]))
+  (tip.load.sum(spot => spot.amount(primary)), spare)
+}
+
+test "a hidden streak doesn't come back just because the finger grows" {
+  var easel = painted(6000, 101, 20, (x, y) => match y {
+    _ if x > 80 => Wet {}
+    37 => Wet { blue: 20_000 }
+    else => Wet { red: 10_000, yellow: 10_000 }
+  })
+
+  _ = easel.play([tap_at(50, 50)])
+  expect held(easel.fingers[0], :blue) == (264_699, 0)
+  for radius in [u8(19), 20] {
+    _ = easel.play([tap_at(-900, -900).at_radius(radius)])
+    expect held(easel.fingers[0], :blue) == (0, 264_699)
+  }
+
+  // It comes out in its own rows and in the ridge, once the orange on top has run out.
+  _ = easel.play([move(150, 50, 5950, 50)])
+  expect easel.laid(:blue, (x, _) => 100 < x < 383) == 0 < easel.laid(:blue, (x, _) => x == 383)
+  expect easel.laid(:blue, (x, y) => x > 100 and y is not 28 | 29 | 37 | 38) == 0
+  for row in [28, 29, 37, 38] { expect easel.laid(:blue, (x, y) => x > 100 and y == row) > 0 }
+  expect held(easel.fingers[0], :blue) == (0, 0)
+}
+
+test "a painting with changes of size comes out exactly as it always did" {
+  var easel = painted(300, 121, 20, (_, _) => Wet {})
+  _ = easel.squirt([
+    rope(20, 44, 100, 44, 8, Depths { red: 7000 }),
+    rope(20, 60, 100, 60, 8, Depths { yellow: 7000 }),
+    rope(20, 76, 100, 76, 8, Depths { blue: 7000 }),
+  ])
+
+  _ = easel.play([tap_at(30, 60)])
+  for i, radius in [u8(20), 26, 12, 3, 45, 18] {
+    _ = easel.play([move(i32(30 + 40 * i), 60, i32(70 + 40 * i), 60).at_radius(radius)])
+  }
+
+  expect easel.dry.all(cell => cell == Dry {})
+  expect Primary.all.map(primary => easel.laid(primary, (_, _) => true))
+    == [6_034_041, 5_425_230, 6_031_617]
+  expect Primary.all.map(primary => held(easel.fingers[0], primary))
+    == [(1_157_791, 0), (1_684_021, 82_581), (1_142_528, 17_687)]
+  expect easel.wet_at(130, 50) == Wet { red: 1109, yellow: 3 }
+  expect easel.wet_at(250, 72) == Wet { yellow: 15, blue: 266 }
 }
 
 test "a full finger that shrinks spills nothing, and lays all of its paint in the end" {
