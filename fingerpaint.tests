@@ -1,4 +1,5 @@
 import random
+import ./src/colors { paints, pairs }
 import ./src/spare { Dab }
 
 const unshaded = Pixel { red: 0, green: 0, blue: 0, alpha: 0 }
@@ -1042,29 +1043,14 @@ test "a frame is its strokes in order, each made by its own finger alone" (moves
 }
 
 test "two primaries never dry, however they're stirred" (moves: List<Move>) {
-  (first, second) = each(
-    (Wet { red: 9000 }, Wet { yellow: 9000 }),
-    (Wet { yellow: 9000 }, Wet { blue: 9000 }),
-    (Wet { blue: 9000 }, Wet { red: 9000 }),
-  )
+  pair = each(0..3)
+  (first, second) = (pairs(9000, 0)[pair], pairs(0, 9000)[pair])
   var easel = Easel(13, 10, 0, first)
   easel.fingers.extend([Finger.new(2), Finger.new(5)])
   easel.fingers[0].dip(second)
   easel.fingers[1].dip(second)
   _ = easel.smear(moves.map(m => m.stroke()))
   expect easel.dry.all(cell => cell == Dry {})
-}
-
-// Each paint of one or two primaries.
-fn paints(amount: u16) -> [Wet; 6] {
-  [
-    Wet { red: amount },
-    Wet { yellow: amount },
-    Wet { blue: amount },
-    Wet { red: amount, yellow: amount },
-    Wet { yellow: amount, blue: amount },
-    Wet { blue: amount, red: amount },
-  ]
 }
 
 test "a drag dries the cells where a third primary lands, and no others" {
@@ -1288,10 +1274,10 @@ test "smearing a thick red-orange, in a rope or all over, keeps its color" {
 
 test "one mixture keeps its color through any smears, however thick it is" (moves: List<Move>) {
   (first, second) = each((3, 1), (1, 2), (5, 4))
-  (missing, most) = (each(Primary.all), max(first, second))
+  (pair, most) = (each(0..3), max(first, second))
   (on_canvas, on_finger) = each((65_535, 0), (65_535, 65_535), (30_000, 60_000))
   [ground, coat] = [on_canvas, on_finger].map(depth => {
-    mixed(missing, u16(depth / most * first), u16(depth / most * second))
+    pairs(u16(depth / most * first), u16(depth / most * second))[pair]
   }) else panic("there are two")
 
   var easel = Easel.with_three_fingers(ground)
@@ -1407,17 +1393,10 @@ test "a squirt that's refused changes nothing" {
 // These are near a trace's limit, at a tube's center or toward its rim.
 const levels: [u16; 8] = [0, 30, 80, 81, 200, 640, 3000, 65_535]
 type Level = Int where 0 <= it < 8
-data Mixture { missing: Primary, first: Level, second: Level }
+type Pair = Int where 0 <= it < 3
+data Mixture { pair: Pair, first: Level, second: Level }
 
-fn Mixture.wet(self) -> Wet { mixed(@missing, levels[@first], levels[@second]) }
-
-fn mixed(missing: Primary, a: u16, b: u16) -> Wet {
-  match missing {
-    :red => Wet { yellow: a, blue: b }
-    :yellow => Wet { blue: a, red: b }
-    :blue => Wet { red: a, yellow: b }
-  }
-}
+fn Mixture.wet(self) -> Wet { pairs(levels[@first], levels[@second])[@pair] }
 
 fn Sweep.rope(self, mixture: Mixture) -> TubeStroke {
   Wet { red, yellow, blue } = mixture.wet()
@@ -1461,10 +1440,10 @@ fn Easel.squirted_by_model(self, tubes: [(Sweep, Mixture)]) -> Easel {
 
 test "a rope agrees with the model over every mixture, even where the dry layer is nearly full" {
   crust = each(Dry {}, Dry { red: u32.max_value() - 79, blue: u32.max_value() - 3000 })
-  tube = Mixture { missing: each(Primary.all), first: each(0, 2, 4, 6), second: each(1, 3, 5, 7) }
+  tube = Mixture { pair: each(0..3), first: each(0, 2, 4, 6), second: each(1, 3, 5, 7) }
   var easel = Easel.shaded(24, 8, Wet {}, crust)
   for at, edit cell in easel.wet {
-    cell = Mixture { missing: Primary.all[at % 3], first: at / 3 % 8, second: at / 24 }.wet()
+    cell = Mixture { pair: (at + 1) % 3, first: at / 3 % 8, second: at / 24 }.wet()
   }
 
   easel.pixels = easel.shaded_afresh()

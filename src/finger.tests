@@ -1,4 +1,5 @@
 import random
+import ./colors { pairs }
 
 test "a ridge is within the finger's reach, so none of it is cut off" (x: i8, y: i8) {
   if x == 0 and y == 0 { return }
@@ -242,7 +243,7 @@ test "any load keeps its paint at any sizes, and none is left in a corner" (
 fn any_color(edit rng: random.Rng) -> Wet {
   amounts: [u16; 7] = [0, 10, 100, 3000, 10_000, 20_000, 60_000]
   (a, b) = (amounts[rng.below(7)], amounts[rng.below(7)])
-  [Wet { red: a, yellow: b }, Wet { yellow: a, blue: b }, Wet { blue: a, red: b }][rng.below(3)]
+  pairs(a, b)[rng.below(3)]
 }
 
 // Returns a finger with a few streaks of any color, width, length and slant, which may be just a

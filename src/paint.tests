@@ -1,3 +1,5 @@
+import ./colors { mixtures, pairs }
+
 const half = whole / 2
 
 test "two primaries mix, and stay wet" {
@@ -93,17 +95,6 @@ fn left_wet(load: Wet, cell: Wet) -> (Wet, Wet) {
     [:yellow, ..] => (Wet { ..load, yellow: 0 }, Wet { ..cell, yellow: 0 })
     [:blue, ..] => (Wet { ..load, blue: 0 }, Wet { ..cell, blue: 0 })
   }
-}
-
-fn mixtures(amounts: [u16]) -> List<Wet> {
-  var all = List<Wet>()
-  for a in amounts {
-    for b in amounts {
-      all.extend([Wet { red: a, yellow: b }, Wet { yellow: a, blue: b }, Wet { blue: a, red: b }])
-    }
-  }
-
-  all
 }
 
 test "what doesn't dry mixes as usual, on each side of a trace's limits and in every tie" {
@@ -273,14 +264,9 @@ test "as a coat thickens, its hue goes steadily from the dry color to its own" {
 
 // Mixtures of one pair of primaries, which are all nearly even.
 fn nearly_even(pair: Int, unit: u16) -> List<Wet> {
-  [(8, 8), (7, 8), (8, 7), (8, 3), (3, 8)].map(((a, b)) => {
-    (first, next) = (u16(a) * unit, u16(b) * unit)
-    [
-      Wet { red: first, yellow: next },
-      Wet { yellow: first, blue: next },
-      Wet { blue: first, red: next },
-    ][pair]
-  })
+  [(8, 8), (7, 8), (8, 7), (8, 3), (3, 8)].map(
+    ((a, b)) => pairs(u16(a) * unit, u16(b) * unit)[pair]
+  )
 }
 
 test "nearly even mixtures all take the same way round, wet or dry, with any third color" {

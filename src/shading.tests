@@ -1,3 +1,4 @@
+import ./colors { mixtures }
 import ./paint { Tint }
 
 // Shades one row of cells.
@@ -152,14 +153,7 @@ test "no paint looks muddy, on any surface or slope" (wet: [Wet; 3], dry: Dry) {
 }
 
 test "no thin layer looks muddy, on any surface or slope" {
-  amounts: List<u16> = [0, 60, 150, 300, 500, 800, 1100]
-  var mixes = List<Wet>()
-  for a in amounts {
-    for b in amounts {
-      mixes.extend([Wet { red: a, yellow: b }, Wet { yellow: a, blue: b }, Wet { blue: a, red: b }])
-    }
-  }
-
+  mixes = mixtures([0, 60, 150, 300, 500, 800, 1100])
   cliff = Wet { red: 65_535 }
   for wet in mixes {
     for under in mixes {
