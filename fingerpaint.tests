@@ -54,19 +54,62 @@ type Easel {
   pixels: List<Pixel>,
 }
 
-fn Easel.new(width: u16, height: u16, radius: u8, ground: Wet = Wet {}) -> Easel {
+// Returns a shaded canvas, with a clean finger of each radius. Every cell has `ground` as its wet
+// paint, and `crust` as its dry.
+fn Easel.new(
+  width: u16,
+  height: u16,
+  radii: [u8] = [],
+  ground: Wet = Wet {},
+  crust: Dry = Dry {},
+) -> Easel {
   grid = Grid { width: i32(width), height: i32(height) }
-  Easel {
+  var easel = Easel {
     grid,
     wet: List.filled(grid.cell_count(), ground),
-    dry: List.filled(grid.cell_count(), Dry {}),
-    fingers: [Finger.new(radius)],
-    pixels: List.filled(grid.cell_count(), unshaded),
+    dry: List.filled(grid.cell_count(), crust),
+    fingers: radii.map(radius => Finger.new(radius)),
+    pixels: [],
   }
+
+  easel.pixels = easel.shaded_afresh()
+  easel
 }
 
+// Sets the wet paint at each (x, y), and shades it, as a game that loads a picture would.
+fn Easel.cover(edit self, paint_at: fn(Int, Int) -> Wet) {
+  width = @grid.width
+  for at, edit cell in @wet { cell = paint_at(at % width, at / width) }
+  @pixels = @shaded_afresh()
+}
+
+// Smears, and expects that the rules were kept.
 fn Easel.smear(edit self, strokes: [Stroke]) -> Region {
+  before = copy self
+  shaded = @smear_unchecked(strokes)
+  expect_rules_kept(before, self, shaded)
+  shaded
+}
+
+// This is for a screen that's out of date on purpose, and so breaks a rule from the start.
+fn Easel.smear_unchecked(edit self, strokes: [Stroke]) -> Region {
   smear(@grid, edit @wet, edit @dry, edit @fingers, strokes, edit @pixels)
+}
+
+// Squirts, and expects that the rules were kept.
+fn Easel.squirt(edit self, strokes: [TubeStroke]) -> Report {
+  before = copy self
+  report = squirt(@grid, edit @wet, edit @dry, strokes, edit @pixels)
+  expect_rules_kept(before, self, report.region, gain: report.amounts())
+  report
+}
+
+// Wipes, and expects that the rules were kept.
+fn Easel.wipe(edit self, strokes: [SpongeStroke]) -> Report {
+  before = copy self
+  report = wipe(@grid, edit @wet, @dry, strokes, edit @pixels)
+  expect_rules_kept(before, self, report.region, gain: report.negated())
+  report
 }
 
 fn Easel.wet_at(self, x: Int, y: Int) -> Wet { @wet[y * @grid.width + x] }
@@ -100,7 +143,7 @@ fn move(x0: i32, y0: i32, x1: i32, y1: i32, finger: u32 = 0) -> Stroke {
 }
 
 test "a tap leaves a round dot" {
-  var easel = Easel(9, 9, 2)
+  var easel = Easel(9, 9, radii: [2])
   easel.fingers[0].dip(Wet { blue: 20_000 })
   _ = easel.smear([move(4, 4, 4, 4)])
   expect easel.wet_at(4, 4).blue >= paint.opaque
@@ -109,7 +152,7 @@ test "a tap leaves a round dot" {
 }
 
 test "a tap marks just the cells under the finger, and is lighter at the rim" {
-  var easel = Easel(15, 15, 4)
+  var easel = Easel(15, 15, radii: [4])
   easel.fingers[0].load.fill(Wet { blue: 20_000 })
   _ = easel.smear([move(7, 7, 7, 7)])
   for at, cell in easel.wet {
@@ -121,7 +164,7 @@ test "a tap marks just the cells under the finger, and is lighter at the rim" {
 }
 
 test "a finger of radius 0 leaves no ridges" {
-  var easel = Easel(12, 9, 0)
+  var easel = Easel(12, 9, radii: [0])
   easel.fingers[0].dip(Wet { blue: 20_000 })
   _ = easel.smear([move(1, 4, 9, 4)])
   for at, cell in easel.wet {
@@ -130,7 +173,7 @@ test "a finger of radius 0 leaves no ridges" {
 }
 
 test "a dipped finger leaves a trail that fades as its paint runs out" {
-  var easel = Easel(900, 21, 3)
+  var easel = Easel(900, 21, radii: [3])
   easel.fingers[0].dip(Wet { red: 20_000 })
   _ = easel.smear([move(5, 10, 895, 10)])
   expect easel.wet_at(15, 10).red > easel.wet_at(40, 10).red > easel.wet_at(70, 10).red > 0
@@ -139,14 +182,14 @@ test "a dipped finger leaves a trail that fades as its paint runs out" {
 
 test "even the rim of a wide finger comes clean" {
   // On a diagonal, this radius has two spots that barely touch, and have no side to squeeze to.
-  var easel = Easel(200, 200, 49)
+  var easel = Easel(200, 200, radii: [49])
   easel.fingers[0].dip(Wet { red: 2 })
   _ = easel.smear([move(50, 50, 149, 149)])
   expect easel.fingers[0].load.count(spot => spot != Wet {}) == 0
 }
 
 test "spare paint tops its spot up after each press, until the finger comes clean" {
-  var easel = Easel(400, 1, 0)
+  var easel = Easel(400, 1, radii: [0])
   easel.fingers[0].dip(Wet { red: 57_000 })
   easel.fingers[0].spare = [Dab { spot: 0, red: 500_000 }]
   _ = easel.smear([move(0, 0, 0, 0)])
@@ -158,7 +201,7 @@ test "spare paint tops its spot up after each press, until the finger comes clea
 }
 
 test "spare paint that would make mud waits for its spot to run out" {
-  var easel = Easel(400, 1, 0)
+  var easel = Easel(400, 1, radii: [0])
   easel.fingers[0].dip(Wet { red: 9000, yellow: 9000 })
   easel.fingers[0].spare = [Dab { spot: 0, blue: 9000 }]
   _ = easel.smear([move(0, 0, 399, 0)])
@@ -167,11 +210,8 @@ test "spare paint that would make mud waits for its spot to run out" {
 }
 
 test "a clean finger picks up paint, and drags it the way that it's going" {
-  var easel = Easel(80, 21, 4)
-  for y in 0..21 {
-    easel.wet[y * 80 + 35..y * 80 + 45].fill(Wet { yellow: 8000 })
-  }
-
+  var easel = Easel(80, 21, radii: [4])
+  easel.cover((x, _) => if 35 <= x < 45 { Wet { yellow: 8000 } } else { Wet {} })
   _ = easel.smear([move(10, 10, 70, 10)])
   expect easel.wet_at(20, 10) == Wet {}
   expect easel.wet_at(40, 10).yellow < 8000
@@ -181,8 +221,8 @@ test "a clean finger picks up paint, and drags it the way that it's going" {
 // Drags a clean finger out of a stain, and returns whether any of it ends up on the blank paper.
 fn drags_stain(radius: Int, stain: u16) -> Bool {
   span = 2 * radius + 1
-  var easel = Easel(u16(4 * span), 1, u8(radius))
-  easel.wet[..2 * span].fill(Wet { red: stain })
+  var easel = Easel(u16(4 * span), 1, radii: [u8(radius)])
+  easel.cover((x, _) => if x < 2 * span { Wet { red: stain } } else { Wet {} })
   _ = easel.smear([move(0, 0, i32(4 * span - 1), 0)])
   easel.wet[2 * span..].any(cell => cell.red > 0)
 }
@@ -195,8 +235,8 @@ test "how faint a stain can be dragged depends on the finger" {
 
 test "a wide finger moves paint that's thick enough to hide the paper" {
   orange = Wet { red: 512, yellow: 512 }
-  var easel = Easel(700, 3, 128)
-  for y in 0..3 { easel.wet[y * 700..y * 700 + 400].fill(orange) }
+  var easel = Easel(700, 3, radii: [128])
+  easel.cover((x, _) => if x < 400 { orange } else { Wet {} })
 
   _ = easel.smear([move(0, 1, 699, 1)])
   expect easel.wet_at(200, 1).thickness() < orange.thickness()
@@ -210,10 +250,10 @@ test "a finger of any size drags thin paint along, and no color is left behind" 
   span = 2 * radius + 1
   (length, ground) = (4 * span, Wet { red: 3000, yellow: 256 })
   (width, height) = if is_across { (length, 1) } else { (1, length) }
-  var easel = Easel(u16(width), u16(height), u8(radius))
+  var easel = Easel(u16(width), u16(height), radii: [u8(radius)])
   (start, end) = if is_forward { (0, length - 1) } else { (length - 1, 0) }
   way = (end - start).sign()
-  for i in 0..2 * span { easel.wet[start + way * i] = ground }
+  easel.cover((x, y) => if (x + y - start).abs() < 2 * span { ground } else { Wet {} })
 
   (from, to) = (i32(start), i32(end))
   _ = easel.smear([if is_across { move(from, 0, to, 0) } else { move(0, from, 0, to) }])
@@ -226,7 +266,7 @@ test "a finger of any size drags thin paint along, and no color is left behind" 
 
 test "a finger plows a furrow through wet paint, with a ridge on each side" {
   (dx, dy) = each((1, 0), (-1, 0), (0, 1), (0, -1), (1, 1), (-1, 1), (2, -1))
-  var easel = Easel(101, 101, 6, Wet { blue: 3000 })
+  var easel = Easel(101, 101, radii: [6], ground: Wet { blue: 3000 })
   _ = easel.smear([
     move(i32(50 - 40 * dx), i32(50 - 40 * dy), i32(50 + 40 * dx), i32(50 + 40 * dy)),
   ])
@@ -249,7 +289,7 @@ fn contrast_across(coat: Wet, degrees: Int) -> Int {
     from_middle(125.0 * dx),
     from_middle(125.0 * dy),
   )
-  var easel = Easel(320, 320, 20)
+  var easel = Easel(320, 320, radii: [20])
   easel.fingers[0].dip(coat)
   _ = easel.smear([move(x0, y0, x0, y0), move(x0, y0, x1, y1)])
 
@@ -279,7 +319,7 @@ test "ridges show in each primary, in the eight directions of the compass and be
 test "a spot's paint goes to the ridge on its own side, and at its own end of the finger" {
   (dx, dy) = each((1, 0), (-1, 0), (0, 1), (0, -1))
   (across, down) = each((4, 4), (4, -4), (-4, 4), (-4, -4))
-  var easel = Easel(31, 31, 8)
+  var easel = Easel(31, 31, radii: [8])
   easel.fingers[0].load[(8 + down) * 17 + 8 + across] = Wet { red: 20_000 }
   _ = easel.smear([move(i32(15 - dx), i32(15 - dy), 15, 15)])
 
@@ -290,14 +330,14 @@ test "a spot's paint goes to the ridge on its own side, and at its own end of th
 }
 
 test "the corners of a finger's load never touch the canvas" {
-  var easel = Easel(30, 30, 4)
+  var easel = Easel(30, 30, radii: [4])
   for corner in [0, 8, 72, 80] { easel.fingers[0].load[corner] = Wet { red: 20_000 } }
   _ = easel.smear([move(10, 10, 10, 10), move(10, 10, 20, 15)])
   expect easel.wet.all(cell => cell == Wet {})
 }
 
 test "a ridge dries a mixture too, and doesn't muddy it" {
-  var easel = Easel(60, 31, 6, Wet { red: 900, yellow: 900 })
+  var easel = Easel(60, 31, radii: [6], ground: Wet { red: 900, yellow: 900 })
   easel.fingers[0].dip(Wet { blue: 40_000 })
   _ = easel.smear([move(10, 15, 50, 15)])
   expect easel.wet_at(30, 22).blue == easel.wet_at(30, 22).thickness() > 0
@@ -305,7 +345,7 @@ test "a ridge dries a mixture too, and doesn't muddy it" {
 }
 
 test "red through yellow makes wet orange, and blue through that dries it" {
-  var easel = Easel(40, 40, 3, Wet { yellow: 2000 })
+  var easel = Easel(40, 40, radii: [3], ground: Wet { yellow: 2000 })
   easel.fingers[0].dip(Wet { red: 20_000 })
   _ = easel.smear([move(5, 20, 35, 20)])
   orange = easel.wet_at(20, 20)
@@ -321,7 +361,7 @@ test "red through yellow makes wet orange, and blue through that dries it" {
 
 // A finger of radius 0 is dipped, and taps a canvas of one cell.
 fn tapped(coat: Wet, ground: Wet) -> Easel {
-  var easel = Easel(1, 1, 0, ground)
+  var easel = Easel(1, 1, radii: [0], ground: ground)
   easel.fingers[0].dip(coat)
   _ = easel.smear([move(0, 0, 0, 0)])
   easel
@@ -348,7 +388,7 @@ test "a trace of blue on a finger leaves orange wet, and looking the same" {
   easel = tapped(Wet { blue: 640 }, orange)
   expect easel.dry[0] == Dry { blue: 640 }
   expect easel.fingers[0].load[0].blue == 0
-  expect easel.pixels == Easel(1, 1, 0, orange).shaded_afresh()
+  expect easel.pixels == Easel(1, 1, ground: orange).pixels
   expect amounts(tapped(Wet { blue: 641 }, orange).dry[0]) == (3000, 3000, 0)
 }
 
@@ -366,7 +406,7 @@ test "of two traces the lesser dries, or on a tie the red" {
 }
 
 test "a finger with a trace of blue dries none of the orange that it crosses" {
-  var easel = Easel(300, 80, 20, Wet { red: 3000, yellow: 3000 })
+  var easel = Easel(300, 80, radii: [20], ground: Wet { red: 3000, yellow: 3000 })
   easel.fingers[0].dip(Wet { blue: each(u16(40), 640) })
   blue = easel.totals()[2]
 
@@ -380,7 +420,7 @@ test "a finger with a trace of blue dries none of the orange that it crosses" {
 }
 
 test "a ridge dries a trace by itself too" {
-  var easel = Easel(60, 31, 6, Wet { red: 80, yellow: 900 })
+  var easel = Easel(60, 31, radii: [6], ground: Wet { red: 80, yellow: 900 })
   easel.fingers[0].dip(Wet { blue: 40_000 })
   _ = easel.smear([move(10, 15, 50, 15)])
   expect easel.wet_at(30, 22).yellow >= 900 and easel.wet_at(30, 22).blue > 0
@@ -388,17 +428,17 @@ test "a ridge dries a trace by itself too" {
 }
 
 test "a blue trail doesn't rub out the orange under it, however thin it gets" {
-  var easel = Easel(400, 21, 3, Wet { red: 1500, yellow: 1500 })
+  var easel = Easel(400, 21, radii: [3], ground: Wet { red: 1500, yellow: 1500 })
   easel.fingers[0].dip(Wet { blue: 50_000 })
   _ = easel.smear([move(5, 10, 395, 10)])
   expect easel.wet.any(cell => 300 < cell.blue < 380)
 
   // Even where it shines, some channel is far below the paper's 245.
-  expect easel.shaded_afresh().all(pixel => min(pixel.red, min(pixel.green, pixel.blue)) < 170)
+  expect easel.pixels.all(pixel => min(pixel.red, min(pixel.green, pixel.blue)) < 170)
 }
 
 test "a finger that runs off the edge brings its paint back with it" {
-  var easel = Easel(20, 20, 3)
+  var easel = Easel(20, 20, radii: [3])
   easel.fingers[0].dip(Wet { red: 20_000 })
   before = easel.totals()
   far = each(100, i32.max_value())
@@ -413,16 +453,17 @@ test "a finger that runs off the edge brings its paint back with it" {
 }
 
 test "a finger that passes just outside the edge keeps its paint" {
-  var easel = Easel(40, 20, 6)
+  var easel = Easel(40, 20, radii: [6])
   easel.fingers[0].dip(Wet { red: 40_000 })
+  easel.pixels.fill(unshaded)
   before = copy easel
   stroke = each(move(0, -7, 39, -7), move(0, 26, 39, 26), move(-7, 0, -7, 19), move(46, 0, 46, 19))
-  expect easel.smear([stroke]).is_empty()
+  expect easel.smear_unchecked([stroke]).is_empty()
   expect easel == before
 }
 
 test "a finger paints the edge even if its center is off the canvas" {
-  var easel = Easel(20, 20, 6)
+  var easel = Easel(20, 20, radii: [6])
   easel.fingers[0].dip(Wet { red: 40_000 })
   (stroke, x, y) = each(
     (move(-20, 10, -6, 10), 0, 10),
@@ -435,7 +476,7 @@ test "a finger paints the edge even if its center is off the canvas" {
 }
 
 test "the half of a finger that's off the canvas keeps its paint" {
-  var easel = Easel(40, 20, 6)
+  var easel = Easel(40, 20, radii: [6])
   easel.fingers[0].dip(Wet { red: 40_000 })
   load = copy easel.fingers[0].load
   _ = easel.smear([move(-20, 10, 0, 10)])
@@ -446,7 +487,7 @@ test "the half of a finger that's off the canvas keeps its paint" {
 }
 
 test "it makes no difference how a drag is cut into strokes" {
-  var whole = Easel(30, 30, 3, Wet { yellow: 2000 })
+  var whole = Easel(30, 30, radii: [3], ground: Wet { yellow: 2000 })
   whole.fingers[0].dip(Wet { red: 20_000 })
   var cut = copy whole
   _ = whole.smear([move(2, 2, 25, 25)])
@@ -457,7 +498,7 @@ test "it makes no difference how a drag is cut into strokes" {
 
 test "a wide finger keeps its pace, even if it moves one cell in each frame" {
   (dx, dy) = each((1, 0), (0, -1), (-1, 1))
-  var whole = Easel(30, 30, 45, Wet { yellow: 2000 })
+  var whole = Easel(30, 30, radii: [45], ground: Wet { yellow: 2000 })
   whole.fingers[0].dip(Wet { red: 20_000 })
   var slow = copy whole
   _ = whole.smear([move(4, 4, i32(4 + 20 * dx), i32(4 + 20 * dy))])
@@ -473,10 +514,9 @@ test "a wide finger keeps its pace, even if it moves one cell in each frame" {
 // Returns the canvas after a finger that's dipped in red has gone through these points, with no
 // taps.
 fn dragged_through(points: [(Int, Int)], radius: u8, side: u16) -> Easel {
-  var easel = Easel.shaded(side, side)
-  easel.fingers = [Finger.new(radius)]
+  var easel = Easel(side, side, radii: [radius])
   easel.fingers[0].dip(Wet { red: 50_000 })
-  _ = easel.play(List.filled_by(points.size - 1, i => {
+  _ = easel.smear(List.filled_by(points.size - 1, i => {
     move(i32(points[i].0), i32(points[i].1), i32(points[i + 1].0), i32(points[i + 1].1))
   }))
 
@@ -550,7 +590,7 @@ test "a wide finger that rubs back and forth keeps laying paint, however short i
 
 test "a wide finger keeps its pace, even if it's dipped or changes size in every frame" {
   is_dipped = each(false, true)
-  var steady = Easel(30, 30, 100)
+  var steady = Easel(30, 30, radii: [100])
   steady.fingers[0].dip(Wet { red: 20_000 })
   var busy = copy steady
   _ = steady.smear([move(0, 15, 30, 15)])
@@ -565,7 +605,7 @@ test "a wide finger keeps its pace, even if it's dipped or changes size in every
 // Makes one stroke, and returns how much red it laid.
 fn Easel.red_laid_by(edit self, stroke: Stroke) -> Int {
   before = @wet_red()
-  _ = @play([stroke])
+  _ = @smear([stroke])
   @wet_red() - before
 }
 
@@ -573,7 +613,7 @@ test "a tap doesn't restart a wide finger's pace" {
   var easel = dragged_through([(100, 150), (101, 150)], radius: 100, side: 301)
   expect easel.wet_red() == 5_705_141
 
-  _ = easel.play([tap_at(101, 150)])
+  _ = easel.smear([tap_at(101, 150)])
   expect easel.red_laid_by(move(101, 150, 105, 150)) == 0
   expect easel.red_laid_by(move(105, 150, 106, 150)) == 3_701_009
 }
@@ -593,7 +633,7 @@ test "a finger of 20 presses at every cell, one of 21 at every 2nd, and the wide
 }
 
 test "a wide finger's last drag makes no difference to one that starts elsewhere" {
-  var used = Easel(30, 30, 100), fresh = copy used
+  var used = Easel(30, 30, radii: [100]), fresh = copy used
   _ = used.smear([move(3, 3, 3 + each(i32(1), 2, 3, 4, 5), 3)])
   used.fingers[0].dip(Wet { red: 20_000 })
   fresh.fingers[0].dip(Wet { red: 20_000 })
@@ -605,7 +645,7 @@ test "a wide finger leaves a furrow and ridges with no gaps between its presses"
   (dx, dy) = each((1, 0), (0, -1), (-1, 1), (2, -1))
 
   // A ridge builds up as the finger loads, so it gets a run-up of three widths.
-  var easel = Easel(801, 801, 64, Wet { blue: 3000 })
+  var easel = Easel(801, 801, radii: [64], ground: Wet { blue: 3000 })
   _ = easel.smear([
     move(i32(400 - 400 * dx), i32(400 - 400 * dy), i32(400 + 400 * dx), i32(400 + 400 * dy)),
   ])
@@ -624,8 +664,7 @@ test "a wide finger leaves a furrow and ridges with no gaps between its presses"
 }
 
 test "each stroke is made by the finger that it names" {
-  var easel = Easel(40, 9, 0)
-  easel.fingers = [0, 1, 2, 3].map(radius => Finger.new(u8(radius)))
+  var easel = Easel(40, 9, radii: [0, 1, 2, 3])
   coats = [Wet { red: 9000 }, Wet { yellow: 9000 }, Wet { blue: 9000 }, Wet { red: 900, blue: 900 }]
   for i, coat in coats { easel.fingers[i].dip(coat) }
 
@@ -641,14 +680,15 @@ test "each stroke is made by the finger that it names" {
 }
 
 test "the region that's returned goes no further than the ridges and their shadows" {
-  var easel = Easel(60, 40, 4)
+  var easel = Easel(60, 40, radii: [4])
   expect easel.smear([]).is_empty()
   expect easel.smear([move(20, 20, 20, 20)]) == Region { left: 15, top: 15, right: 26, bottom: 26 }
   expect easel.smear([move(20, 20, 90, 20)]) == Region { left: 13, top: 12, right: 60, bottom: 29 }
 }
 
 test "a frame that's refused changes nothing" {
-  var easel = Easel(9, 9, 2, Wet { yellow: 2000 })
+  var easel = Easel(9, 9, radii: [2], ground: Wet { yellow: 2000 })
+  easel.pixels.fill(unshaded)
   before = copy easel
   expect easel.smear([move(1, 1, 7, 7), move(1, 1, 7, 7, finger: 1)]) fails :unknown_finger
   expect easel == before
@@ -659,7 +699,8 @@ test "a frame that's refused changes nothing" {
 }
 
 test "a smear with a wrong grid and an unknown finger is refused for the grid" {
-  var easel = Easel(9, 9, 2, Wet { yellow: 2000 })
+  var easel = Easel(9, 9, radii: [2], ground: Wet { yellow: 2000 })
+  easel.pixels.fill(unshaded)
   easel.grid.height = 8
   before = copy easel
   expect easel.smear([move(1, 1, 7, 7), move(1, 1, 7, 7, finger: 1)]) fails :wrong_grid_size
@@ -672,39 +713,28 @@ fn tap_at(x: i32, y: i32, finger: u32 = 0) -> Stroke { move(x, y, x, y, finger) 
 
 const red_page = Wet { red: 4000 }
 
-// Returns a shaded canvas of 101 by 101, with clean fingers of these radii.
-fn page(ground: Wet, radii: [u8]) -> Easel {
-  Easel { ..Easel.shaded(101, 101, ground), fingers: radii.map(radius => Finger.new(radius)) }
-}
-
-// Smears, and checks that the rules were kept.
-fn Easel.play(edit self, strokes: [Stroke]) -> Region {
-  before = copy self
-  shaded = @smear(strokes)
-  expect_rules_kept(before, self, shaded)
-  shaded
-}
-
 test "a tap that gives a larger radius is the tap of a finger that was made at that size" {
-  var easel = page(red_page, [5]), made = page(red_page, [20])
-  expect easel.play([tap_at(50, 50).at_radius(20)]) == made.play([tap_at(50, 50)])
+  var easel = Easel(101, 101, radii: [5], ground: red_page)
+  var made = Easel(101, 101, radii: [20], ground: red_page)
+  expect easel.smear([tap_at(50, 50).at_radius(20)]) == made.smear([tap_at(50, 50)])
   expect easel == made
   expect easel.wet.count(cell => cell != red_page) == 1313
   expect [50, 70, 71].map(x => easel.wet_at(x, 50).red) == [2125, 3606, 4000]
 }
 
 test "a radius of 0 is a size like any other" {
-  var easel = page(red_page, [20])
-  _ = easel.play([tap_at(50, 50).at_radius(0)])
+  var easel = Easel(101, 101, radii: [20], ground: red_page)
+  _ = easel.smear([tap_at(50, 50).at_radius(0)])
   expect easel.wet.count(cell => cell != red_page) == 1 and easel.wet_at(50, 50).red == 2125
 }
 
 test "a finger keeps its size for later frames, even if it took it off the canvas" {
-  var easel = page(red_page, [5]), made = page(red_page, [12])
-  _ = easel.play([tap_at(-500, -500).at_radius(12)])
+  var easel = Easel(101, 101, radii: [5], ground: red_page)
+  var made = Easel(101, 101, radii: [12], ground: red_page)
+  _ = easel.smear([tap_at(-500, -500).at_radius(12)])
   expect easel == made
 
-  expect easel.play([move(20, 50, 80, 50)]) == made.play([move(20, 50, 80, 50)])
+  expect easel.smear([move(20, 50, 80, 50)]) == made.smear([move(20, 50, 80, 50)])
   expect easel == made and easel.wet_at(50, 50).red == 1791
   for y in 0..101 {
     expect easel.wet[y * 101..(y + 1) * 101].any(cell => cell != red_page) == (35 <= y <= 65)
@@ -712,52 +742,52 @@ test "a finger keeps its size for later frames, even if it took it off the canva
 }
 
 test "a dip coats a finger at the size that it has then" {
-  var easel = page(Wet {}, [30])
-  _ = easel.play([tap_at(-500, -500).at_radius(12)])
+  var easel = Easel(101, 101, radii: [30])
+  _ = easel.smear([tap_at(-500, -500).at_radius(12)])
   easel.fingers[0].dip(Wet { blue: 50_000 })
-  _ = easel.play([tap_at(50, 50)])
+  _ = easel.smear([tap_at(50, 50)])
   expect easel.wet.count(cell => cell != Wet {}) == 489
   expect easel.wet_at(50, 50) == Wet { blue: 3125 }
 }
 
 test "giving the radius that a finger already has makes no difference" {
-  var easel = page(Wet {}, [20])
+  var easel = Easel(101, 101, radii: [20])
   easel.fingers[0].dip(Wet { red: 50_000 })
   var plain = copy easel
-  expect easel.play([move(30, 50, 70, 50).at_radius(20)]) == plain.play([move(30, 50, 70, 50)])
+  expect easel.smear([move(30, 50, 70, 50).at_radius(20)]) == plain.smear([move(30, 50, 70, 50)])
   expect easel == plain
   expect easel.wet.sum(cell => Int(cell.red)) == 7_160_324 and easel.wet_at(50, 50).red == 3085
 }
 
 test "a stroke's radius is for its own finger alone" {
-  var easel = page(red_page, [5, 5])
-  _ = easel.play([tap_at(25, 50).at_radius(10), tap_at(75, 50, finger: 1)])
+  var easel = Easel(101, 101, radii: [5, 5], ground: red_page)
+  _ = easel.smear([tap_at(25, 50).at_radius(10), tap_at(75, 50, finger: 1)])
   changed = List.filled_by(easel.wet.size, at => at).filter(at => easel.wet[at] != red_page)
   expect changed.count(at => at % 101 < 50) == 349 and changed.count(at => at % 101 >= 50) == 97
 }
 
 test "a frame that's refused changes no finger's size" {
-  var easel = page(red_page, [5])
+  var easel = Easel(101, 101, radii: [5], ground: red_page)
   before = copy easel
   expect easel.smear([tap_at(50, 50).at_radius(30), tap_at(9, 9, finger: 1)]) fails :unknown_finger
   expect easel == before
 
-  _ = easel.play([tap_at(50, 50)])
+  _ = easel.smear([tap_at(50, 50)])
   expect easel.wet.count(cell => cell != red_page) == 97
 }
 
 test "the narrowest finger can become the widest, on the longest stroke" {
-  var easel = page(red_page, [0]), made = page(red_page, [255])
+  var easel = Easel(101, 101, radii: [0], ground: red_page)
+  var made = Easel(101, 101, radii: [255], ground: red_page)
   stroke = move(i32.min_value(), 50, i32.max_value(), 50)
-  expect easel.play([stroke.at_radius(255)]) == made.play([stroke])
+  expect easel.smear([stroke.at_radius(255)]) == made.smear([stroke])
   expect easel == made
   expect easel.wet.all(cell => cell != red_page) and easel.wet_at(50, 50).red == 1598
 }
 
 // Returns a checksum of the canvas and the loads after three fingers have scribbled.
 fn scribbled(radii: [u8], gives_radius: Bool) -> Int {
-  var easel = Easel.shaded(90, 70, Wet { yellow: 900 }), rng = random.new(17)
-  easel.fingers = radii.map(radius => Finger.new(radius))
+  var easel = Easel(90, 70, radii, ground: Wet { yellow: 900 }), rng = random.new(17)
   for frame in 0..120 {
     hand = frame % 3
     if frame % 7 == 0 { easel.fingers[hand].dip(paints(50_000)[rng.below(6)]) }
@@ -792,18 +822,16 @@ test "fingers of up to 20 that never change size paint what they always did" {
 
 test "a trail carries on in the same colors across its new width, in the same order" {
   (from, to) = each((10, 30), (30, 10), (20, 21), (25, 15))
-  var easel = Easel.shaded(240, 101)
-  easel.fingers = [Finger.new(u8(from))]
+  var easel = Easel(240, 101, radii: [u8(from)])
 
   // The finger picks its streaks up from the canvas.
-  for y in 0..101 {
+  easel.cover((x, y) => {
     streak = paints(9000)[if y < 50 - from / 3 { 0 } else if y <= 50 + from / 3 { 1 } else { 2 }]
-    easel.wet[y * 240..y * 240 + 60].fill(streak)
-  }
+    if x < 60 { streak } else { Wet {} }
+  })
 
-  easel.pixels = easel.shaded_afresh()
-  _ = easel.play([move(0, 50, 120, 50)])
-  _ = easel.play([move(120, 50, 239, 50).at_radius(u8(to))])
+  _ = easel.smear([move(0, 50, 120, 50)])
+  _ = easel.smear([move(120, 50, 239, 50).at_radius(u8(to))])
   for down in -to..=to {
     cell = easel.wet_at(170, 50 + down)
     expect cell != Wet {}
@@ -813,14 +841,6 @@ test "a trail carries on in the same colors across its new width, in the same or
     if down < -to * 2 / 3 { expect cell.red > 0 and cell.blue == 0 }
     if down > to * 2 / 3 { expect cell.blue > 0 and cell.red == 0 }
   }
-}
-
-// Returns a shaded canvas with this wet paint at each (x, y), and one clean finger.
-fn painted(width: u16, height: u16, radius: u8, paint_at: fn(Int, Int) -> Wet) -> Easel {
-  var easel = Easel(width, height, radius)
-  for at, edit cell in easel.wet { cell = paint_at(at % width, at / width) }
-  easel.pixels = easel.shaded_afresh()
-  easel
 }
 
 // Adds up a primary, wet or dry, in some of the cells.
@@ -837,8 +857,9 @@ fn Easel.laid(self, primary: Primary, is_counted: fn(Int, Int) -> Bool) -> Int {
 
 // A finger of 20 picks streaks up from rows of paint, and lays them on blank paper at a new size.
 fn streaks_laid_at(radius: u8, paint_in_row: fn(Int) -> Wet) -> Easel {
-  var easel = painted(301, 101, 20, (x, y) => if x <= 80 { paint_in_row(y) } else { Wet {} })
-  _ = easel.play([tap_at(50, 50), move(150, 50, 250, 50).at_radius(radius)])
+  var easel = Easel(301, 101, radii: [20])
+  easel.cover((x, y) => if x <= 80 { paint_in_row(y) } else { Wet {} })
+  _ = easel.smear([tap_at(50, 50), move(150, 50, 250, 50).at_radius(radius)])
   easel
 }
 
@@ -854,27 +875,29 @@ test "a blue line doesn't jump to a faint blue stain when the finger shrinks" {
 }
 
 test "a red line in green doesn't jump to the reddish blue below it" {
-  var easel = painted(260, 101, 20, (x, y) => match y {
+  var easel = Easel(260, 101, radii: [20])
+  easel.cover((x, y) => match y {
     _ if x >= 80 => Wet {}
     40 => Wet { red: 60_000 }
     0..=64 => Wet { yellow: 10_000, blue: 10_000 }
     else => Wet { red: 100, blue: 20_000 }
   })
 
-  _ = easel.play([tap_at(40, 50), move(130, 50, 220, 50).at_radius(each(u8(15), 10))])
+  _ = easel.smear([tap_at(40, 50), move(130, 50, 220, 50).at_radius(each(u8(15), 10))])
   expect easel.laid(:red, (x, y) => x >= 90 and y >= 50) <= 10_000
 }
 
 test "a green edge stays on its own side when the finger grows" {
   (from, to, edge) = each((5, 8, 207), (15, 25, 221))
-  var easel = painted(201, 201, u8(from), (x, y) => match x + y {
+  var easel = Easel(201, 201, radii: [u8(from)])
+  easel.cover((x, y) => match x + y {
     _ if not (30 <= x <= 70 and 130 <= y <= 170) => Wet {}
     _ if x + y >= edge => Wet { blue: 60_000 }
     197 => Wet { yellow: 20_000, blue: 10 }
     else => Wet { yellow: 20_000 }
   })
 
-  _ = easel.play([tap_at(50, 150), move(110, 90, 160, 40).at_radius(u8(to))])
+  _ = easel.smear([tap_at(50, 150), move(110, 90, 160, 40).at_radius(u8(to))])
   expect easel.laid(:blue, (x, y) => y < 125 and x + y > 200) >= 2000
   expect easel.laid(:blue, (x, y) => y < 125 and x + y <= 200) <= 500
 }
@@ -900,7 +923,7 @@ test "an orange streak in red gets no redder when the finger grows" {
 
 test "a streak ends where a primary changes by over 2½ times" {
   (lower, thin_total) = each((u16(2501), 355_000), (u16(2500), 348_604))
-  var easel = page(Wet {}, [20])
+  var easel = Easel(101, 101, radii: [20])
   for at, edit spot in easel.fingers[0].load {
     (across, down) = (at % 41 - 20, at / 41 - 20)
     if across * across + down * down <= 420 {
@@ -909,7 +932,7 @@ test "a streak ends where a primary changes by over 2½ times" {
   }
 
   expect easel.fingers[0].load[..13 * 41].sum(spot => Int(spot.red)) == 355_000
-  _ = easel.play([tap_at(-900, -900).at_radius(30)])
+  _ = easel.smear([tap_at(-900, -900).at_radius(30)])
   expect easel.fingers[0].load.filter(spot => spot.red < 800).sum(spot => Int(spot.red))
     == thin_total
 }
@@ -921,21 +944,22 @@ fn held(tip: Finger, primary: Primary) -> (Int, Int) {
 }
 
 test "a hidden streak doesn't come back just because the finger grows" {
-  var easel = painted(6000, 101, 20, (x, y) => match y {
+  var easel = Easel(6000, 101, radii: [20])
+  easel.cover((x, y) => match y {
     _ if x > 80 => Wet {}
     37 => Wet { blue: 20_000 }
     else => Wet { red: 10_000, yellow: 10_000 }
   })
 
-  _ = easel.play([tap_at(50, 50)])
+  _ = easel.smear([tap_at(50, 50)])
   expect held(easel.fingers[0], :blue) == (264_699, 0)
   for radius in [u8(19), 20] {
-    _ = easel.play([tap_at(-900, -900).at_radius(radius)])
+    _ = easel.smear([tap_at(-900, -900).at_radius(radius)])
     expect held(easel.fingers[0], :blue) == (0, 264_699)
   }
 
   // It comes out in its own rows and in the ridge, once the orange on top has run out.
-  _ = easel.play([move(150, 50, 5950, 50)])
+  _ = easel.smear([move(150, 50, 5950, 50)])
   expect easel.laid(:blue, (x, _) => 100 < x < 383) == 0 < easel.laid(:blue, (x, _) => x == 383)
   expect easel.laid(:blue, (x, y) => x > 100 and y is not 28 | 29 | 37 | 38) == 0
   for row in [28, 29, 37, 38] { expect easel.laid(:blue, (x, y) => x > 100 and y == row) > 0 }
@@ -943,16 +967,16 @@ test "a hidden streak doesn't come back just because the finger grows" {
 }
 
 test "a painting with changes of size comes out exactly as it always did" {
-  var easel = painted(300, 121, 20, (_, _) => Wet {})
+  var easel = Easel(300, 121, radii: [20])
   _ = easel.squirt([
     rope(20, 44, 100, 44, 8, Depths { red: 7000 }),
     rope(20, 60, 100, 60, 8, Depths { yellow: 7000 }),
     rope(20, 76, 100, 76, 8, Depths { blue: 7000 }),
   ])
 
-  _ = easel.play([tap_at(30, 60)])
+  _ = easel.smear([tap_at(30, 60)])
   for i, radius in [u8(20), 26, 12, 3, 45, 18] {
-    _ = easel.play([move(i32(30 + 40 * i), 60, i32(70 + 40 * i), 60).at_radius(radius)])
+    _ = easel.smear([move(i32(30 + 40 * i), 60, i32(70 + 40 * i), 60).at_radius(radius)])
   }
 
   expect easel.dry.all(cell => cell == Dry {})
@@ -966,10 +990,9 @@ test "a painting with changes of size comes out exactly as it always did" {
 
 test "a full finger that shrinks spills nothing, and lays all of its paint in the end" {
   to = each(0, 1, 4)
-  var easel = Easel.shaded(12_000, 21)
-  easel.fingers = [Finger.new(20)]
+  var easel = Easel(12_000, 21, radii: [20])
   easel.fingers[0].dip(Wet { red: 60_000, yellow: 20_000 })
-  _ = easel.play([move(0, 10, 11_999, 10).at_radius(u8(to))])
+  _ = easel.smear([move(0, 10, 11_999, 10).at_radius(u8(to))])
   expect easel.fingers[0] == Finger.new(u8(to))
   expect easel.dry.all(cell => cell == Dry {})
   for at, cell in easel.wet {
@@ -983,12 +1006,11 @@ test "a full finger that shrinks spills nothing, and lays all of its paint in th
 }
 
 test "a change of size dries nothing, and leaves the canvas alone" (radii: List<Small>) {
-  var easel = Easel.shaded(13, 10, Wet { red: 900 })
-  easel.fingers = [Finger.new(6)]
+  var easel = Easel(13, 10, radii: [6], ground: Wet { red: 900 })
   for at, edit spot in easel.fingers[0].load { spot = paints(65_535)[at % 6] }
   before = copy easel
   for radius in radii {
-    expect easel.play([tap_at(-7, 5).at_radius(radius)]).is_empty()
+    expect easel.smear([tap_at(-7, 5).at_radius(radius)]).is_empty()
   }
 
   expect easel == Easel { ..before, fingers: easel.fingers }
@@ -1004,33 +1026,25 @@ fn Move.stroke(self) -> Stroke {
   Stroke { ..move(@x0, @y0, @x1, @y1, @finger), radius: @radius.map(radius => u8(radius)) }
 }
 
-fn Easel.with_three_fingers(ground: Wet, crust: Dry = Dry {}) -> Easel {
-  var easel = Easel(13, 10, 0, ground)
-  easel.dry.fill(crust)
-  easel.fingers.extend([Finger.new(2), Finger.new(5)])
-  easel.fingers[0].dip(Wet { red: 20_000 })
-  easel.fingers[1].dip(Wet { yellow: 20_000 })
-  easel.fingers[2].dip(Wet { blue: 20_000 })
-  easel.pixels = easel.shaded_afresh()
+// Returns the canvas that generated strokes play on, with a finger dipped in each primary.
+fn small_easel(ground: Wet, crust: Dry = Dry {}) -> Easel {
+  var easel = Easel(13, 10, radii: [0, 2, 5], ground: ground, crust: crust)
+  for i, edit tip in easel.fingers { tip.dip(paints(20_000)[i]) }
   easel
 }
 
 test "the rules hold through any play" (ground: Wet, crust: Dry, plays: List<Play>) {
-  var easel = Easel.with_three_fingers(ground, crust)
+  var easel = small_easel(ground, crust)
   for play in plays {
     match play {
       :dip(hand, coat) => easel.fingers[Int(hand)].dip(coat)
-      :frame(moves) => {
-        before = copy easel
-        shaded = easel.smear(moves.map(m => m.stroke()))
-        expect_rules_kept(before, easel, shaded)
-      }
+      :frame(moves) => _ = easel.smear(moves.map(m => m.stroke()))
     }
   }
 }
 
 test "a frame is its strokes in order, each made by its own finger alone" (moves: List<Move>) {
-  var easel = Easel.with_three_fingers(Wet { yellow: 2000 })
+  var easel = small_easel(Wet { yellow: 2000 })
   var model = copy easel, fingers = copy easel.fingers
   for m in moves {
     model.fingers = [fingers[Int(m.finger)]]
@@ -1045,8 +1059,7 @@ test "a frame is its strokes in order, each made by its own finger alone" (moves
 test "two primaries never dry, however they're stirred" (moves: List<Move>) {
   pair = each(0..3)
   (first, second) = (pairs(9000, 0)[pair], pairs(0, 9000)[pair])
-  var easel = Easel(13, 10, 0, first)
-  easel.fingers.extend([Finger.new(2), Finger.new(5)])
+  var easel = Easel(13, 10, radii: [0, 2, 5], ground: first)
   easel.fingers[0].dip(second)
   easel.fingers[1].dip(second)
   _ = easel.smear(moves.map(m => m.stroke()))
@@ -1056,7 +1069,7 @@ test "two primaries never dry, however they're stirred" (moves: List<Move>) {
 test "a drag dries the cells where a third primary lands, and no others" {
   (ground, coat) = (paints(700)[each(0..6)], paints(30_000)[each(0..6)])
   (dx, dy) = each((1, 0), (0, -1), (-1, 1))
-  var easel = Easel(25, 25, 3, ground)
+  var easel = Easel(25, 25, radii: [3], ground: ground)
   easel.fingers[0].dip(coat)
   _ = easel.smear([move(i32(12 - 5 * dx), i32(12 - 5 * dy), i32(12 + 5 * dx), i32(12 + 5 * dy))])
 
@@ -1079,12 +1092,10 @@ test "a drag dries the cells where a third primary lands, and no others" {
 }
 
 test "any stroke keeps the rules, even on a canvas with no room" (from: Point, to: Point) {
-  var easel = Easel(each(u16(0), 1, 7), each(u16(0), 1, 5), 2, Wet { red: 500, yellow: 500 })
+  var easel =
+    Easel(each(u16(0), 1, 7), each(u16(0), 1, 5), radii: [2], ground: Wet { red: 500, yellow: 500 })
   easel.fingers[0].dip(Wet { blue: 65_535 })
-  easel.pixels = easel.shaded_afresh()
-  before = copy easel
-  shaded = easel.smear([Stroke { finger: 0, from, to }])
-  expect_rules_kept(before, easel, shaded)
+  _ = easel.smear([Stroke { finger: 0, from, to }])
 }
 
 fn expect_rules_kept(before: Easel, after: Easel, shaded: Region, gain: [Int; 3] = [0; 3]) {
@@ -1105,19 +1116,8 @@ fn expect_rules_kept(before: Easel, after: Easel, shaded: Region, gain: [Int; 3]
   }
 }
 
-fn Easel.wipe(edit self, strokes: [SpongeStroke]) -> Report {
-  wipe(@grid, edit @wet, @dry, strokes, edit @pixels)
-}
-
 fn rub(x0: i32, y0: i32, x1: i32, y1: i32, radius: u8) -> SpongeStroke {
   SpongeStroke { from: Point { x: x0, y: y0 }, to: Point { x: x1, y: y1 }, radius }
-}
-
-fn Easel.shaded(width: u16, height: u16, ground: Wet = Wet {}, crust: Dry = Dry {}) -> Easel {
-  var easel = Easel(width, height, 0, ground)
-  easel.dry.fill(crust)
-  easel.pixels = easel.shaded_afresh()
-  easel
 }
 
 fn Report.amounts(self) -> [Int; 3] { [Int(@paint.red), Int(@paint.yellow), Int(@paint.blue)] }
@@ -1126,18 +1126,17 @@ fn Report.negated(self) -> [Int; 3] { [-Int(@paint.red), -Int(@paint.yellow), -I
 
 test "a sponge takes the wet paint from a round patch, and the dry paint shows again" {
   crust = Dry { red: 2000, surface: paint.Tint { red: 2000 } }
-  var easel = Easel.shaded(9, 9, Wet { yellow: 3000, blue: 10 }, crust)
+  var easel = Easel(9, 9, ground: Wet { yellow: 3000, blue: 10 }, crust: crust)
   report = easel.wipe([rub(4, 4, 4, 4, radius: 2)])
   expect report.amounts() == [0, 21 * 3000, 21 * 10]
   expect report.region == Region { left: 1, top: 1, right: 8, bottom: 8 }
   expect easel.wet_at(6, 5) == Wet {} and easel.wet_at(6, 6).yellow == 3000
-  expect easel.pixels[4 * 9 + 4] == Easel.shaded(1, 1, Wet {}, crust).pixels[0]
-  expect easel.pixels == easel.shaded_afresh()
+  expect easel.pixels[4 * 9 + 4] == Easel(1, 1, crust: crust).pixels[0]
 }
 
 test "a sponge acts at both ends, and skips nothing between them, however wide it is" {
   radius = each(u8(0), 1, 20, 21, 255)
-  var easel = Easel.shaded(600, 1, Wet { blue: 1 })
+  var easel = Easel(600, 1, ground: Wet { blue: 1 })
 
   // Only the bottom of the sponge is on the canvas, so that a step that's skipped would show.
   y = -i32(radius)
@@ -1149,7 +1148,7 @@ test "a sponge acts at both ends, and skips nothing between them, however wide i
 }
 
 test "a wipe with grids of the wrong size changes nothing" {
-  var easel = Easel.shaded(9, 9, Wet { yellow: 2000 })
+  var easel = Easel(9, 9, ground: Wet { yellow: 2000 })
   match each(0..3) {
     0 => easel.wet.push(Wet {})
     1 => easel.dry.truncate(80)
@@ -1161,8 +1160,6 @@ test "a wipe with grids of the wrong size changes nothing" {
   expect easel == before
 }
 
-// The model follows the owner's words, and tries every cell at every point, on the canvas or off
-// it.
 type Small = u8 where it <= 6
 data Sweep { x0: Near, y0: Near, x1: Near, y1: Near, radius: Small }
 
@@ -1203,26 +1200,15 @@ fn Easel.wiped_by_model(self, sweeps: [Sweep]) -> Easel {
 }
 
 test "a wipe agrees with the model" (ground: Wet, crust: Dry, sweeps: List<Sweep>) {
-  var easel = Easel.shaded(13, 10, ground, crust)
+  var easel = Easel(13, 10, ground: ground, crust: crust)
   before = copy easel
-  report = easel.wipe(sweeps.map(sweep => sweep.rub()))
+  _ = easel.wipe(sweeps.map(sweep => sweep.rub()))
   expect easel == before.wiped_by_model(sweeps)
-  expect_rules_kept(before, easel, report.region, report.negated())
 }
 
 test "any wipe keeps the rules, even on a canvas with no room" (stroke: SpongeStroke) {
-  var easel = Easel.shaded(each(u16(0), 1, 7), each(u16(0), 1, 5), Wet { red: 500, yellow: 500 })
-  before = copy easel
-  report = easel.wipe([stroke])
-  expect_rules_kept(before, easel, report.region, report.negated())
-}
-
-// Every squirt that's tested has to keep the rules.
-fn Easel.squirt(edit self, strokes: [TubeStroke]) -> Report {
-  before = copy self
-  report = squirt(@grid, edit @wet, edit @dry, strokes, edit @pixels)
-  expect_rules_kept(before, self, report.region, report.amounts())
-  report
+  var easel = Easel(each(u16(0), 1, 7), each(u16(0), 1, 5), ground: Wet { red: 500, yellow: 500 })
+  _ = easel.wipe([stroke])
 }
 
 fn rope(x0: i32, y0: i32, x1: i32, y1: i32, radius: u8, depths: Depths) -> TubeStroke {
@@ -1235,7 +1221,7 @@ fn blob(x: i32, y: i32, radius: u8, depths: Depths) -> TubeStroke {
 
 test "a still tube makes a domed blob, and holding it there adds nothing" {
   red = Depths { red: 7000 }
-  var easel = Easel.shaded(9, 9)
+  var easel = Easel(9, 9)
   report = easel.squirt([blob(4, 4, 2, red)])
   expect report.amounts() == [79_000, 0, 0]
   expect report.region == Region { left: 1, top: 1, right: 8, bottom: 8 }
@@ -1247,26 +1233,26 @@ test "a still tube makes a domed blob, and holding it there adds nothing" {
   expect easel.squirt([blob(4, 4, 2, red)]).amounts() == [0, 0, 0]
   expect easel == once
 
-  var corner = Easel.shaded(9, 9)
+  var corner = Easel(9, 9)
   expect corner.squirt([blob(0, 0, 2, red)]).amounts() == [34_000, 0, 0]
 }
 
 // A tube of radius 0 squirts on a canvas of one cell. Returns its paint, and what's reported.
 fn squirted(depths: Depths, ground: Wet, crust: Dry = Dry {}) -> (Wet, Dry, [Int; 3]) {
-  var easel = Easel.shaded(1, 1, ground, crust)
+  var easel = Easel(1, 1, ground: ground, crust: crust)
   report = easel.squirt([blob(0, 0, 0, depths)])
   (easel.wet[0], easel.dry[0], report.amounts())
 }
 
 test "smearing a thick red-orange, in a rope or all over, keeps its color" {
-  var easel = Easel.shaded(900, 101, Wet { red: 63_000, yellow: 21_000 })
+  var easel = Easel(900, 101, radii: [20])
   if each(true, false) {
-    easel = Easel.shaded(900, 101)
     _ = easel.squirt([rope(40, 50, 500, 50, 35, Depths { red: 30_000, yellow: 10_000 })])
+  } else {
+    easel.cover((_, _) => Wet { red: 63_000, yellow: 21_000 })
   }
 
-  easel.fingers = [Finger.new(20)]
-  _ = easel.play([tap_at(50, 50), move(50, 50, 850, 50)])
+  _ = easel.smear([tap_at(50, 50), move(50, 50, 850, 50)])
   for cell in easel.wet {
     expect cell.red < 1000 or 27 * Int(cell.yellow) <= 10 * Int(cell.red) <= 33 * Int(cell.yellow)
   }
@@ -1280,7 +1266,7 @@ test "one mixture keeps its color through any smears, however thick it is" (move
     pairs(u16(depth / most * first), u16(depth / most * second))[pair]
   }) else panic("there are two")
 
-  var easel = Easel.with_three_fingers(ground)
+  var easel = small_easel(ground)
   for edit tip in easel.fingers { tip.dip(coat) }
   _ = easel.smear(moves.first_items(6).map(m => m.stroke()))
   for cell in easel.wet + easel.fingers.flat_map(tip => tip.load) {
@@ -1294,10 +1280,9 @@ test "one mixture keeps its color through any smears, however thick it is" (move
 test "different mixtures still mix, even if the finger and the canvas are both full" {
   (red, orange) = (Wet { red: 65_535 }, Wet { red: 65_535, yellow: 65_535 })
   (coat, ground) = each((red, orange), (orange, red))
-  var easel = Easel.shaded(60, 31, ground)
-  easel.fingers = [Finger.new(6)]
+  var easel = Easel(60, 31, radii: [6], ground: ground)
   easel.fingers[0].load.fill(coat)
-  _ = easel.play([move(20, 15, 40, 15)])
+  _ = easel.smear([move(20, 15, 40, 15)])
 
   // That's so in the trail, in its ridges and on the finger.
   for (paint, was) in [
@@ -1340,7 +1325,7 @@ test "a moving tube lays a rope, however its stroke is cut, and however far it r
   (orange, blue) = (Wet { red: 3000, yellow: 3000 }, Depths { blue: 7000 })
   stops: List<List<i32>> = [[-30, 50], [-30, 7, 50], [i32.min_value(), i32.max_value()]]
   xs = stops[each(0..3)]
-  var easel = Easel.shaded(20, 9, orange)
+  var easel = Easel(20, 9, ground: orange)
   report = easel.squirt(List.filled_by(xs.size - 1, i => rope(xs[i], 4, xs[i + 1], 4, 2, blue)))
   expect report.amounts() == [0, 0, 500_000]
 
@@ -1354,7 +1339,7 @@ test "a moving tube lays a rope, however its stroke is cut, and however far it r
 
 test "a sponge across a rope shows the dry paint under it, and the paper beside it" {
   orange = Wet { red: 3000, yellow: 3000 }
-  var easel = Easel.shaded(20, 9, orange)
+  var easel = Easel(20, 9, ground: orange)
   _ = easel.squirt([rope(-30, 4, 50, 4, 2, Depths { blue: 7000 })])
   before = copy easel
   expect easel.wipe([rub(10, -5, 10, 20, radius: 1)]).amounts() == [36_000, 36_000, 75_000]
@@ -1362,13 +1347,13 @@ test "a sponge across a rope shows the dry paint under it, and the paper beside 
     expect cell == if 9 <= at % 20 <= 11 { Wet {} } else { before.wet[at] }
   }
 
-  expect easel.pixels[4 * 20 + 10] == Easel.shaded(1, 1, orange).pixels[0]
-  expect easel.pixels[10] == Easel.shaded(1, 1).pixels[0]
-  expect easel.dry == before.dry and easel.pixels == easel.shaded_afresh()
+  expect easel.pixels[4 * 20 + 10] == Easel(1, 1, ground: orange).pixels[0]
+  expect easel.pixels[10] == Easel(1, 1).pixels[0]
+  expect easel.dry == before.dry
 }
 
 test "the widest, deepest blob is counted exactly, and so is wiping it off" {
-  blank = Easel.shaded(511, 511)
+  blank = Easel(511, 511)
   var easel = copy blank
   expect easel.squirt([blob(255, 255, 255, Depths { yellow: 65_535 })]).amounts()
     == [0, 6_720_064_363, 0]
@@ -1377,7 +1362,7 @@ test "the widest, deepest blob is counted exactly, and so is wiping it off" {
 }
 
 test "a squirt that's refused changes nothing" {
-  var easel = Easel.shaded(9, 9)
+  var easel = Easel(9, 9)
   before = copy easel
   red = blob(4, 4, 2, Depths { red: 7000 })
   mud = blob(9000, -9000, 2, Depths { red: 1, yellow: 1, blue: 1 })
@@ -1441,12 +1426,8 @@ fn Easel.squirted_by_model(self, tubes: [(Sweep, Mixture)]) -> Easel {
 test "a rope agrees with the model over every mixture, even where the dry layer is nearly full" {
   crust = each(Dry {}, Dry { red: u32.max_value() - 79, blue: u32.max_value() - 3000 })
   tube = Mixture { pair: each(0..3), first: each(0, 2, 4, 6), second: each(1, 3, 5, 7) }
-  var easel = Easel.shaded(24, 8, Wet {}, crust)
-  for at, edit cell in easel.wet {
-    cell = Mixture { pair: (at + 1) % 3, first: at / 3 % 8, second: at / 24 }.wet()
-  }
-
-  easel.pixels = easel.shaded_afresh()
+  var easel = Easel(24, 8, crust: crust)
+  easel.cover((x, y) => Mixture { pair: (x + 1) % 3, first: x / 3, second: y }.wet())
   sweep = Sweep { x0: 18, y0: 5, x1: -2, y1: 2, radius: 6 }
   expected = easel.squirted_by_model([(sweep, tube)])
   _ = easel.squirt([sweep.rope(tube)])
@@ -1459,7 +1440,7 @@ test "tubes and sponges agree with the model, between any smears" (
   crust: Dry,
   crafts: List<Craft>,
 ) {
-  var easel = Easel.with_three_fingers(Wet {}, crust)
+  var easel = small_easel(Wet {}, crust)
   for craft in crafts {
     before = copy easel
     match craft {
@@ -1468,20 +1449,16 @@ test "tubes and sponges agree with the model, between any smears" (
         expect easel == before.squirted_by_model(tubes)
       }
       :wipe(sweeps) => {
-        report = easel.wipe(sweeps.map(sweep => sweep.rub()))
+        _ = easel.wipe(sweeps.map(sweep => sweep.rub()))
         expect easel == before.wiped_by_model(sweeps)
-        expect_rules_kept(before, easel, report.region, report.negated())
       }
-      :smear(moves) => {
-        shaded = easel.smear(moves.map(m => m.stroke()))
-        expect_rules_kept(before, easel, shaded)
-      }
+      :smear(moves) => _ = easel.smear(moves.map(m => m.stroke()))
     }
   }
 }
 
 test "a tube that stops adds no more" (ground: Mixture, sweep: Sweep, mixture: Mixture) {
-  var easel = Easel.shaded(13, 10, ground.wet())
+  var easel = Easel(13, 10, ground: ground.wet())
   stroke = sweep.rope(mixture)
   _ = easel.squirt([stroke])
   (stopped, still) = (copy easel, TubeStroke { ..stroke, from: stroke.to })
@@ -1491,13 +1468,13 @@ test "a tube that stops adds no more" (ground: Mixture, sweep: Sweep, mixture: M
 
 test "a wide tube skips no point" {
   radius = each(u8(20), 21, 255)
-  var easel = Easel.shaded(40, 1)
+  var easel = Easel(40, 1)
   _ = easel.squirt([rope(5, 0, 34, 0, radius, Depths { red: 65_535 })])
   for x, cell in easel.wet { expect (cell.red == 65_535) == (5 <= x <= 34) }
 }
 
 test "any squirt keeps the rules, even on a canvas with no room" (stroke: TubeStroke) {
-  var easel = Easel.shaded(each(u16(0), 1, 7), each(u16(0), 1, 5), Wet { red: 500, yellow: 500 })
+  var easel = Easel(each(u16(0), 1, 7), each(u16(0), 1, 5), ground: Wet { red: 500, yellow: 500 })
   if stroke.paint.red > 0 and stroke.paint.yellow > 0 and stroke.paint.blue > 0 {
     expect easel.squirt([stroke]) fails :muddy_tube
   }
