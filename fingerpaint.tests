@@ -1,8 +1,7 @@
 import random
 import ./src/colors { paints, pairs }
 import ./src/spare { Dab }
-
-const unshaded = Pixel { red: 0, green: 0, blue: 0, alpha: 0 }
+import ./tests/easel { Easel, amounts, blob, move, rope, rub, tap_at, unshaded }
 
 test "only the region is shaded, up to the canvas's edge" {
   var pixels = [unshaded; 6]
@@ -43,103 +42,6 @@ test "grids of the wrong size aren't shaded" {
     Region {},
     edit pixels,
   ) fails :wrong_grid_size
-}
-
-// Everything that a game keeps between frames.
-type Easel {
-  grid: Grid,
-  wet: List<Wet>,
-  dry: List<Dry>,
-  fingers: List<Finger>,
-  pixels: List<Pixel>,
-}
-
-// Returns a shaded canvas, with a clean finger of each radius. Every cell has `ground` as its wet
-// paint, and `crust` as its dry.
-fn Easel.new(
-  width: u16,
-  height: u16,
-  radii: [u8] = [],
-  ground: Wet = Wet {},
-  crust: Dry = Dry {},
-) -> Easel {
-  grid = Grid { width: i32(width), height: i32(height) }
-  var easel = Easel {
-    grid,
-    wet: List.filled(grid.cell_count(), ground),
-    dry: List.filled(grid.cell_count(), crust),
-    fingers: radii.map(radius => Finger.new(radius)),
-    pixels: [],
-  }
-
-  easel.pixels = easel.shaded_afresh()
-  easel
-}
-
-// Sets the wet paint at each (x, y), and shades it, as a game that loads a picture would.
-fn Easel.cover(edit self, paint_at: fn(Int, Int) -> Wet) {
-  width = @grid.width
-  for at, edit cell in @wet { cell = paint_at(at % width, at / width) }
-  @pixels = @shaded_afresh()
-}
-
-// Smears, and expects that the rules were kept.
-fn Easel.smear(edit self, strokes: [Stroke]) -> Region {
-  before = copy self
-  shaded = @smear_unchecked(strokes)
-  expect_rules_kept(before, self, shaded)
-  shaded
-}
-
-// This is for a screen that's out of date on purpose, and so breaks a rule from the start.
-fn Easel.smear_unchecked(edit self, strokes: [Stroke]) -> Region {
-  smear(@grid, edit @wet, edit @dry, edit @fingers, strokes, edit @pixels)
-}
-
-// Squirts, and expects that the rules were kept.
-fn Easel.squirt(edit self, strokes: [TubeStroke]) -> Report {
-  before = copy self
-  report = squirt(@grid, edit @wet, edit @dry, strokes, edit @pixels)
-  expect_rules_kept(before, self, report.region, gain: report.amounts())
-  report
-}
-
-// Wipes, and expects that the rules were kept.
-fn Easel.wipe(edit self, strokes: [SpongeStroke]) -> Report {
-  before = copy self
-  report = wipe(@grid, edit @wet, @dry, strokes, edit @pixels)
-  expect_rules_kept(before, self, report.region, gain: report.negated())
-  report
-}
-
-fn Easel.wet_at(self, x: Int, y: Int) -> Wet { @wet[y * @grid.width + x] }
-
-// Counts the red, yellow and blue, without the library's help.
-fn Easel.totals(self) -> [Int; 3] {
-  var red = 0, yellow = 0, blue = 0
-  for cell in @wet + @fingers.flat_map(each_finger => each_finger.load) {
-    (red, yellow, blue) = (red + cell.red, yellow + cell.yellow, blue + cell.blue)
-  }
-
-  for dab in @fingers.flat_map(each_finger => each_finger.spare) {
-    (red, yellow, blue) = (red + dab.red, yellow + dab.yellow, blue + dab.blue)
-  }
-
-  for cell in @dry {
-    (red, yellow, blue) = (red + cell.red, yellow + cell.yellow, blue + cell.blue)
-  }
-
-  [red, yellow, blue]
-}
-
-fn Easel.shaded_afresh(self) -> List<Pixel> {
-  var pixels = List.filled(@wet.size, unshaded)
-  shade(@grid, @wet, @dry, Region { right: @grid.width, bottom: @grid.height }, edit pixels)
-  pixels
-}
-
-fn move(x0: i32, y0: i32, x1: i32, y1: i32, finger: u32 = 0) -> Stroke {
-  Stroke { finger, from: Point { x: x0, y: y0 }, to: Point { x: x1, y: y1 } }
 }
 
 test "a tap leaves a round dot" {
@@ -367,8 +269,6 @@ fn tapped(coat: Wet, ground: Wet) -> Easel {
   easel
 }
 
-fn amounts(dry: Dry) -> (u32, u32, u32) { (dry.red, dry.yellow, dry.blue) }
-
 test "blue on yellow with a trace of red makes green" {
   blue = Wet { blue: 50_000 }
   easel = tapped(blue, Wet { red: 80, yellow: 5000 })
@@ -523,8 +423,6 @@ fn dragged_through(points: [(Int, Int)], radius: u8, side: u16) -> Easel {
   easel
 }
 
-fn Easel.wet_red(self) -> Int { @wet.sum(cell => Int(cell.red)) }
-
 test "a wide finger that goes slowly along a diagonal leaves its trail" {
   (radius, least_cells) = each((u8(50), 52_000), (u8(41), 42_000))
   points = List.filled_by(201, i => (102 + (3 * i + 1) / 2, 101 + 3 * i / 2))
@@ -596,7 +494,7 @@ test "a wide finger keeps its pace, even if it's dipped or changes size in every
   _ = steady.smear([move(0, 15, 30, 15)])
   for x in 0..30 {
     if is_dipped { busy.fingers[0].dip(Wet { red: 20_000 }) }
-    _ = busy.smear([move(i32(x), 15, i32(x + 1), 15).at_radius(u8(100 + x % 2))])
+    _ = busy.smear([move(i32(x), 15, i32(x + 1), 15, radius: u8(100 + x % 2))])
   }
 
   expect (busy.wet_red() - steady.wet_red()).abs() <= steady.wet_red() / 10
@@ -707,16 +605,12 @@ test "a smear with a wrong grid and an unknown finger is refused for the grid" {
   expect easel == before
 }
 
-fn Stroke.at_radius(self, radius: u8) -> Stroke { Stroke { ..self, radius } }
-
-fn tap_at(x: i32, y: i32, finger: u32 = 0) -> Stroke { move(x, y, x, y, finger) }
-
 const red_page = Wet { red: 4000 }
 
 test "a tap that gives a larger radius is the tap of a finger that was made at that size" {
   var easel = Easel(101, 101, radii: [5], ground: red_page)
   var made = Easel(101, 101, radii: [20], ground: red_page)
-  expect easel.smear([tap_at(50, 50).at_radius(20)]) == made.smear([tap_at(50, 50)])
+  expect easel.smear([tap_at(50, 50, radius: 20)]) == made.smear([tap_at(50, 50)])
   expect easel == made
   expect easel.wet.count(cell => cell != red_page) == 1313
   expect [50, 70, 71].map(x => easel.wet_at(x, 50).red) == [2125, 3606, 4000]
@@ -724,14 +618,14 @@ test "a tap that gives a larger radius is the tap of a finger that was made at t
 
 test "a radius of 0 is a size like any other" {
   var easel = Easel(101, 101, radii: [20], ground: red_page)
-  _ = easel.smear([tap_at(50, 50).at_radius(0)])
+  _ = easel.smear([tap_at(50, 50, radius: 0)])
   expect easel.wet.count(cell => cell != red_page) == 1 and easel.wet_at(50, 50).red == 2125
 }
 
 test "a finger keeps its size for later frames, even if it took it off the canvas" {
   var easel = Easel(101, 101, radii: [5], ground: red_page)
   var made = Easel(101, 101, radii: [12], ground: red_page)
-  _ = easel.smear([tap_at(-500, -500).at_radius(12)])
+  _ = easel.smear([tap_at(-500, -500, radius: 12)])
   expect easel == made
 
   expect easel.smear([move(20, 50, 80, 50)]) == made.smear([move(20, 50, 80, 50)])
@@ -743,7 +637,7 @@ test "a finger keeps its size for later frames, even if it took it off the canva
 
 test "a dip coats a finger at the size that it has then" {
   var easel = Easel(101, 101, radii: [30])
-  _ = easel.smear([tap_at(-500, -500).at_radius(12)])
+  _ = easel.smear([tap_at(-500, -500, radius: 12)])
   easel.fingers[0].dip(Wet { blue: 50_000 })
   _ = easel.smear([tap_at(50, 50)])
   expect easel.wet.count(cell => cell != Wet {}) == 489
@@ -754,14 +648,14 @@ test "giving the radius that a finger already has makes no difference" {
   var easel = Easel(101, 101, radii: [20])
   easel.fingers[0].dip(Wet { red: 50_000 })
   var plain = copy easel
-  expect easel.smear([move(30, 50, 70, 50).at_radius(20)]) == plain.smear([move(30, 50, 70, 50)])
+  expect easel.smear([move(30, 50, 70, 50, radius: 20)]) == plain.smear([move(30, 50, 70, 50)])
   expect easel == plain
   expect easel.wet.sum(cell => Int(cell.red)) == 7_160_324 and easel.wet_at(50, 50).red == 3085
 }
 
 test "a stroke's radius is for its own finger alone" {
   var easel = Easel(101, 101, radii: [5, 5], ground: red_page)
-  _ = easel.smear([tap_at(25, 50).at_radius(10), tap_at(75, 50, finger: 1)])
+  _ = easel.smear([tap_at(25, 50, radius: 10), tap_at(75, 50, finger: 1)])
   changed = List.filled_by(easel.wet.size, at => at).filter(at => easel.wet[at] != red_page)
   expect changed.count(at => at % 101 < 50) == 349 and changed.count(at => at % 101 >= 50) == 97
 }
@@ -769,7 +663,7 @@ test "a stroke's radius is for its own finger alone" {
 test "a frame that's refused changes no finger's size" {
   var easel = Easel(101, 101, radii: [5], ground: red_page)
   before = copy easel
-  expect easel.smear([tap_at(50, 50).at_radius(30), tap_at(9, 9, finger: 1)]) fails :unknown_finger
+  expect easel.smear([tap_at(50, 50, radius: 30), tap_at(9, 9, finger: 1)]) fails :unknown_finger
   expect easel == before
 
   _ = easel.smear([tap_at(50, 50)])
@@ -780,7 +674,7 @@ test "the narrowest finger can become the widest, on the longest stroke" {
   var easel = Easel(101, 101, radii: [0], ground: red_page)
   var made = Easel(101, 101, radii: [255], ground: red_page)
   stroke = move(i32.min_value(), 50, i32.max_value(), 50)
-  expect easel.smear([stroke.at_radius(255)]) == made.smear([stroke])
+  expect easel.smear([Stroke { ..stroke, radius: 255 }]) == made.smear([stroke])
   expect easel == made
   expect easel.wet.all(cell => cell != red_page) and easel.wet_at(50, 50).red == 1598
 }
@@ -796,7 +690,7 @@ fn scribbled(radii: [u8], gives_radius: Bool) -> Int {
     stroke = move(x, y, x + i32(rng.below(41) - 20), y + i32(rng.below(41) - 20), u32(hand))
     radius = easel.fingers[hand].radius
     strokes = [tap_at(x, y, u32(hand)), stroke]
-    _ = easel.smear(strokes.map(s => if gives_radius { s.at_radius(radius) } else { s }))
+    _ = easel.smear(strokes.map(s => if gives_radius { Stroke { ..s, radius } } else { s }))
   }
 
   numbers = (easel.wet + easel.fingers.flat_map(tip => tip.load)).flat_map(
@@ -831,7 +725,7 @@ test "a trail carries on in the same colors across its new width, in the same or
   })
 
   _ = easel.smear([move(0, 50, 120, 50)])
-  _ = easel.smear([move(120, 50, 239, 50).at_radius(u8(to))])
+  _ = easel.smear([move(120, 50, 239, 50, radius: u8(to))])
   for down in -to..=to {
     cell = easel.wet_at(170, 50 + down)
     expect cell != Wet {}
@@ -843,23 +737,11 @@ test "a trail carries on in the same colors across its new width, in the same or
   }
 }
 
-// Adds up a primary, wet or dry, in some of the cells.
-fn Easel.laid(self, primary: Primary, is_counted: fn(Int, Int) -> Bool) -> Int {
-  var sum = 0
-  for at, cell in @wet {
-    if is_counted(at % @grid.width, at / @grid.width) {
-      sum += cell.amount(primary) + @dry[at].amount(primary)
-    }
-  }
-
-  sum
-}
-
 // A finger of 20 picks streaks up from rows of paint, and lays them on blank paper at a new size.
 fn streaks_laid_at(radius: u8, paint_in_row: fn(Int) -> Wet) -> Easel {
   var easel = Easel(301, 101, radii: [20])
   easel.cover((x, y) => if x <= 80 { paint_in_row(y) } else { Wet {} })
-  _ = easel.smear([tap_at(50, 50), move(150, 50, 250, 50).at_radius(radius)])
+  _ = easel.smear([tap_at(50, 50), move(150, 50, 250, 50, radius: radius)])
   easel
 }
 
@@ -883,7 +765,7 @@ test "a red line in green doesn't jump to the reddish blue below it" {
     else => Wet { red: 100, blue: 20_000 }
   })
 
-  _ = easel.smear([tap_at(40, 50), move(130, 50, 220, 50).at_radius(each(u8(15), 10))])
+  _ = easel.smear([tap_at(40, 50), move(130, 50, 220, 50, radius: each(u8(15), 10))])
   expect easel.laid(:red, (x, y) => x >= 90 and y >= 50) <= 10_000
 }
 
@@ -897,7 +779,7 @@ test "a green edge stays on its own side when the finger grows" {
     else => Wet { yellow: 20_000 }
   })
 
-  _ = easel.smear([tap_at(50, 150), move(110, 90, 160, 40).at_radius(u8(to))])
+  _ = easel.smear([tap_at(50, 150), move(110, 90, 160, 40, radius: u8(to))])
   expect easel.laid(:blue, (x, y) => y < 125 and x + y > 200) >= 2000
   expect easel.laid(:blue, (x, y) => y < 125 and x + y <= 200) <= 500
 }
@@ -932,7 +814,7 @@ test "a streak ends where a primary changes by over 2½ times" {
   }
 
   expect easel.fingers[0].load[..13 * 41].sum(spot => Int(spot.red)) == 355_000
-  _ = easel.smear([tap_at(-900, -900).at_radius(30)])
+  _ = easel.smear([tap_at(-900, -900, radius: 30)])
   expect easel.fingers[0].load.filter(spot => spot.red < 800).sum(spot => Int(spot.red))
     == thin_total
 }
@@ -954,7 +836,7 @@ test "a hidden streak doesn't come back just because the finger grows" {
   _ = easel.smear([tap_at(50, 50)])
   expect held(easel.fingers[0], :blue) == (264_699, 0)
   for radius in [u8(19), 20] {
-    _ = easel.smear([tap_at(-900, -900).at_radius(radius)])
+    _ = easel.smear([tap_at(-900, -900, radius: radius)])
     expect held(easel.fingers[0], :blue) == (0, 264_699)
   }
 
@@ -976,7 +858,7 @@ test "a painting with changes of size comes out exactly as it always did" {
 
   _ = easel.smear([tap_at(30, 60)])
   for i, radius in [u8(20), 26, 12, 3, 45, 18] {
-    _ = easel.smear([move(i32(30 + 40 * i), 60, i32(70 + 40 * i), 60).at_radius(radius)])
+    _ = easel.smear([move(i32(30 + 40 * i), 60, i32(70 + 40 * i), 60, radius: radius)])
   }
 
   expect easel.dry.all(cell => cell == Dry {})
@@ -992,7 +874,7 @@ test "a full finger that shrinks spills nothing, and lays all of its paint in th
   to = each(0, 1, 4)
   var easel = Easel(12_000, 21, radii: [20])
   easel.fingers[0].dip(Wet { red: 60_000, yellow: 20_000 })
-  _ = easel.smear([move(0, 10, 11_999, 10).at_radius(u8(to))])
+  _ = easel.smear([move(0, 10, 11_999, 10, radius: u8(to))])
   expect easel.fingers[0] == Finger.new(u8(to))
   expect easel.dry.all(cell => cell == Dry {})
   for at, cell in easel.wet {
@@ -1010,7 +892,7 @@ test "a change of size dries nothing, and leaves the canvas alone" (radii: List<
   for at, edit spot in easel.fingers[0].load { spot = paints(65_535)[at % 6] }
   before = copy easel
   for radius in radii {
-    expect easel.smear([tap_at(-7, 5).at_radius(radius)]).is_empty()
+    expect easel.smear([tap_at(-7, 5, radius: radius)]).is_empty()
   }
 
   expect easel == Easel { ..before, fingers: easel.fingers }
@@ -1023,7 +905,7 @@ data Move { finger: Hand, x0: Near, y0: Near, x1: Near, y1: Near, radius: Small?
 type Play = dip(Hand, Wet) | frame(List<Move>)
 
 fn Move.stroke(self) -> Stroke {
-  Stroke { ..move(@x0, @y0, @x1, @y1, @finger), radius: @radius.map(radius => u8(radius)) }
+  move(@x0, @y0, @x1, @y1, @finger, @radius.map(radius => u8(radius)))
 }
 
 // Returns the canvas that generated strokes play on, with a finger dipped in each primary.
@@ -1098,37 +980,11 @@ test "any stroke keeps the rules, even on a canvas with no room" (from: Point, t
   _ = easel.smear([Stroke { finger: 0, from, to }])
 }
 
-fn expect_rules_kept(before: Easel, after: Easel, shaded: Region, gain: [Int; 3] = [0; 3]) {
-  (now_total, old_total) = (after.totals(), before.totals())
-  for i in 0..3 { expect now_total[i] == old_total[i] + gain[i] }
-  expect after.pixels == after.shaded_afresh()
-
-  for at, cell in after.wet {
-    expect cell.red == 0 or cell.yellow == 0 or cell.blue == 0
-
-    (was, now) = (before.dry[at], after.dry[at])
-    expect now.red >= was.red and now.yellow >= was.yellow and now.blue >= was.blue
-    expect now == was or (now.red, now.yellow, now.blue) != (was.red, was.yellow, was.blue)
-
-    (x, y) = (at % after.grid.width, at / after.grid.width)
-    is_inside = shaded.left <= x < shaded.right and shaded.top <= y < shaded.bottom
-    expect is_inside or after.pixels[at] == before.pixels[at]
-  }
-}
-
-fn rub(x0: i32, y0: i32, x1: i32, y1: i32, radius: u8) -> SpongeStroke {
-  SpongeStroke { from: Point { x: x0, y: y0 }, to: Point { x: x1, y: y1 }, radius }
-}
-
-fn Report.amounts(self) -> [Int; 3] { [Int(@paint.red), Int(@paint.yellow), Int(@paint.blue)] }
-
-fn Report.negated(self) -> [Int; 3] { [-Int(@paint.red), -Int(@paint.yellow), -Int(@paint.blue)] }
-
 test "a sponge takes the wet paint from a round patch, and the dry paint shows again" {
   crust = Dry { red: 2000, surface: paint.Tint { red: 2000 } }
   var easel = Easel(9, 9, ground: Wet { yellow: 3000, blue: 10 }, crust: crust)
   report = easel.wipe([rub(4, 4, 4, 4, radius: 2)])
-  expect report.amounts() == [0, 21 * 3000, 21 * 10]
+  expect report.paint == Amounts { yellow: 21 * 3000, blue: 21 * 10 }
   expect report.region == Region { left: 1, top: 1, right: 8, bottom: 8 }
   expect easel.wet_at(6, 5) == Wet {} and easel.wet_at(6, 6).yellow == 3000
   expect easel.pixels[4 * 9 + 4] == Easel(1, 1, crust: crust).pixels[0]
@@ -1211,37 +1067,29 @@ test "any wipe keeps the rules, even on a canvas with no room" (stroke: SpongeSt
   _ = easel.wipe([stroke])
 }
 
-fn rope(x0: i32, y0: i32, x1: i32, y1: i32, radius: u8, depths: Depths) -> TubeStroke {
-  TubeStroke { from: Point { x: x0, y: y0 }, to: Point { x: x1, y: y1 }, radius, paint: depths }
-}
-
-fn blob(x: i32, y: i32, radius: u8, depths: Depths) -> TubeStroke {
-  rope(x, y, x, y, radius, depths)
-}
-
 test "a still tube makes a domed blob, and holding it there adds nothing" {
   red = Depths { red: 7000 }
   var easel = Easel(9, 9)
   report = easel.squirt([blob(4, 4, 2, red)])
-  expect report.amounts() == [79_000, 0, 0]
+  expect report.paint == Amounts { red: 79_000 }
   expect report.region == Region { left: 1, top: 1, right: 8, bottom: 8 }
   expect easel.wet.count(cell => cell != Wet {}) == 21
   expect [(4, 4), (5, 4), (5, 5), (6, 4), (6, 5), (6, 6)].map(((x, y)) => easel.wet_at(x, y).red)
     == [7000, 6000, 5000, 3000, 2000, 0]
 
   once = copy easel
-  expect easel.squirt([blob(4, 4, 2, red)]).amounts() == [0, 0, 0]
+  expect easel.squirt([blob(4, 4, 2, red)]).paint == Amounts {}
   expect easel == once
 
   var corner = Easel(9, 9)
-  expect corner.squirt([blob(0, 0, 2, red)]).amounts() == [34_000, 0, 0]
+  expect corner.squirt([blob(0, 0, 2, red)]).paint == Amounts { red: 34_000 }
 }
 
 // A tube of radius 0 squirts on a canvas of one cell. Returns its paint, and what's reported.
-fn squirted(depths: Depths, ground: Wet, crust: Dry = Dry {}) -> (Wet, Dry, [Int; 3]) {
+fn squirted(depths: Depths, ground: Wet, crust: Dry = Dry {}) -> (Wet, Dry, Amounts) {
   var easel = Easel(1, 1, ground: ground, crust: crust)
   report = easel.squirt([blob(0, 0, 0, depths)])
-  (easel.wet[0], easel.dry[0], report.amounts())
+  (easel.wet[0], easel.dry[0], report.paint)
 }
 
 test "smearing a thick red-orange, in a rope or all over, keeps its color" {
@@ -1296,29 +1144,30 @@ test "different mixtures still mix, even if the finger and the canvas are both f
 
 test "a tube tops a cell up" {
   expect squirted(Depths { red: 5000 }, Wet { red: 2000, yellow: 3000 })
-    == (Wet { red: 5000, yellow: 3000 }, Dry {}, [3000, 0, 0])
+    == (Wet { red: 5000, yellow: 3000 }, Dry {}, Amounts { red: 3000 })
   expect squirted(Depths { red: 5000, yellow: 1000 }, Wet { red: 6000 })
-    == (Wet { red: 6000, yellow: 1000 }, Dry {}, [0, 1000, 0])
+    == (Wet { red: 6000, yellow: 1000 }, Dry {}, Amounts { yellow: 1000 })
 }
 
 test "a tube's third primary dries the older paint, unless it's a trace or there's no room" {
   orange = Wet { red: 3000, yellow: 3000 }
   dried = Dry { red: 3000, yellow: 3000, surface: paint.Tint { red: 3000, yellow: 3000 } }
-  expect squirted(Depths { blue: 81 }, orange) == (Wet { blue: 81 }, dried, [0, 0, 81])
-  expect squirted(Depths { blue: 80 }, orange) == (orange, Dry {}, [0, 0, 0])
+  expect squirted(Depths { blue: 81 }, orange) == (Wet { blue: 81 }, dried, Amounts { blue: 81 })
+  expect squirted(Depths { blue: 80 }, orange) == (orange, Dry {}, Amounts {})
 
   (green, full) = (Depths { yellow: 2000, blue: 2000 }, Dry { red: 4_294_967_295 })
-  expect squirted(green, orange) == (Wet { yellow: 2000, blue: 2000 }, dried, [0, 2000, 2000])
-  expect squirted(green, orange, full) == (orange, full, [0, 0, 0])
+  expect squirted(green, orange)
+    == (Wet { yellow: 2000, blue: 2000 }, dried, Amounts { yellow: 2000, blue: 2000 })
+  expect squirted(green, orange, full) == (orange, full, Amounts {})
 }
 
 test "under a tube, the cell's part of a trace dries out of sight" {
   expect squirted(Depths { blue: 5000 }, Wet { red: 80, yellow: 3000 })
-    == (Wet { yellow: 3000, blue: 5000 }, Dry { red: 80 }, [0, 0, 5000])
+    == (Wet { yellow: 3000, blue: 5000 }, Dry { red: 80 }, Amounts { blue: 5000 })
   expect squirted(Depths { yellow: 5000, blue: 40 }, Wet { red: 3000, blue: 30 })
-    == (Wet { red: 3000, yellow: 5000 }, Dry { blue: 30 }, [0, 5000, 0])
+    == (Wet { red: 3000, yellow: 5000 }, Dry { blue: 30 }, Amounts { yellow: 5000 })
   expect squirted(Depths { blue: 30 }, Wet { red: 30, yellow: 30 })
-    == (Wet { yellow: 30, blue: 30 }, Dry { red: 30 }, [0, 0, 30])
+    == (Wet { yellow: 30, blue: 30 }, Dry { red: 30 }, Amounts { blue: 30 })
 }
 
 test "a moving tube lays a rope, however its stroke is cut, and however far it runs" {
@@ -1327,7 +1176,7 @@ test "a moving tube lays a rope, however its stroke is cut, and however far it r
   xs = stops[each(0..3)]
   var easel = Easel(20, 9, ground: orange)
   report = easel.squirt(List.filled_by(xs.size - 1, i => rope(xs[i], 4, xs[i + 1], 4, 2, blue)))
-  expect report.amounts() == [0, 0, 500_000]
+  expect report.paint == Amounts { blue: 500_000 }
 
   depths: [u16; 9] = [0, 0, 3000, 6000, 7000, 6000, 3000, 0, 0]
   for at, cell in easel.wet {
@@ -1342,7 +1191,8 @@ test "a sponge across a rope shows the dry paint under it, and the paper beside 
   var easel = Easel(20, 9, ground: orange)
   _ = easel.squirt([rope(-30, 4, 50, 4, 2, Depths { blue: 7000 })])
   before = copy easel
-  expect easel.wipe([rub(10, -5, 10, 20, radius: 1)]).amounts() == [36_000, 36_000, 75_000]
+  expect easel.wipe([rub(10, -5, 10, 20, radius: 1)]).paint
+    == Amounts { red: 36_000, yellow: 36_000, blue: 75_000 }
   for at, cell in easel.wet {
     expect cell == if 9 <= at % 20 <= 11 { Wet {} } else { before.wet[at] }
   }
@@ -1355,9 +1205,10 @@ test "a sponge across a rope shows the dry paint under it, and the paper beside 
 test "the widest, deepest blob is counted exactly, and so is wiping it off" {
   blank = Easel(511, 511)
   var easel = copy blank
-  expect easel.squirt([blob(255, 255, 255, Depths { yellow: 65_535 })]).amounts()
-    == [0, 6_720_064_363, 0]
-  expect easel.wipe([rub(255, 255, 255, 255, radius: 255)]).amounts() == [0, 6_720_064_363, 0]
+  expect easel.squirt([blob(255, 255, 255, Depths { yellow: 65_535 })]).paint
+    == Amounts { yellow: 6_720_064_363 }
+  expect easel.wipe([rub(255, 255, 255, 255, radius: 255)]).paint
+    == Amounts { yellow: 6_720_064_363 }
   expect easel == blank
 }
 
@@ -1462,7 +1313,7 @@ test "a tube that stops adds no more" (ground: Mixture, sweep: Sweep, mixture: M
   stroke = sweep.rope(mixture)
   _ = easel.squirt([stroke])
   (stopped, still) = (copy easel, TubeStroke { ..stroke, from: stroke.to })
-  expect easel.squirt([still, still]).amounts() == [0, 0, 0]
+  expect easel.squirt([still, still]).paint == Amounts {}
   expect easel == stopped
 }
 
