@@ -2,6 +2,7 @@ import random
 import ./src/colors { paints, pairs }
 import ./src/spare { Dab }
 import ./tests/easel { Easel, amounts, blob, move, rope, rub, tap_at, unshaded }
+import ./tests/generated { Hand, Mixture, Move, Small, Sweep, small_easel }
 
 test "only the region is shaded, up to the canvas's edge" {
   var pixels = [unshaded; 6]
@@ -898,22 +899,7 @@ test "a change of size dries nothing, and leaves the canvas alone" (radii: List<
   expect easel == Easel { ..before, fingers: easel.fingers }
 }
 
-// Play on a small canvas, so that fingers keep crossing each other's trails and the edges.
-type Near = i32 where -6 <= it <= 18
-type Hand = u32 where it < 3
-data Move { finger: Hand, x0: Near, y0: Near, x1: Near, y1: Near, radius: Small? }
 type Play = dip(Hand, Wet) | frame(List<Move>)
-
-fn Move.stroke(self) -> Stroke {
-  move(@x0, @y0, @x1, @y1, @finger, @radius.map(radius => u8(radius)))
-}
-
-// Returns the canvas that generated strokes play on, with a finger dipped in each primary.
-fn small_easel(ground: Wet, crust: Dry = Dry {}) -> Easel {
-  var easel = Easel(13, 10, radii: [0, 2, 5], ground: ground, crust: crust)
-  for i, edit tip in easel.fingers { tip.dip(paints(20_000)[i]) }
-  easel
-}
 
 test "the rules hold through any play" (ground: Wet, crust: Dry, plays: List<Play>) {
   var easel = small_easel(ground, crust)
@@ -1014,52 +1000,6 @@ test "a wipe with grids of the wrong size changes nothing" {
   before = copy easel
   expect easel.wipe([rub(1, 1, 7, 7, radius: 2)]) fails :wrong_grid_size
   expect easel == before
-}
-
-type Small = u8 where it <= 6
-data Sweep { x0: Near, y0: Near, x1: Near, y1: Near, radius: Small }
-
-// A finger's center passes the nearest cell at each step, and on a tie, the one further along.
-fn Sweep.points(self) -> List<(Int, Int)> {
-  (across, down) = (Int(@x1) - @x0, Int(@y1) - @y0)
-  steps = max(across.abs(), down.abs())
-  if steps == 0 { return [(Int(@x0), Int(@y0))] }
-
-  List.filled_by(steps + 1, i => (@x0 + nearest(across * i, steps), @y0 + nearest(down * i, steps)))
-}
-
-fn nearest(n: Int, divisor: Int) -> Int { n.sign() * ((2 * n.abs() + divisor) / (2 * divisor)) }
-
-// Returns each cell that's covered, in order, with its R - D and its R.
-fn Sweep.covered(self, grid: Grid) -> List<(Int, Int, Int)> {
-  r = Int(@radius).pow(2) + @radius + 1
-  var cells = List<(Int, Int, Int)>()
-  for (x, y) in @points() {
-    for at in 0..Int(grid.width) * grid.height {
-      d = (at % grid.width - x).pow(2) + (at / grid.width - y).pow(2)
-      if d < r { cells.push((at, r - d, r)) }
-    }
-  }
-
-  cells
-}
-
-fn Sweep.rub(self) -> SpongeStroke { rub(@x0, @y0, @x1, @y1, @radius) }
-
-fn Easel.wiped_by_model(self, sweeps: [Sweep]) -> Easel {
-  var model = copy self
-  for sweep in sweeps {
-    for (at, _, _) in sweep.covered(@grid) { model.wet[at] = Wet {} }
-  }
-
-  Easel { ..model, pixels: model.shaded_afresh() }
-}
-
-test "a wipe agrees with the model" (ground: Wet, crust: Dry, sweeps: List<Sweep>) {
-  var easel = Easel(13, 10, ground: ground, crust: crust)
-  before = copy easel
-  _ = easel.wipe(sweeps.map(sweep => sweep.rub()))
-  expect easel == before.wiped_by_model(sweeps)
 }
 
 test "any wipe keeps the rules, even on a canvas with no room" (stroke: SpongeStroke) {
@@ -1224,88 +1164,6 @@ test "a squirt that's refused changes nothing" {
   expect easel.squirt([red]) fails :wrong_grid_size
   expect easel.squirt([mud]) fails :wrong_grid_size
   expect easel == Easel { ..before, grid: easel.grid }
-}
-
-// These are near a trace's limit, at a tube's center or toward its rim.
-const levels: [u16; 8] = [0, 30, 80, 81, 200, 640, 3000, 65_535]
-type Level = Int where 0 <= it < 8
-type Pair = Int where 0 <= it < 3
-data Mixture { pair: Pair, first: Level, second: Level }
-
-fn Mixture.wet(self) -> Wet { pairs(levels[@first], levels[@second])[@pair] }
-
-fn Sweep.rope(self, mixture: Mixture) -> TubeStroke {
-  Wet { red, yellow, blue } = mixture.wet()
-  rope(@x0, @y0, @x1, @y1, @radius, Depths { red, yellow, blue })
-}
-
-fn Easel.drop_by_model(edit self, at: Int, offered: [Int]) {
-  var drop = copy offered, cell = Primary.all.map(primary => @wet[at].amount(primary))
-  var dry = Primary.all.map(primary => @dry[at].amount(primary)), surface = copy @dry[at].surface
-  if [0, 1, 2].all(i => cell[i] + drop[i] > 0) {
-    traces = [0, 1, 2].filter(i => cell[i] <= 80 and drop[i] <= 80)
-    if traces.sorted_by(i => cell[i] + drop[i]) is [i, ..] {
-      (dry[i], cell[i], drop[i]) = (dry[i] + cell[i], 0, 0)
-    } else {
-      for i in 0..3 { (dry[i], cell[i]) = (dry[i] + cell[i], 0) }
-      Wet { red, yellow, blue } = @wet[at].over(surface)
-      surface = paint.Tint { red, yellow, blue }
-    }
-  }
-
-  if dry.any(amount => amount > 4_294_967_295) { return }
-
-  wet = [0, 1, 2].map(i => u16(max(cell[i], drop[i])))
-  @wet[at] = Wet { red: wet[0], yellow: wet[1], blue: wet[2] }
-  @dry[at] = Dry { red: u32(dry[0]), yellow: u32(dry[1]), blue: u32(dry[2]), surface }
-}
-
-fn Easel.squirted_by_model(self, tubes: [(Sweep, Mixture)]) -> Easel {
-  var model = copy self
-  for (sweep, mixture) in tubes {
-    for (at, inside, r) in sweep.covered(@grid) {
-      model.drop_by_model(
-        at,
-        Primary.all.map(primary => mixture.wet().amount(primary) * inside / r),
-      )
-    }
-  }
-
-  Easel { ..model, pixels: model.shaded_afresh() }
-}
-
-test "a rope agrees with the model over every mixture, even where the dry layer is nearly full" {
-  crust = each(Dry {}, Dry { red: u32.max_value() - 79, blue: u32.max_value() - 3000 })
-  tube = Mixture { pair: each(0..3), first: each(0, 2, 4, 6), second: each(1, 3, 5, 7) }
-  var easel = Easel(24, 8, crust: crust)
-  easel.cover((x, y) => Mixture { pair: (x + 1) % 3, first: x / 3, second: y }.wet())
-  sweep = Sweep { x0: 18, y0: 5, x1: -2, y1: 2, radius: 6 }
-  expected = easel.squirted_by_model([(sweep, tube)])
-  _ = easel.squirt([sweep.rope(tube)])
-  expect easel == expected
-}
-
-type Craft = squirt(List<(Sweep, Mixture)>) | wipe(List<Sweep>) | smear(List<Move>)
-
-test "tubes and sponges agree with the model, between any smears" (
-  crust: Dry,
-  crafts: List<Craft>,
-) {
-  var easel = small_easel(Wet {}, crust)
-  for craft in crafts {
-    before = copy easel
-    match craft {
-      :squirt(tubes) => {
-        _ = easel.squirt(tubes.map(((sweep, mixture)) => sweep.rope(mixture)))
-        expect easel == before.squirted_by_model(tubes)
-      }
-      :wipe(sweeps) => {
-        _ = easel.wipe(sweeps.map(sweep => sweep.rub()))
-        expect easel == before.wiped_by_model(sweeps)
-      }
-      :smear(moves) => _ = easel.smear(moves.map(m => m.stroke()))
-    }
-  }
 }
 
 test "a tube that stops adds no more" (ground: Mixture, sweep: Sweep, mixture: Mixture) {
