@@ -1,6 +1,6 @@
 // Wet and dry paint, and how it passes between a finger or a tube and one cell of the canvas.
 
-part paint/wheel, proofs/paint
+part paint/wheel, paint/spot, paint/drop, proofs/paint
 
 pub type Primary = red | yellow | blue
 
@@ -21,6 +21,9 @@ pub data Dry {
 
 // This isn't a Wet, because then each call from C would have to check the whole dry grid too.
 pub data Tint { red: u16 = 0, yellow: u16 = 0, blue: u16 = 0 }
+
+// One cell of the canvas.
+pub spec data Cell { wet: Wet, dry: Dry }
 
 // How much of each primary a call added or took. The game can make a canvas of any size, so these
 // have 128 bits. In C, `low` is the whole amount unless the canvas has over four billion cells.
@@ -156,94 +159,10 @@ spec fn is_least_trace(primary: Primary, load: Wet, cell: Wet, kind: LoadKind) -
   }
 }
 
-// How much of a primary has to dry when a load lands on a cell. If they hold all three, that's
-// all of the least trace, or with no trace, all of the older paint.
-spec fn due_to_dry(primary: Primary, load: Wet, cell: Wet) -> Int {
-  if is_least_trace(primary, load, cell, :spot) {
-    return load.amount(primary) + cell.amount(primary)
-  }
-
-  if would_be_mud(load, cell) and not has_trace(load, cell, :spot) {
-    cell.amount(primary)
-  } else {
-    0
-  }
-}
-
-// What happens to a cell's dry paint when a load lands there. Just what's due dries, unless the dry
-// layer is too full. A trace sinks out of sight.
-pub spec fn dries_as_needed(load: Wet, cell: Wet, before: Dry, after: Dry) -> Bool {
-  if would_be_mud(load, cell) and has_room(before, load, cell) {
-    every primary: Primary {
-      after.amount(primary) == before.amount(primary) + due_to_dry(primary, load, cell)
-    } and (after.surface == before.surface or not has_trace(load, cell, :spot))
-  } else {
-    after == before
-  }
-}
-
-spec fn has_room(dry: Dry, load: Wet, cell: Wet) -> Bool {
-  every primary: Primary {
-    dry.amount(primary) + due_to_dry(primary, load, cell) <= u32.max_value()
-  }
-}
-
 fn clash(a: Wet, b: Wet) -> Bool {
   claim result == would_be_mud(a, b)
 
   (a.red | b.red) != 0 and (a.yellow | b.yellow) != 0 and (a.blue | b.blue) != 0
-}
-
-// A spot picks up a share of a cell's wet paint, and then lays a share of its own there. If that
-// would make mud, something dries first, and the rest mixes as if it had never been there.
-pub inline fn trade(edit load: Wet, edit cell: Wet, edit dry: Dry, taken: Share, laid: Share) {
-  claim every primary: Primary {
-    load.amount(primary) + cell.amount(primary) + dry.amount(primary)
-      == old (load.amount(primary) + cell.amount(primary) + dry.amount(primary))
-  }
-
-  claim dry == old dry or is_built_on(old dry, dry)
-
-  // Older paint that dries becomes the surface, with the look that it had over the old one.
-  claim dry == old dry or has_trace(old load, old cell, :spot) or every primary: Primary {
-    dry.surface.amount(primary) == (old cell).over((old dry).surface).amount(primary)
-  }
-
-  // Paint dries exactly when that's needed to prevent mud.
-  claim if laid > 0 { dries_as_needed(old load, old cell, old dry, dry) } else { dry == old dry }
-
-  // A trace never dries another color.
-  claim if has_trace(old load, old cell, :spot) {
-    every primary: Primary {
-      dry.amount(primary) == (old dry).amount(primary)
-        or is_trace(primary, old load, old cell, :spot)
-    }
-  }
-
-  // Each of the load's primaries does land, and stays wet, unless it's the trace. But if the dry
-  // layer is too full, nothing passes.
-  claim if laid > 0 and has_room(old dry, old load, old cell) {
-    every primary: Primary {
-      (old load).amount(primary) == 0
-        or cell.amount(primary) > 0
-        or is_least_trace(primary, old load, old cell, :spot)
-    }
-  } else {
-    load == old load and cell == old cell
-  }
-
-  if laid == 0 { return }
-  if clash(load, cell) and not prevent_mud(edit load, edit cell, edit dry) { return }
-
-  // Picking up rounds down, so a faint stain stays where it is. Laying rounds up, so that a finger
-  // comes clean in the end.
-  pour(edit cell, edit load, taken, rounding: 0)
-  pour(edit load, edit cell, laid, rounding: whole - 1)
-}
-
-// Lays a share of a spot's paint in a cell, and picks none up.
-pub fn lay(edit load: Wet, edit cell: Wet, edit dry: Dry, share: Share) {
-  trade(edit load, edit cell, edit dry, taken: 0, laid: share)
 }
 
 // Dries the least trace, or with no trace, the cell's older paint. Returns false, and changes
@@ -261,87 +180,6 @@ fn prevent_mud(edit load: Wet, edit cell: Wet, edit dry: Dry) -> Bool {
   }
 
   true
-}
-
-// One cell of the canvas.
-pub spec data Cell { wet: Wet, dry: Dry }
-
-// All that happens to a cell when it's offered a drop.
-pub spec fn is_topped_up(drop: Wet, was: Cell, now: Cell) -> Bool {
-  is_full = any primary: Primary {
-    was.dry.amount(primary) + due_under_drop(primary, drop, was.wet) > u32.max_value()
-  }
-
-  if is_full { return now == was }
-
-  all_dries = would_be_mud(drop, was.wet) and not has_trace(drop, was.wet, :drop)
-  every primary: Primary {
-    dried = due_under_drop(primary, drop, was.wet)
-    landed = if is_least_trace(primary, drop, was.wet, :drop) { 0 } else { drop.amount(primary) }
-    now.wet.amount(primary) == max(was.wet.amount(primary) - dried, landed)
-      and now.dry.amount(primary) == was.dry.amount(primary) + dried
-      and now.dry.surface.amount(primary)
-        == if all_dries {
-          was.wet.over(was.dry.surface).amount(primary)
-        } else {
-          was.dry.surface.amount(primary)
-        }
-  }
-}
-
-// Offering a cell the same drop again changes nothing.
-pub proof fn second_drop_adds_nothing(drop: Wet, was: Cell, once: Cell, twice: Cell) {
-  require is_topped_up(drop, was, once), is_topped_up(drop, once, twice)
-  claim twice == once
-}
-
-// Under a drop, only the cell's own paint dries: the least trace, or with no trace, all of it.
-spec fn due_under_drop(primary: Primary, drop: Wet, cell: Wet) -> Int {
-  dries = is_least_trace(primary, drop, cell, :drop)
-    or (would_be_mud(drop, cell) and not has_trace(drop, cell, :drop))
-  if dries { cell.amount(primary) } else { 0 }
-}
-
-// Raises each primary in a cell to a drop's amount, and returns how much that took. If it would
-// make mud, something dries first.
-pub inline fn top_up(drop: Wet, edit cell: Wet, edit dry: Dry) -> Wet {
-  claim is_topped_up(drop, Cell { wet: old cell, dry: old dry }, Cell { wet: cell, dry })
-  claim every primary: Primary {
-    cell.amount(primary) + dry.amount(primary)
-      == old (cell.amount(primary) + dry.amount(primary)) + result.amount(primary)
-  }
-
-  claim dry == old dry or is_built_on(old dry, dry)
-
-  // A trace never dries another color.
-  claim if has_trace(drop, old cell, :drop) {
-    every primary: Primary {
-      dry.amount(primary) == (old dry).amount(primary) or is_trace(primary, drop, old cell, :drop)
-    }
-  }
-
-  if not clash(drop, cell) { return raise(edit cell, drop) }
-
-  if least_trace(drop, cell, :drop) is some(primary) {
-    dry = dry.with_trace(primary, u32(cell.amount(primary))) else return Wet {}
-    cell = cell.without(primary)
-    return raise(edit cell, drop.without(primary))
-  }
-
-  dry = dry.topped_with(cell) else return Wet {}
-  cell = drop
-  drop
-}
-
-// Each primary becomes the greater of the two amounts. Returns what was added.
-inline fn raise(edit cell: Wet, drop: Wet) -> Wet {
-  proved require not would_be_mud(drop, cell)
-
-  (red, yellow, blue) =
-    (max(cell.red, drop.red), max(cell.yellow, drop.yellow), max(cell.blue, drop.blue))
-  added = Wet { red: red - cell.red, yellow: yellow - cell.yellow, blue: blue - cell.blue }
-  cell = Wet { red, yellow, blue }
-  added
 }
 
 // Returns the primary that dries by itself, if there is one.
