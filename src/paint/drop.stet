@@ -20,17 +20,13 @@ pub inline fn top_up(drop: Wet, edit cell: Wet, edit dry: Dry) -> Wet {
     }
   }
 
+  // Most drops meet no third primary, and a tube is faster if those go straight on.
   if not clash(drop, cell) { return raise(edit cell, drop) }
 
-  if least_trace(drop, cell, :drop) is some(primary) {
-    dry = dry.with_trace(primary, u32(cell.amount(primary))) else return Wet {}
-    cell = cell.without(primary)
-    return raise(edit cell, drop.without(primary))
-  }
+  var landing = copy drop
+  if not prevent_mud(edit landing, edit cell, edit dry, :drop) { return Wet {} }
 
-  dry = dry.topped_with(cell) else return Wet {}
-  cell = drop
-  drop
+  raise(edit cell, landing)
 }
 
 // Each primary becomes the greater of the two amounts. Returns what was added.

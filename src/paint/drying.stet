@@ -10,14 +10,15 @@ const trace_in_drop = 80
 
 type LoadKind = spot | drop
 
-// Dries the least trace, or with no trace, the cell's older paint. Returns false, and changes
-// nothing, if the dry layer is too full for that.
-fn prevent_mud(edit load: Wet, edit cell: Wet, edit dry: Dry) -> Bool {
+// Dries the least trace, and takes it out of the load, or with no trace, dries the cell's older
+// paint. Returns false, and changes nothing, if the dry layer is too full for that.
+inline fn prevent_mud(edit load: Wet, edit cell: Wet, edit dry: Dry, kind: LoadKind) -> Bool {
   proved require would_be_mud(load, cell)
 
-  if least_trace(load, cell, :spot) is some(primary) {
-    amount = u32(load.amount(primary) + cell.amount(primary))
-    dry = dry.with_trace(primary, amount) else return false
+  if least_trace(load, cell, kind) is some(primary) {
+    // A spot's part of the trace dries too, but a drop's stays in the tube.
+    from_load = if kind == :spot { load.amount(primary) } else { 0 }
+    dry = dry.with_trace(primary, u32(from_load + cell.amount(primary))) else return false
     (load, cell) = (load.without(primary), cell.without(primary))
   } else {
     dry = dry.topped_with(cell) else return false

@@ -41,7 +41,7 @@ pub inline fn trade(edit load: Wet, edit cell: Wet, edit dry: Dry, taken: Share,
   }
 
   if laid == 0 { return }
-  if clash(load, cell) and not prevent_mud(edit load, edit cell, edit dry) { return }
+  if clash(load, cell) and not prevent_mud(edit load, edit cell, edit dry, :spot) { return }
 
   // Picking up rounds down, so a faint stain stays where it is. Laying rounds up, so that a finger
   // comes clean in the end.
