@@ -6,13 +6,19 @@ part of paint
 pub type Share = Int where 0 <= it <= whole
 pub const whole = 65_536
 
+// Which way a share of some paint goes to whole units. `bias` is added to it before it's divided.
+table Rounding | bias: Int {
+  down         | 0
+  up           | whole - 1
+}
+
 // The most of a primary that a spot or a cell can hold.
 const full = 65_535
 
 // Moves a share of each primary. If that's too much for `to`, it mixes in all the same, and the
 // excess spills back in the mixed color.
-inline fn pour(edit from: Wet, edit to: Wet, share: Share, rounding: Int) {
-  proved require not would_be_mud(from, to), 0 <= rounding < whole
+inline fn pour(edit from: Wet, edit to: Wet, share: Share, rounding: Rounding) {
+  proved require not would_be_mud(from, to)
 
   // However thick they are, neither ends further from a mixture's color than the two were between
   // them, but for the rounding.
@@ -41,11 +47,10 @@ inline fn pour(edit from: Wet, edit to: Wet, share: Share, rounding: Int) {
   to = Wet { red: u16(red), yellow: u16(yellow), blue: u16(blue) }
 }
 
-fn portion(amount: u16, share: Share, rounding: Int) -> Int {
-  proved require 0 <= rounding < whole
+fn portion(amount: u16, share: Share, rounding: Rounding) -> Int {
   claim 0 <= result <= amount
 
-  (Int(amount) * share + rounding) / whole
+  (Int(amount) * share + rounding.bias) / whole
 }
 
 // Scales an amount down, to the nearest drop, so that `most` would be just full.

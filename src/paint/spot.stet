@@ -45,8 +45,8 @@ pub inline fn trade(edit load: Wet, edit cell: Wet, edit dry: Dry, taken: Share,
 
   // Picking up rounds down, so a faint stain stays where it is. Laying rounds up, so that a finger
   // comes clean in the end.
-  pour(edit cell, edit load, taken, rounding: 0)
-  pour(edit load, edit cell, laid, rounding: whole - 1)
+  pour(edit cell, edit load, taken, rounding: :down)
+  pour(edit load, edit cell, laid, rounding: :up)
 }
 
 // Lays a share of a spot's paint in a cell, and picks none up.

@@ -46,8 +46,8 @@ proof fn scaling_keeps_color(
   prove -over * p <= (new_b * over - b * times) * p <= over * p
 }
 
-spec fn poured(from: Wet, to: Wet, share: Int, rounding: Int, primary: Primary) -> Int {
-  to.amount(primary) + (from.amount(primary) * share + rounding) / whole
+spec fn poured(from: Wet, to: Wet, share: Int, rounding: Rounding, primary: Primary) -> Int {
+  to.amount(primary) + (from.amount(primary) * share + rounding.bias) / whole
 }
 
 // A pour scales twice: once for the share that moves, and once for what fits.
@@ -57,7 +57,7 @@ proof fn pouring_keeps_color(
   left: Wet,
   kept: Wet,
   share: Share,
-  rounding: Int,
+  rounding: Rounding,
   mixture: Wet,
   a: Primary,
   b: Primary,
@@ -70,7 +70,6 @@ proof fn pouring_keeps_color(
     ),
   )
 
-  require 0 <= rounding < whole
   require every primary: Primary {
     -most <= kept.amount(primary) * most - poured(from, to, share, rounding, primary) * full <= most
       and left.amount(primary) + kept.amount(primary) == from.amount(primary) + to.amount(primary)
