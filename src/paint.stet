@@ -103,5 +103,11 @@ spec fn would_be_mud(a: Wet, b: Wet) -> Bool {
 fn clash(a: Wet, b: Wet) -> Bool {
   claim result == would_be_mud(a, b)
 
-  (a.red | b.red) != 0 and (a.yellow | b.yellow) != 0 and (a.blue | b.blue) != 0
+  a.clashes_with(b.red, b.yellow, b.blue)
+}
+
+// This paint and these amounts have all three primaries between them. A dab of spare paint holds
+// more than a Wet can, so they're given one by one.
+pub inline fn Wet.clashes_with(self, red: u32, yellow: u32, blue: u32) -> Bool {
+  (@red | red) != 0 and (@yellow | yellow) != 0 and (@blue | blue) != 0
 }

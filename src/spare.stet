@@ -36,7 +36,7 @@ pub inline fn Dab.feed(edit self, edit spot: Wet) {
     @amount(primary) + spot.amount(primary) == old (@amount(primary) + spot.amount(primary))
   }
 
-  if (@red | spot.red) != 0 and (@yellow | spot.yellow) != 0 and (@blue | spot.blue) != 0 { return }
+  if spot.clashes_with(@red, @yellow, @blue) { return }
 
   level = max(spot.red, max(spot.yellow, spot.blue))
   if level >= fill_line { return }
