@@ -67,13 +67,6 @@ inline fn visit(
   }
 }
 
-fn Weights.is_like(self, other: Weights) -> Bool {
-  is_close(@red, other.red) and is_close(@yellow, other.yellow) and is_close(@blue, other.blue)
-}
-
-// A fingerprint's grooves have half of its paint, and they're well within this.
-fn is_close(a: F64, b: F64) -> Bool { a <= 2.5 * b and b <= 2.5 * a }
-
 // Makes a streak thicker or thinner, so that it has just as much of each primary over its new area.
 fn spread(streak: [Int], edit layer: [Weights], areas: [F64]) {
   proved require areas.size == layer.size, every at in streak { 0 <= at < layer.size }
@@ -139,15 +132,4 @@ fn tilt(streak: [Int], edit layer: [Weights], mean: F64, slope: F64) {
     x = slope * (layer[at].hue() - mean)
     layer[at] = layer[at].times(x + (1.0 + x * x).sqrt())
   }
-}
-
-fn Weights.thickness(self) -> F64 { @red + @yellow + @blue }
-
-// The share of a mixture that's its first primary. All of a streak's spots have the same primaries.
-fn Weights.hue(self) -> F64 {
-  ratio(if @red > 0.0 { @red } else { @yellow }, @thickness())
-}
-
-fn ratio(amount: F64, total: F64) -> F64 {
-  if total > 0.0 { amount / total } else { 0.0 }
 }

@@ -1,20 +1,6 @@
-// The picture that a finger's paint makes once it's stretched or shrunk to another size. Its
-// amounts have fractions, and it's `resized` that deals them out in whole drops.
+// The picture that a finger's paint makes once it's stretched or shrunk to another size.
 
 part of finger
-
-// How much of each primary a spot should get.
-data Weights { red: F64 = 0.0, yellow: F64 = 0.0, blue: F64 = 0.0 }
-
-fn Weights.plus(self, other: Weights) -> Weights {
-  Weights { red: @red + other.red, yellow: @yellow + other.yellow, blue: @blue + other.blue }
-}
-
-fn Weights.times(self, factor: F64) -> Weights {
-  Weights { red: @red * factor, yellow: @yellow * factor, blue: @blue * factor }
-}
-
-fn Weights.is_mud(self) -> Bool { @red > 0.0 and @yellow > 0.0 and @blue > 0.0 }
 
 // A color for each of a finger's spots. Colors that would make mud are in different layers, and the
 // top one comes first.
