@@ -6,6 +6,15 @@
 
 part of finger
 
+// Newton's method takes a round or two to correct a hue, so this is only to make sure that it ends.
+const most_tilts = 20
+
+// A hue that needs correcting is brought this many times closer than one that would be left alone.
+const extra_precision = 20.0
+
+// A streak is a single mixture if its proportions vary by no more than one part in this many.
+const mixture_parts = 100.0
+
 // Returns how thick each spot's paint will be over its new area.
 fn spread_streaks(take layer: List<Weights>, areas: [F64], radius: u8) -> List<Weights> {
   proved require layer.size == span(radius) * span(radius), areas.size == layer.size
@@ -17,7 +26,9 @@ fn spread_streaks(take layer: List<Weights>, areas: [F64], radius: u8) -> List<W
     if is_found[start] or layer[start].thickness() == 0.0 { continue }
 
     find_streak(start, layer, span(radius), edit is_found, edit streak)
-    spread(streak, edit layer, areas)
+    held = paint_held(streak, layer)
+    needed = correct_hue(streak, edit layer, areas, held)
+    scale(streak, edit layer, held.divided_by(needed))
   }
 
   layer
@@ -67,36 +78,12 @@ inline fn visit(
   }
 }
 
-// Makes a streak thicker or thinner, so that it has just as much of each primary over its new area.
-fn spread(streak: [Int], edit layer: [Weights], areas: [F64]) {
-  proved require areas.size == layer.size, every at in streak { 0 <= at < layer.size }
+fn paint_held(streak: [Int], layer: [Weights]) -> Weights {
+  proved require every at in streak { 0 <= at < layer.size }
 
   var held = Weights {}
   for at in streak { held = held.plus(layer[at]) }
-
-  // If the streak's hue varies, and one hue gains more area than another, no one scale suits both
-  // primaries. Newton's method takes a round or two to put that right.
-  var needed = paint_needed(streak, layer, areas)
-  (hue, drop) = (held.hue(), ratio(F64(streak.size), held.thickness()))
-  for round in 0..20 {
-    (mean, is_first) = (needed.hue(), round == 0)
-    if (hue - mean).abs() <= if is_first { drop } else { drop / 20.0 } { break }
-
-    // Rounding makes a single mixture vary a little, and chasing that would make it lumpy.
-    variance = hue_variance(streak, layer, areas, needed)
-    if is_first and variance.sqrt() <= hue * (1.0 - hue) / 100.0 { break }
-
-    tilt(streak, edit layer, mean, slope: ratio(hue - mean, variance))
-    needed = paint_needed(streak, layer, areas)
-  }
-
-  red = ratio(held.red, needed.red)
-  yellow = ratio(held.yellow, needed.yellow)
-  blue = ratio(held.blue, needed.blue)
-  for at in streak {
-    edit color = layer[at]
-    color = Weights { red: color.red * red, yellow: color.yellow * yellow, blue: color.blue * blue }
-  }
+  held
 }
 
 // Returns the paint that it would take to cover a streak's new area at its present thickness.
@@ -105,6 +92,34 @@ fn paint_needed(streak: [Int], layer: [Weights], areas: [F64]) -> Weights {
 
   var needed = Weights {}
   for at in streak { needed = needed.plus(layer[at].times(areas[at])) }
+  needed
+}
+
+// If a streak's hue varies, and one hue gains more area than another, no one scale suits both of
+// its primaries. This tilts it until the paint that it needs has the hue of the paint that it
+// holds. Returns the paint that it then needs.
+fn correct_hue(streak: [Int], edit layer: [Weights], areas: [F64], held: Weights) -> Weights {
+  proved require areas.size == layer.size, every at in streak { 0 <= at < layer.size }
+
+  // One unit of paint on each spot would move the hue about this far.
+  tolerance = ratio(F64(streak.size), held.thickness())
+  hue = held.hue()
+  var needed = paint_needed(streak, layer, areas)
+  if (hue - needed.hue()).abs() <= tolerance { return needed }
+
+  // Rounding makes a single mixture vary a little, and chasing that would make it lumpy.
+  var variance = hue_variance(streak, layer, areas, needed)
+  if variance.sqrt() <= hue * (1.0 - hue) / mixture_parts { return needed }
+
+  for _ in 0..most_tilts {
+    mean = needed.hue()
+    tilt(streak, edit layer, mean, slope: ratio(hue - mean, variance))
+    needed = paint_needed(streak, layer, areas)
+    if (hue - needed.hue()).abs() <= tolerance / extra_precision { break }
+
+    variance = hue_variance(streak, layer, areas, needed)
+  }
+
   needed
 }
 
@@ -132,4 +147,11 @@ fn tilt(streak: [Int], edit layer: [Weights], mean: F64, slope: F64) {
     x = slope * (layer[at].hue() - mean)
     layer[at] = layer[at].times(x + (1.0 + x * x).sqrt())
   }
+}
+
+// Makes a streak thicker or thinner, by a factor for each primary.
+fn scale(streak: [Int], edit layer: [Weights], factors: Weights) {
+  proved require every at in streak { 0 <= at < layer.size }
+
+  for at in streak { layer[at] = layer[at].times_each(factors) }
 }

@@ -13,6 +13,19 @@ fn Weights.times(self, factor: F64) -> Weights {
   Weights { red: @red * factor, yellow: @yellow * factor, blue: @blue * factor }
 }
 
+fn Weights.times_each(self, factors: Weights) -> Weights {
+  Weights { red: @red * factors.red, yellow: @yellow * factors.yellow, blue: @blue * factors.blue }
+}
+
+// Divides each primary by the other's. One that the other lacks comes out as 0.
+fn Weights.divided_by(self, other: Weights) -> Weights {
+  Weights {
+    red: ratio(@red, other.red),
+    yellow: ratio(@yellow, other.yellow),
+    blue: ratio(@blue, other.blue),
+  }
+}
+
 fn Weights.is_mud(self) -> Bool { @red > 0.0 and @yellow > 0.0 and @blue > 0.0 }
 
 fn Weights.thickness(self) -> F64 { @red + @yellow + @blue }
