@@ -1,4 +1,5 @@
-// Paint that a finger holds, but that its spots have no room for since it shrank.
+// Paint that waits under a finger's spots after a change of size, either because a spot had no room
+// for it, or because it would have made mud there.
 
 import ./paint { Amounts, Primary, Wet }
 
@@ -58,7 +59,7 @@ fn part(amount: u32, most: u32, room: u16) -> u16 {
   if most <= room { u16(amount) } else { u16(u64(amount) * room / most) }
 }
 
-// Puts paint on a spot, and keeps what doesn't fit as spare. If it's mud, the blue goes separately.
+// Puts paint on a spot, and keeps as spare what doesn't fit or would make mud there.
 pub inline fn stow(amounts: Amounts, at: u32, edit spot: Wet, edit dabs: List<Dab>) {
   proved require is_stowable(amounts)
   claim every primary: Primary {
@@ -69,6 +70,9 @@ pub inline fn stow(amounts: Amounts, at: u32, edit spot: Wet, edit dabs: List<Da
   claim every dab in dabs { dab.spot == at or (old dabs).has(dab) }
   claim amounts != Amounts {} or dabs == old dabs
 
+  // A change of size keeps clashing colors apart, so its shares aren't mud. But it ends by stowing
+  // whatever its floats left over of each primary. That's nearly always nothing, but could be all
+  // three, which no dab can hold.
   if amounts.is_mud() {
     stow_color(Amounts { ..amounts, blue: 0 }, at, edit spot, edit dabs)
     stow_color(Amounts { blue: amounts.blue }, at, edit spot, edit dabs)

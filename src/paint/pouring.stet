@@ -53,7 +53,7 @@ fn portion(amount: u16, share: Share, rounding: Rounding) -> Int {
   (Int(amount) * share + rounding.bias) / whole
 }
 
-// Scales an amount down, to the nearest drop, so that `most` would be just full.
+// Scales an amount down, to the nearest unit, so that `most` would be just full.
 fn fit(amount: Int, most: Int) -> Int {
   proved require 0 <= amount <= most, full < most <= 2 * full
   claim 0 <= result <= min(amount, full) and amount - result <= most - full
@@ -63,7 +63,7 @@ fn fit(amount: Int, most: Int) -> Int {
 }
 
 // Returns how far some paint's color is from a mixture's, in two primaries. It's 0 if they're in
-// the same proportion, and one drop of either changes it by no more than the mixture's thickness.
+// the same proportion, and one unit of either changes it by no more than the mixture's thickness.
 spec fn off_color(paint: Wet, mixture: Wet, a: Primary, b: Primary) -> Int {
   off = lean(paint.amount(a), paint.amount(b), mixture.amount(a), mixture.amount(b))
   max(off, -off)

@@ -37,7 +37,7 @@ test "a finger picks up a second primary, but not a third" {
   expect (yellow, blue) == (Wet { red: 1, yellow: 1002 }, Wet { red: 1, yellow: 1 })
 }
 
-test "the last drop leaves the finger" {
+test "the last unit of paint leaves the finger" {
   var load = Wet { red: 1 }, cell = Wet {}, dry = Dry {}
   lay(edit load, edit cell, edit dry, 1)
   expect (load, cell) == (Wet {}, Wet { red: 1 })
@@ -48,7 +48,7 @@ test "what doesn't fit stays behind" {
   lay(edit load, edit cell, edit dry, whole)
   expect (load, cell) == (Wet { red: 95 }, Wet { red: 65_535 })
 
-  // The spot fills up, and then lays one drop.
+  // The spot fills up, and then lays one unit.
   trade(edit load, edit cell, edit dry, taken: whole, laid: 1)
   expect (load, cell) == (Wet { red: 65_534 }, Wet { red: 96 })
 }

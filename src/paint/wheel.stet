@@ -48,7 +48,7 @@ fn without_mud(red: u16, yellow: u16, blue: u16) -> Wet {
 }
 
 // On the color wheel, red is at 0, yellow at 1, blue at 2 and red again at 3. A mixture's hue is
-// the mean of its drops' places, and this is their sum.
+// the mean of its units' places, and this is their sum.
 fn Wet.hue_sum(self) -> Int {
   Int(@yellow) + 2 * Int(@blue) + if @blue > 0 { 3 * Int(@red) } else { 0 }
 }

@@ -24,7 +24,7 @@ proof fn surface_shows_through(surface: Tint, uncovered: Int, depth: Int) {
   }
 }
 
-// Two amounts that are scaled down alike, to within a drop, lean the same way and no further.
+// Two amounts that are scaled down alike, to within a unit, lean the same way and no further.
 proof fn scaling_keeps_color(
   a: Int,
   b: Int,
