@@ -1,6 +1,6 @@
 // A fingertip, and what it does to the paint under it.
 
-part finger/drag, proofs/drag
+part finger/drag, finger/pace, proofs/drag
 part finger/resize, finger/stretch, finger/streaks, finger/weights
 
 import ./grid { Grid, Heading, Line, Point, Region, comes_before, passes_near_point, rim }
@@ -12,13 +12,9 @@ import ./spare { Dab, is_stowable, spare_total, stow }
 // A finger's load is a square of spots, 2 * radius + 1 on a side, stored row by row. Each spot
 // has paint of its own, which is why a smear has streaks. Only the circle inside the square touches
 // the canvas. `spare` has the rest of the finger's paint, and is empty unless its size has changed.
+// `pace` carries a wide finger's drag from one stroke to the next, and the game can leave it alone.
 pub data Finger { radius: u8, load: List<Wet>, spare: List<Dab> = [], pace: Pace? = none }
   where load.size == span(radius) * span(radius) and every dab in spare { dab.spot < load.size }
-
-// A finger with a radius over 20 doesn't press at every cell. This is where its drag has got to,
-// and how many cells it has moved across and down since it last pressed. The game can leave it
-// alone.
-pub data Pace { at: Point, across: u8 = 0, down: u8 = 0 }
 
 fn span(radius: u8) -> Int { 2 * Int(radius) + 1 }
 
@@ -34,13 +30,6 @@ pub spec fn Finger.lacks(self, primary: Primary) -> Bool {
 spec fn total(load: [Wet], wet: [Wet], dry: [Dry], primary: Primary) -> Int {
   wet_total(load, primary) + wet_total(wet, primary) + dry_total(dry, primary)
 }
-
-// The most times that a cell is pressed as a finger passes over it. Amounts are whole numbers, so
-// with more presses, each one's share of thin paint would be lost in the rounding.
-const most_presses = 41
-
-// The share of a cell's paint that the middle of a finger takes in one press.
-type Grip = Share where it >= whole / most_presses
 
 // Returns a clean finger, which covers 2 * radius + 1 cells across.
 export fn Finger.new(radius: u8) -> Finger {
@@ -79,38 +68,4 @@ fn spot_at(radius: u8, across: Int, down: Int) -> Int {
   claim result % span(radius) == across + radius and result / span(radius) == down + radius
 
   (down + radius) * span(radius) + across + radius
-}
-
-// Moves a finger on by one cell. Returns its grip if it presses there, which it does at the first
-// step of a drag, and then whenever it has moved a stride across or down.
-fn advance(edit pace: Pace?, move: Line, radius: u8, heading: Heading) -> Grip? {
-  stride = stride_for(radius)
-  before = pace.take()
-  if stride == 1 { return grip_for(radius, heading) }
-
-  pace = Pace { at: move.to }
-  if before is some(last) and last.at == move.from {
-    across = Int(last.across) + if move.to.x == move.from.x { 0 } else { 1 }
-    down = Int(last.down) + if move.to.y == move.from.y { 0 } else { 1 }
-    if max(across, down) < stride {
-      pace = Pace { at: move.to, across: u8(across), down: u8(down) }
-      return none
-    }
-
-    // A slow diagonal comes as moves across and moves down, so the grip goes by the whole stride.
-    whole_stride = Line { from: Point { x: 0, y: 0 }, to: Point { x: i32(across), y: i32(down) } }
-    return grip_for(radius, whole_stride.heading())
-  }
-
-  grip_for(radius, heading)
-}
-
-// Returns how many steps a moving finger takes from one press to the next.
-fn stride_for(radius: u8) -> Int { span(radius).ceil_div(most_presses) }
-
-// Returns the share of a cell's paint that a moving finger takes at each press. A cell is pressed
-// more times by a finger that's more strides wide, and fewer on a diagonal, where they're longer.
-fn grip_for(radius: u8, heading: Heading) -> Grip {
-  presses_in_256ths = span(radius) * max(heading.x.abs(), heading.y.abs()) / stride_for(radius)
-  if presses_in_256ths <= 256 { whole } else { whole * 256 / presses_in_256ths }
 }

@@ -9,6 +9,10 @@ const stickiness = 8
 // A spot gives this many times less to the ridge than it would take from a cell.
 const ridge_divisor = 14
 
+// A ridge starts one cell beyond this many 256ths of the radius, which is 13/16. That's a little
+// inside the rim, where the finger presses lightly, so that no gap shows between it and the trail.
+const ridge_fraction = 208
+
 // Drags the finger along a line, or taps it if the line has no length. Returns a region that has
 // every cell that it changed.
 pub fn Finger.drag(edit self, line: Line, grid: Grid, edit wet: [Wet], edit dry: [Dry]) -> Region {
@@ -56,7 +60,8 @@ pub fn Finger.drag(edit self, line: Line, grid: Grid, edit wet: [Wet], edit dry:
     if grid.around(center, @radius).is_empty() { continue }
 
     move = Line { from: line.point(step - 1), to: center }
-    grip = advance(edit @pace, move, @radius, heading) else continue
+    course = advance(edit @pace, move, stride_for(@radius), heading) else continue
+    grip = grip_for(@radius, course)
 
     prove every at in 0..wet.size {
       if grid.is_near(center, reach(@radius), at) { can_reach(@radius, line, grid, at) }
@@ -191,10 +196,9 @@ fn Finger.squeeze(
 }
 
 // Returns where a spot's paint is squeezed to, from the finger's center. `ahead` and `aside` say
-// where the spot is, in 256ths of a cell. The ridge starts a little inside the rim, where the
-// finger presses lightly, so that no gap shows between it and the trail.
+// where the spot is, in 256ths of a cell.
 fn landing(radius: u8, heading: Heading, ahead: i32, aside: i32) -> (Int, Int) {
-  ridge_start = Int(radius) * 208 + 256
+  ridge_start = Int(radius) * ridge_fraction + 256
   (along, out) = (Int(ahead) / 2, aside / 3 + if aside < 0 { -ridge_start } else { ridge_start })
   (
     nearest_cell(along * heading.x - out * heading.y),
