@@ -99,13 +99,9 @@ fn Finger.press(
 
   claim is_dried_by_press(old self, center, grid, old wet, old dry, dry)
 
-  claim every primary: Primary {
-    if old is_absent_at(primary, self, wet, grid, center) {
-      dry == old dry and is_absent_at(primary, self, wet, grid, center)
-    }
-  }
+  spec start = Scene { tip: old self, wet: old wet, dry: old dry }
+  claim stays_absent(center, grid, start, Scene { tip: self, wet, dry })
 
-  spec start = Scene { tip: self, wet, dry }
   edge = rim(@radius)
   region = grid.around(center, @radius)
   for y in Int(region.top)..region.bottom {
@@ -153,29 +149,18 @@ fn Finger.squeeze(
       or grid.is_near(center, reach(@radius), at)
   }
 
-  claim every primary: Primary {
-    if old is_absent_at(primary, self, wet, grid, center) {
-      dry == old dry and is_absent_at(primary, self, wet, grid, center)
-    }
-  }
+  spec start = Scene { tip: old self, wet: old wet, dry: old dry }
+  claim stays_absent(center, grid, start, Scene { tip: self, wet, dry })
 
   under = grid.around(center, @radius)
   region = grid.around(center, reach(@radius))
   for down in Int(under.top) - center.y..Int(under.bottom) - center.y {
     // The prover can find this invariant by itself, but only after a long search.
-    invariant every primary: Primary {
-      if old is_absent_at(primary, self, wet, grid, center) {
-        dry == old dry and is_absent_at(primary, self, wet, grid, center)
-      }
-    }
+    invariant stays_absent(center, grid, start, Scene { tip: self, wet, dry })
 
     for across in Int(under.left) - center.x..Int(under.right) - center.x {
       // It holds within a row too.
-      invariant every primary: Primary {
-        if old is_absent_at(primary, self, wet, grid, center) {
-          dry == old dry and is_absent_at(primary, self, wet, grid, center)
-        }
-      }
+      invariant stays_absent(center, grid, start, Scene { tip: self, wet, dry })
 
       if across * across + down * down >= rim(@radius) { continue }
 

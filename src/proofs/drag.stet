@@ -11,6 +11,15 @@ spec fn is_absent_at(primary: Primary, tip: Finger, wet: [Wet], grid: Grid, cent
   }
 }
 
+// If a primary was absent, it still is, and nothing has dried.
+spec fn stays_absent(center: Point, grid: Grid, was: Scene, now: Scene) -> Bool {
+  every primary: Primary {
+    if is_absent_at(primary, was.tip, was.wet, grid, center) {
+      now.dry == was.dry and is_absent_at(primary, now.tip, now.wet, grid, center)
+    }
+  }
+}
+
 // A press goes row by row, and this says that it has got as far as (x, y).
 spec fn is_pressed_to(x: Int, y: Int, center: Point, grid: Grid, was: Scene, now: Scene) -> Bool {
   (radius, size) = (was.tip.radius, was.wet.size)
