@@ -3,14 +3,15 @@
 // A panic would end the game, so a release has to prove every index and sum.
 must not panic
 
+import ./src/canvas { Canvas, canvas_total, canvas_total_fits }
 import ./src/finger { Finger, can_reach, is_dried_by_press }
 import ./src/grid { Grid, Line, Point, Region }
-import ./src/paint { Amounts, Dry, Primary, Wet, dry_total, stays_put, wet_total }
+import ./src/paint { Amounts, Dry, Primary, Wet, stays_put, wet_total }
 import ./src/shading {
   Pixel, is_shaded, light_reach, look, looks_change_nearby, looks_muddy, looks_white,
 }
 import ./src/sponge
-import ./src/tube { Canvas, Depths, canvas_total, is_blob }
+import ./src/tube { Depths, is_blob }
 
 // A finger's move, from where it was to where it is. `finger` is an index into the fingers. If the
 // two points are the same, it's a tap. If it gives a radius, the finger takes that size as the
@@ -29,8 +30,9 @@ pub data Report { region: Region = Region {}, paint: Amounts = Amounts {} }
 
 pub type Problem = wrong_grid_size | unknown_finger | muddy_tube
 
+// All of a primary that's on the canvas and the fingers, whether it's wet, dry or spare.
 spec fn total(wet: [Wet], dry: [Dry], fingers: [Finger], primary: Primary) -> Int {
-  wet_total(wet, primary) + dry_total(dry, primary) + fingers.sum(tip => tip.amount(primary))
+  canvas_total(wet, dry, primary) + fingers.sum(tip => tip.amount(primary))
 }
 
 spec fn is_named(finger: Int, strokes: [Stroke]) -> Bool {
@@ -346,8 +348,8 @@ export fn squirt(
     stale = grid.widened(changed, light_reach)
     proof looks_change_nearby(changed, stale, grid, wet_before, dry_before, wet, dry)
     shading.shade(grid, wet, dry, stale, edit pixels)
-    proof tube.canvas_total_fits(old wet, old dry)
-    proof tube.canvas_total_fits(wet, dry)
+    proof canvas_total_fits(old wet, old dry)
+    proof canvas_total_fits(wet, dry)
     report = Report { region: report.region.joined(stale), paint: report.paint.plus(added) }
   }
 

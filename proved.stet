@@ -1,10 +1,11 @@
 // Rules about more than one call. The game doesn't use this file.
 
 import ./fingerpaint { Problem, TubeStroke, squirt }
+import ./src/canvas { Canvas }
 import ./src/grid { Grid }
 import ./src/paint { Amounts, Dry, Wet }
 import ./src/shading { Pixel }
-import ./src/tube { Canvas }
+import ./src/tube
 
 // Holding a tube still adds nothing: the same blob in the next frame changes no paint, and reports
 // none.

@@ -3,9 +3,10 @@
 part finger/drag, finger/pace, proofs/drag
 part finger/resize, finger/stretch, finger/streaks, finger/weights
 
+import ./canvas { canvas_total }
 import ./grid { Grid, Heading, Line, Point, Region, comes_before, passes_near_point, rim }
 import ./paint {
-  Amounts, Dry, Primary, Share, Wet, dries_as_needed, dry_total, lacks, stays_put, wet_total, whole,
+  Amounts, Dry, Primary, Share, Wet, dries_as_needed, lacks, stays_put, wet_total, whole,
 }
 import ./spare { Dab, is_stowable, spare_total, stow }
 
@@ -25,10 +26,6 @@ pub spec fn Finger.amount(self, primary: Primary) -> Int {
 
 pub spec fn Finger.lacks(self, primary: Primary) -> Bool {
   lacks(@load, primary) and every dab in @spare { dab.amount(primary) == 0 }
-}
-
-spec fn total(load: [Wet], wet: [Wet], dry: [Dry], primary: Primary) -> Int {
-  wet_total(load, primary) + wet_total(wet, primary) + dry_total(dry, primary)
 }
 
 // Returns a clean finger, which covers 2 * radius + 1 cells across.

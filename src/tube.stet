@@ -1,24 +1,14 @@
 // A tube, which squirts paint onto the canvas.
 
+import ./canvas { Canvas, canvas_total, canvas_total_fits }
 import ./grid { Grid, Line, Point, Region, comes_before, rim }
-import ./paint { Amounts, Cell, Dry, Primary, Wet, dry_total, is_topped_up, stays_put, wet_total }
+import ./paint { Amounts, Cell, Dry, Primary, Wet, is_topped_up, stays_put }
 
 // How deep each primary is at a tube's center. This isn't a Wet, because a tube with all three has
 // to be refused as a Problem, and a bad Wet would end the game.
 pub data Depths { red: u16 = 0, yellow: u16 = 0, blue: u16 = 0 }
 
 pub fn Depths.is_mud(self) -> Bool { @red > 0 and @yellow > 0 and @blue > 0 }
-
-pub spec fn canvas_total(wet: [Wet], dry: [Dry], primary: Primary) -> Int {
-  wet_total(wet, primary) + dry_total(dry, primary)
-}
-
-// A squirt adds no more than the canvas can hold, so its Amounts can't overflow.
-pub proof fn canvas_total_fits(wet: [Wet], dry: [Dry]) {
-  claim every primary: Primary {
-    0 <= canvas_total(wet, dry, primary) <= (wet.size + dry.size) << 32
-  }
-}
 
 // The drop that a tube at this point offers to a cell. It's blank if the cell isn't covered.
 spec fn drop_at(depths: Depths, radius: u8, center: Point, grid: Grid, at: Int) -> Wet {
@@ -30,12 +20,6 @@ spec fn drop_at(depths: Depths, radius: u8, center: Point, grid: Grid, at: Int) 
     yellow: u16(depths.yellow * (r - d) / r),
     blue: u16(depths.blue * (r - d) / r),
   }
-}
-
-pub spec data Canvas { wet: [Wet], dry: [Dry] }
-
-spec fn Canvas.cell(self, at: Int) -> Cell {
-  Cell { wet: @wet.get(at) else Wet {}, dry: @dry.get(at) else Dry {} }
 }
 
 // A tube has made one blob here, and nothing else has happened.

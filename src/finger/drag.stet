@@ -18,8 +18,8 @@ const ridge_fraction = 208
 pub fn Finger.drag(edit self, line: Line, grid: Grid, edit wet: [Wet], edit dry: [Dry]) -> Region {
   proved require wet.size == grid.cell_count(), dry.size == wet.size
   claim every primary: Primary {
-    total(@load, wet, dry, primary) + spare_total(@spare, primary)
-      == old (total(@load, wet, dry, primary) + spare_total(@spare, primary))
+    @amount(primary) + canvas_total(wet, dry, primary)
+      == old (@amount(primary) + canvas_total(wet, dry, primary))
   }
 
   claim @spare.size <= old @spare.size
@@ -89,7 +89,8 @@ fn Finger.press(
 ) {
   proved require wet.size == grid.cell_count(), dry.size == wet.size
   claim every primary: Primary {
-    total(@load, wet, dry, primary) == old total(@load, wet, dry, primary)
+    wet_total(@load, primary) + canvas_total(wet, dry, primary)
+      == old (wet_total(@load, primary) + canvas_total(wet, dry, primary))
   }
 
   claim stays_put(old dry, dry)
@@ -140,7 +141,8 @@ fn Finger.squeeze(
 ) {
   proved require wet.size == grid.cell_count(), dry.size == wet.size
   claim every primary: Primary {
-    total(@load, wet, dry, primary) == old total(@load, wet, dry, primary)
+    wet_total(@load, primary) + canvas_total(wet, dry, primary)
+      == old (wet_total(@load, primary) + canvas_total(wet, dry, primary))
   }
 
   claim stays_put(old dry, dry)
