@@ -30,6 +30,28 @@ pub data Report { region: Region = Region {}, paint: Amounts = Amounts {} }
 
 pub type Problem = wrong_grid_size | unknown_finger | muddy_tube
 
+// Each grid has one item for each cell of the canvas.
+spec fn sizes_match(grid: Grid, wet: [Wet], dry: [Dry], pixels: [Pixel]) -> Bool {
+  wet.size == Int(grid.width) * grid.height and dry.size == wet.size and pixels.size == wet.size
+}
+
+// A pixel shows the paint that's there now, unless it was already out of date and that look hasn't
+// changed.
+spec fn keeps_up(grid: Grid, was: Canvas, now: Canvas, before: [Pixel], after: [Pixel]) -> Bool {
+  before.size == after.size and every at, pixel in after {
+    seen = look(grid, now.wet, now.dry, at)
+    pixel == seen or (pixel == before[at] and seen == look(grid, was.wet, was.dry, at))
+  }
+}
+
+// The region is on the canvas, and has every pixel that changed.
+spec fn has_every_change(region: Region, grid: Grid, before: [Pixel], after: [Pixel]) -> Bool {
+  0 <= region.left <= region.right <= grid.width
+    and 0 <= region.top <= region.bottom <= grid.height
+    and before.size == after.size
+    and every at, pixel in after { pixel == before[at] or grid.is_in(region, at) }
+}
+
 // All of a primary that's on the canvas and the fingers, whether it's wet, dry or spare.
 spec fn total(wet: [Wet], dry: [Dry], fingers: [Finger], primary: Primary) -> Int {
   canvas_total(wet, dry, primary) + fingers.sum(tip => tip.amount(primary))
@@ -150,20 +172,10 @@ export fn smear(
     }
   }
 
-  // The screen keeps up. A pixel shows the paint that's there now, unless it was already out of
-  // date and that look hasn't changed.
+  // The screen keeps up, and the game can copy the region that's returned.
   claim if succeeds {
-    every at, pixel in pixels {
-      pixel == look(grid, wet, dry, at)
-        or (pixel == (old pixels)[at] and look(grid, wet, dry, at) == old look(grid, wet, dry, at))
-    }
-  }
-
-  // The game can copy the region that's returned. It's on the canvas, and has every changed pixel.
-  claim if succeeds {
-    0 <= result.left <= result.right <= grid.width
-      and 0 <= result.top <= result.bottom <= grid.height
-      and every at, pixel in pixels { pixel == (old pixels)[at] or grid.is_in(result, at) }
+    keeps_up(grid, Canvas { wet: old wet, dry: old dry }, Canvas { wet, dry }, old pixels, pixels)
+      and has_every_change(result, grid, old pixels, pixels)
   }
 
   // The picture never turns brown or gray.
@@ -180,9 +192,7 @@ export fn smear(
 
   // Only the game's own mistakes are refused, and then nothing changes.
   claim succeeds
-    == (wet.size == Int(grid.width) * grid.height
-      and dry.size == wet.size
-      and pixels.size == wet.size
+    == (sizes_match(grid, wet, dry, pixels)
       and every stroke in strokes { stroke.finger < fingers.size })
   claim if fails {
     wet == old wet and dry == old dry and fingers == old fingers and pixels == old pixels
@@ -235,23 +245,6 @@ export fn smear(
   }
 
   shaded
-}
-
-// A pixel shows the paint that's there now, unless it was already out of date and that look hasn't
-// changed.
-spec fn keeps_up(grid: Grid, was: Canvas, now: Canvas, before: [Pixel], after: [Pixel]) -> Bool {
-  before.size == after.size and every at, pixel in after {
-    seen = look(grid, now.wet, now.dry, at)
-    pixel == seen or (pixel == before[at] and seen == look(grid, was.wet, was.dry, at))
-  }
-}
-
-// The region is on the canvas, and has every pixel that changed.
-spec fn has_every_change(region: Region, grid: Grid, before: [Pixel], after: [Pixel]) -> Bool {
-  0 <= region.left <= region.right <= grid.width
-    and 0 <= region.top <= region.bottom <= grid.height
-    and before.size == after.size
-    and every at, pixel in after { pixel == before[at] or grid.is_in(region, at) }
 }
 
 // Returns the blob, if the strokes are all that same one.
@@ -310,12 +303,9 @@ export fn squirt(
 
   // Only the game's own mistakes are refused, and then nothing changes.
   claim succeeds
-    == (wet.size == Int(grid.width) * grid.height
-      and dry.size == wet.size
-      and pixels.size == wet.size
-      and every stroke in strokes {
-        stroke.paint.red == 0 or stroke.paint.yellow == 0 or stroke.paint.blue == 0
-      })
+    == (sizes_match(grid, wet, dry, pixels) and every stroke in strokes {
+      stroke.paint.red == 0 or stroke.paint.yellow == 0 or stroke.paint.blue == 0
+    })
 
   claim if fails { wet == old wet and dry == old dry and pixels == old pixels }
 
@@ -394,10 +384,7 @@ export fn wipe(
   claim terminates
 
   // Only grids of the wrong size are refused, and then nothing changes.
-  claim succeeds
-    == (wet.size == Int(grid.width) * grid.height
-      and dry.size == wet.size
-      and pixels.size == wet.size)
+  claim succeeds == sizes_match(grid, wet, dry, pixels)
   claim if fails { wet == old wet and pixels == old pixels }
 
   check_sizes(grid, wet.size, dry.size, pixels.size)
@@ -420,10 +407,7 @@ export fn wipe(
 // first frame, and after you change the grids yourself, with a margin of one cell.
 export fn shade(grid: Grid, wet: [Wet], dry: [Dry], region: Region, edit pixels: [Pixel])
     fails Problem {
-  claim succeeds
-    == (wet.size == Int(grid.width) * grid.height
-      and dry.size == wet.size
-      and pixels.size == wet.size)
+  claim succeeds == sizes_match(grid, wet, dry, pixels)
   claim if succeeds {
     is_shaded(region, grid, wet, dry, old pixels, pixels)
   } else {
