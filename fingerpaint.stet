@@ -232,15 +232,12 @@ export fn smear(
       }
     }
 
-    spec wet_before = wet
-    spec dry_before = dry
+    spec was = Canvas { wet, dry }
     line = Line { from: stroke.from, to: stroke.to }
     edit tip = fingers[Int(stroke.finger)]
     if stroke.radius is some(radius) and radius != tip.radius { tip = tip.resized(radius) }
     changed = tip.drag(line, grid, edit wet, edit dry)
-    stale = grid.widened(changed, light_reach)
-    proof looks_change_nearby(changed, stale, grid, wet_before, dry_before, wet, dry)
-    shading.shade(grid, wet, dry, stale, edit pixels)
+    stale = shade_around(changed, grid, proof_only(was), wet, dry, edit pixels)
     shaded = shaded.joined(stale)
   }
 
@@ -322,22 +319,15 @@ export fn squirt(
       }
     }
 
-    spec wet_before = wet
-    spec dry_before = dry
+    spec was = Canvas { wet, dry }
     line = Line { from: stroke.from, to: stroke.to }
     (changed, added) = tube.drag(stroke.paint, stroke.radius, line, grid, edit wet, edit dry)
-    prove if i > 0 and held_still(strokes) is not none {
-      wet == wet_before and dry == dry_before
-    } by {
-      (once, twice) = (Canvas { wet: wet_before, dry: dry_before }, Canvas { wet, dry })
-      tube.second_blob_adds_nothing(
-        stroke.paint, stroke.radius, stroke.to, grid, start, once, twice,
-      )
+    prove if i > 0 and held_still(strokes) is not none { wet == was.wet and dry == was.dry } by {
+      now = Canvas { wet, dry }
+      tube.second_blob_adds_nothing(stroke.paint, stroke.radius, stroke.to, grid, start, was, now)
     }
 
-    stale = grid.widened(changed, light_reach)
-    proof looks_change_nearby(changed, stale, grid, wet_before, dry_before, wet, dry)
-    shading.shade(grid, wet, dry, stale, edit pixels)
+    stale = shade_around(changed, grid, proof_only(was), wet, dry, edit pixels)
     proof canvas_total_fits(old wet, old dry)
     proof canvas_total_fits(wet, dry)
     report = Report { region: report.region.joined(stale), paint: report.paint.plus(added) }
@@ -391,12 +381,10 @@ export fn wipe(
 
   var report = Report {}
   for stroke in strokes {
-    spec wet_before = wet
+    spec was = Canvas { wet, dry }
     line = Line { from: stroke.from, to: stroke.to }
     (changed, taken) = sponge.drag(stroke.radius, line, grid, edit wet)
-    stale = grid.widened(changed, light_reach)
-    proof looks_change_nearby(changed, stale, grid, wet_before, dry, wet, dry)
-    shading.shade(grid, wet, dry, stale, edit pixels)
+    stale = shade_around(changed, grid, proof_only(was), wet, dry, edit pixels)
     report = Report { region: report.region.joined(stale), paint: report.paint.plus(taken) }
   }
 
@@ -418,6 +406,30 @@ export fn shade(grid: Grid, wet: [Wet], dry: [Dry], region: Region, edit pixels:
 
   check_sizes(grid, wet.size, dry.size, pixels.size)
   shading.shade(grid, wet, dry, region, edit pixels)
+}
+
+// Shades the cells that have changed since the canvas was `was`, and those whose light depends on
+// them. Returns the region that it shaded.
+fn shade_around(
+  changed: Region,
+  grid: Grid,
+  was: ProofOnly<Canvas>,
+  wet: [Wet],
+  dry: [Dry],
+  edit pixels: [Pixel],
+) -> Region {
+  proved require sizes_match(grid, wet, dry, pixels), sizes_match(grid, was.wet, was.dry, pixels)
+  proved require every at in 0..wet.size {
+    grid.is_in(changed, at) or (wet[at] == was.wet[at] and dry[at] == was.dry[at])
+  }
+
+  claim keeps_up(grid, was, Canvas { wet, dry }, old pixels, pixels)
+  claim has_every_change(result, grid, old pixels, pixels)
+
+  stale = grid.widened(changed, light_reach)
+  proof looks_change_nearby(changed, stale, grid, was.wet, was.dry, wet, dry)
+  shading.shade(grid, wet, dry, stale, edit pixels)
+  stale
 }
 
 fn check_sizes(grid: Grid, wet: Size, dry: Size, pixels: Size) fails Problem {
