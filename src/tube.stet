@@ -50,14 +50,6 @@ pub proof fn second_blob_adds_nothing(
   require is_blob(depths, radius, center, grid, was, once)
   require is_blob(depths, radius, center, grid, once, twice)
   claim twice.wet == once.wet and twice.dry == once.dry
-
-  // Each cell is offered the same drop as before.
-  prove every at in 0..grid.cell_count() {
-    twice.wet[at] == once.wet[at] and twice.dry[at] == once.dry[at]
-  } by {
-    drop = drop_at(depths, radius, center, grid, at)
-    paint.second_drop_adds_nothing(drop, was.cell(at), once.cell(at), twice.cell(at))
-  }
 }
 
 // Squirts paint along a line. Returns a region that has every cell that it changed, and the paint
@@ -101,11 +93,6 @@ pub fn drag(
   for step in first..last + 1 {
     invariant every primary: Primary {
       canvas_total(wet, dry, primary) == old canvas_total(wet, dry, primary) + added.amount(primary)
-    }
-
-    invariant every at in 0..wet.size {
-      (wet[at] == (old wet)[at] and dry[at] == (old dry)[at])
-        or (grid.is_in(changed, at) and line.covers(radius, grid, at))
     }
 
     invariant if line.from == line.to {

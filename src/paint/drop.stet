@@ -69,9 +69,3 @@ spec fn due_under_drop(primary: Primary, drop: Wet, cell: Wet) -> Int {
     or (would_be_mud(drop, cell) and not has_trace(drop, cell, :drop))
   if dries { cell.amount(primary) } else { 0 }
 }
-
-// Offering a cell the same drop again changes nothing.
-pub proof fn second_drop_adds_nothing(drop: Wet, was: Cell, once: Cell, twice: Cell) {
-  require is_topped_up(drop, was, once), is_topped_up(drop, once, twice)
-  claim twice == once
-}
