@@ -427,6 +427,8 @@ fn shade_around(
   claim has_every_change(result, grid, old pixels, pixels)
 
   stale = grid.widened(changed, light_reach)
+
+  // The pixels outside that margin look as they did, so they needn't be shaded.
   proof looks_change_nearby(changed, stale, grid, was.wet, was.dry, wet, dry)
   shading.shade(grid, wet, dry, stale, edit pixels)
   stale
