@@ -1,4 +1,5 @@
 // Tests the built library as the game calls it, on a full-size screen, and prints how long it takes.
+// Each test starts on a page of its own, with new fingers, so they can run in any order.
 #include <stdio.h>
 #include <stdlib.h>
 #include <string.h>
@@ -24,6 +25,7 @@ static fingerpaint_Wet wet[CELLS];
 static fingerpaint_Dry dry[CELLS], dry_before[CELLS];
 static fingerpaint_Pixel pixels[CELLS], fresh_pixels[CELLS];
 static fingerpaint_Finger fingers[FINGERS];
+static uint64_t random_state;
 
 static fingerpaint_RegionOrProblem smear(const fingerpaint_Stroke *strokes, size_t count) {
   return fingerpaint_smear(
@@ -101,10 +103,38 @@ static void count_report(Totals *totals, int sign, fingerpaint_ReportOrProblem r
 static double milliseconds_since(clock_t start) { return (clock() - start) * 1000.0 / CLOCKS_PER_SEC; }
 
 static int random_between(int low, int high) {
-  static uint64_t state = 1;
-  state = state * 6364136223846793005u + 1442695040888963407u;
-  return low + (int)((state >> 33) % (uint64_t)(high - low + 1));
+  random_state = random_state * 6364136223846793005u + 1442695040888963407u;
+  return low + (int)((random_state >> 33) % (uint64_t)(high - low + 1));
 }
+
+// Crosses the page with trails of all three primaries, so that it has wet paint and dry.
+static void paint_the_page(void) {
+  for (int trail = 0; trail < 150; trail++) {
+    fingerpaint_Finger_dip(&fingers[0], &pots[trail % 3]);
+    fingerpaint_Stroke stroke = {.from = {random_between(0, WIDTH), random_between(0, HEIGHT)}};
+    stroke.to = (fingerpaint_Point){stroke.from.x + random_between(-400, 400), stroke.from.y + random_between(-400, 400)};
+    EXPECT(smear(&stroke, 1).kind == fingerpaint_RegionOrProblem_ok);
+  }
+  fingerpaint_Finger_dip(&fingers[0], &(fingerpaint_Wet){0});
+}
+
+typedef enum { BLANK, PAINTED } Page;
+
+// Starts a test on a shaded page, with ten clean fingers of radius 20.
+static void set_up(Page page) {
+  random_state = 1;
+  memset(wet, 0, sizeof wet);
+  memset(dry, 0, sizeof dry);
+  for (int i = 0; i < FINGERS; i++) fingers[i] = fingerpaint_Finger_new(20);
+  EXPECT(shade(pixels, CELLS).kind == fingerpaint_NothingOrProblem_ok);
+  if (page == PAINTED) paint_the_page();
+}
+
+static void tear_down(void) {
+  for (int i = 0; i < FINGERS; i++) fingerpaint_drop_Finger(&fingers[i]);
+}
+
+#define RUN(page, test) (set_up(page), test, tear_down())
 
 // Each finger moves up to 30 cells across and down in a frame, and is dipped again every 20 frames.
 static void test_scribbling(int count) {
@@ -191,7 +221,6 @@ static void test_changing_sizes_keep_up_with_steady_ones(int pace, double most_t
   printf("five fingers that move up to %d cells: %.2f ms a frame at 25, and %.2f from 15 to 25\n",
     pace, steady / (ROUNDS * FRAMES), changing / (ROUNDS * FRAMES));
   EXPECT(changing <= most_times_as_long * steady);
-  for (int i = 0; i < FINGERS; i++) resize(i, 20);
 }
 
 // The fullest finger goes back and forth between the extremes.
@@ -335,21 +364,17 @@ static void test_bad_data(void) {
 }
 
 int main(void) {
-  for (int i = 0; i < FINGERS; i++) fingers[i] = fingerpaint_Finger_new(20);
-  EXPECT(shade(pixels, CELLS).kind == fingerpaint_NothingOrProblem_ok);
-
-  test_scribbling(1);
-  test_scribbling(FINGERS);
-  test_tubes_and_sponges_keep_up_with_fingers();
-  test_changing_sizes_keep_up_with_steady_ones(30, 1.5);
-  test_changing_sizes_keep_up_with_steady_ones(5, 1.5);
-  test_changing_sizes_keep_up_with_steady_ones(1, 2);
-  test_largest_changes_of_size();
-  test_widest_finger_on_longest_stroke();
-  test_widest_tube_and_sponge_on_longest_stroke();
-  test_clearing_the_page();
-  test_muddy_tube();
-  test_bad_data();
-  test_mistakes();
-  for (int i = 0; i < FINGERS; i++) fingerpaint_drop_Finger(&fingers[i]);
+  RUN(BLANK, test_scribbling(1));
+  RUN(PAINTED, test_scribbling(FINGERS));
+  RUN(PAINTED, test_tubes_and_sponges_keep_up_with_fingers());
+  RUN(PAINTED, test_changing_sizes_keep_up_with_steady_ones(30, 1.5));
+  RUN(PAINTED, test_changing_sizes_keep_up_with_steady_ones(5, 1.5));
+  RUN(PAINTED, test_changing_sizes_keep_up_with_steady_ones(1, 2));
+  RUN(PAINTED, test_largest_changes_of_size());
+  RUN(PAINTED, test_widest_finger_on_longest_stroke());
+  RUN(PAINTED, test_widest_tube_and_sponge_on_longest_stroke());
+  RUN(PAINTED, test_clearing_the_page());
+  RUN(BLANK, test_muddy_tube());
+  RUN(BLANK, test_bad_data());
+  RUN(BLANK, test_mistakes());
 }
