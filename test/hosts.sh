@@ -16,7 +16,8 @@ test "$(wc -c < dist/demo.ppm)" -eq $((15 + 800 * 860 * 3))
 compile hosts/c/test.c
 dist/test
 
-# Each program in README.md runs as it's shown, and one of them makes a guarded call.
+# Each program in README.md runs as it's shown. The first prints what it's said to, and one makes a
+# guarded call.
 rm -f dist/readme*
 awk '/^```/ { is_c = $0 == "```c"; n += is_c; next } is_c { print > ("dist/readme" n ".c") }' README.md
 for example in dist/readme*.c; do
@@ -24,4 +25,5 @@ for example in dist/readme*.c; do
   "${example%.c}"
 done
 
+grep -qF "It prints \`$(dist/readme1)\`" README.md
 grep -q fingerpaint_TRY dist/readme*.c
