@@ -56,6 +56,13 @@ pub fn Finger.drag(edit self, line: Line, grid: Grid, edit wet: [Wet], edit dry:
         or (grid.is_in(changed, at) and can_reach(@radius, line, grid, at))
     }
 
+    // The prover can find this invariant by itself, but only after a long search.
+    invariant every primary: Primary {
+      if old is_absent_along(primary, self, wet, grid, line) {
+        dry == old dry and is_absent_along(primary, self, wet, grid, line)
+      }
+    }
+
     center = line.point(step)
     if grid.around(center, @radius).is_empty() { continue }
 
